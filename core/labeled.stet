@@ -1,0 +1,12 @@
+// Graphs as callers write them and read them.
+
+// Joins two vertices, which it names by their positions in the graph. They may be the same vertex,
+// and any number of edges may join the same two.
+pub data Edge { from: Int, to: Int, label: Text = "", is_directed: Bool = false }
+
+// Each vertex is given by its label. A graph needn't be connected.
+pub data Graph { vertices: List<Text>, edges: List<Edge> }
+
+pub fn Graph.has_ends_of(self, edge: Edge) -> Bool {
+  0 <= edge.from < @vertices.size and 0 <= edge.to < @vertices.size
+}
