@@ -1,4 +1,6 @@
 // Short ways for tests to write graphs.
+import ../core/adjacency { Adjacency, Link }
+import ../core/dfs_code { Code, Step }
 import ../core/labeled { Edge, Graph }
 
 // Each letter of `vertices` is a vertex's label. In `edges`, "0-1" is undirected, "0>1" is
@@ -12,4 +14,33 @@ pub fn sketch(vertices: Text, edges: Text) -> Graph {
 
 fn edge_of(word: Str) -> Edge {
   Edge { from: word[0] - '0', to: word[2] - '0', label: word[3..], is_directed: word[1] == '>' }
+}
+
+// Takes the edges as the steps of a walk. A label's number is its letter's.
+pub fn code_of(vertices: Text, edges: Text) -> Code {
+  var code = Code.of_vertex(vertices[0])
+  for edge in sketch(vertices, edges).edges {
+    code = code.then(Step {
+      from: edge.from,
+      to: edge.to,
+      link: link_of(edge),
+      to_label: vertices[edge.to],
+    })
+  }
+
+  code
+}
+
+// Numbers the labels as `code_of` does.
+pub fn encoded(vertices: Text, edges: Text) -> Adjacency {
+  var graph = Adjacency.new(vertices.bytes.map(letter => Int(letter)))
+  for edge in sketch(vertices, edges).edges { graph.add_edge(edge.from, edge.to, link_of(edge)) }
+  graph
+}
+
+fn link_of(edge: Edge) -> Link {
+  Link {
+    label: edge.label.get(0) else 0,
+    heading: if edge.is_directed { :outward } else { :undirected },
+  }
 }
