@@ -20,6 +20,15 @@ pub fn Adjacency.new(take labels: List<Label>) -> Adjacency {
   Adjacency { labels, arcs }
 }
 
+pub fn Adjacency.edge_count(self, from: Vertex, to: Vertex, link: Link) -> Int {
+  @arcs[from].first_where(arc => arc.to == to and arc.link == link)?.count else 0
+}
+
+pub fn Adjacency.add_vertex(edit self, label: Label) {
+  @labels.push(label)
+  @arcs.push([])
+}
+
 pub fn Adjacency.add_edge(edit self, from: Vertex, to: Vertex, link: Link) {
   add_arc(edit @arcs[from], to, link)
   if from != to {

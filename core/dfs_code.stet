@@ -14,36 +14,31 @@ pub fn Step.rank(self) -> (Int, Int, Int, Int, Int) {
   (@to, -@from, @link.label, Int(@link.heading), @to_label)
 }
 
-pub type Code { pub readonly labels: List<Label>, pub readonly steps: List<Step> }
+pub type Code {
+  pub readonly steps: List<Step>,
+  pub readonly shape: Adjacency,
+  // The way from the first vertex to the newest. The walk is done with all the other vertices, so a
+  // code only grows from these.
+  pub readonly rightmost_path: List<Vertex>,
+}
 
-pub fn Code.of_vertex(label: Label) -> Code { Code { labels: [label], steps: [] } }
+pub fn Code.of_vertex(label: Label) -> Code {
+  Code { steps: [], shape: Adjacency.new([label]), rightmost_path: [0] }
+}
+
+pub fn Code.vertex_count(self) -> Size { @shape.labels.size }
 
 pub fn Code.then(take self, step: Step) -> Code {
-  require 0 <= step.from < @labels.size and 0 <= step.to
-  require if step.is_forward() { step.to == @labels.size }
+  require 0 <= step.from < @vertex_count() and 0 <= step.to
+  require if step.is_forward() { step.to == @vertex_count() }
 
-  if step.is_forward() { @labels.push(step.to_label) }
-  @steps.push(step)
-  self
-}
-
-// The newest vertex and then each of its ancestors. The walk is done with all the other vertices,
-// so a code only grows from these.
-pub fn Code.rightmost_path(self) -> List<Vertex> {
-  var vertex = @labels.size - 1
-  var path: List<Vertex> = [vertex]
-  for step in reverse @steps {
-    if step.is_forward() and step.to == vertex {
-      vertex = step.from
-      path.push(vertex)
-    }
+  if step.is_forward() {
+    @shape.add_vertex(step.to_label)
+    @rightmost_path.retain(vertex => vertex <= step.from)
+    @rightmost_path.push(step.to)
   }
 
-  path
-}
-
-pub fn Code.shape(self) -> Adjacency {
-  var shape = Adjacency.new(@labels)
-  for step in @steps { shape.add_edge(step.from, step.to, step.link) }
-  shape
+  @shape.add_edge(step.from, step.to, step.link)
+  @steps.push(step)
+  self
 }

@@ -1,8 +1,8 @@
 import ../tests/sketch { code_of, encoded }
 
 test "the rightmost path leaves out the branches that the walk has finished" {
-  expect code_of("A", "").rightmost_path() == [0]
-  expect code_of("AAAAA", "0-1 1-2 2-0 1-3 3-4").rightmost_path() == [4, 3, 1, 0]
+  expect code_of("A", "").rightmost_path == [0]
+  expect code_of("AAAAA", "0-1 1-2 2-0 1-3 3-4").rightmost_path == [0, 1, 3, 4]
 }
 
 test "a walk closes cycles before it goes deeper, and goes deeper before it backs up" {
@@ -12,5 +12,5 @@ test "a walk closes cycles before it goes deeper, and goes deeper before it back
 }
 
 test "a code describes its shape" {
-  expect code_of("ABC", "0>1 1-2x 2-0 2>2").shape() == encoded("ABC", "0>1 1-2x 2-0 2>2")
+  expect code_of("ABC", "0>1 1-2x 2-0 2>2").shape == encoded("ABC", "0>1 1-2x 2-0 2>2")
 }

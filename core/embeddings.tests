@@ -1,0 +1,36 @@
+import ../tests/sketch { code_of, encoded }
+
+fn embeddings_of(code: Code, graph: Adjacency) -> Embeddings? {
+  var prefix = Code.of_vertex(code.shape.labels[0])
+  var found = try Embeddings.of_root(prefix, graph)
+  for step in code.steps {
+    prefix = prefix.then(step)
+    found = try found.extended(prefix, graph)
+  }
+
+  found
+}
+
+fn ends_of_steps(code: Code, graph: Adjacency) -> List<(Int, Int)> {
+  found = embeddings_of(code, graph) else panic("the graph contains the code")
+  var ends = Set<(Int, Int)>()
+  found.each_step(code, graph, step => { ends.add((step.from, step.to)) })
+  ends.keys().sorted()
+}
+
+test "an edge is found each way that its direction allows" {
+  expect embeddings_of(code_of("AA", "0-1"), encoded("AAA", "0-1 1>2"))?.rows == [0, 1, 1, 0]
+  expect embeddings_of(code_of("AA", "0>1"), encoded("AAA", "0-1 1>2"))?.rows == [1, 2]
+}
+
+test "no vertex or edge is used twice" {
+  expect embeddings_of(code_of("ABA", "0-1 1-2"), encoded("AB", "0-1 0-1")) is none
+  expect embeddings_of(code_of("AB", "0-1 1-0"), encoded("AB", "0-1")) is none
+  expect embeddings_of(code_of("AB", "0-1 1-0"), encoded("AB", "0-1 0-1"))?.rows == [0, 1]
+}
+
+test "a code grows from its rightmost path, and steps back only from its newest vertex" {
+  graph = encoded("ABCD", "0-1 0-2 0-3 1-2 1-3 2-3 0-0 2-2")
+  expect ends_of_steps(code_of("ABC", "0-1 1-2"), graph) == [(0, 3), (1, 3), (2, 0), (2, 2), (2, 3)]
+  expect ends_of_steps(code_of("ABC", "0-1 0-2"), graph) == [(0, 3), (2, 2), (2, 3)]
+}
