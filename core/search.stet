@@ -1,0 +1,110 @@
+// gSpan's depth-first search of the tree of codes. It keeps its own stack, so that it can stop
+// after any pattern and go on later.
+import ./adjacency { Adjacency, Label }
+import ./dfs_code { Code, Step }
+import ./embeddings { Embeddings }
+import ./smallest { is_smallest }
+
+pub type Search {
+  graphs: List<Adjacency>,
+  min_support: Int,
+  max_edges: Int,
+  // The labels that no code has started from yet, with the smallest last.
+  roots: List<Label>,
+  // The codes that are being extended. Each is the parent of the next.
+  branches: List<Branch>,
+}
+
+// `candidates` are the steps that are still to be tried, with the smallest last.
+type Branch { code: Code, occurrences: List<Occurrence>, candidates: List<Candidate> }
+
+// A graph that contains a code. Each has one Occurrence, however often the code repeats in it.
+type Occurrence { graph: Int, embeddings: Embeddings }
+
+// A step, and the positions among its branch's occurrences of those that have room for it.
+type Candidate { step: Step, positions: List<Int> }
+
+pub data Found { code: Code, graphs: List<Int> }
+
+pub fn Search.new(take graphs: List<Adjacency>, min_support: Int, max_edges: Int) -> Search {
+  require min_support >= 1 and max_edges >= 1
+
+  var labels = Set<Label>()
+  for graph in graphs { labels.extend(graph.labels) }
+  Search { graphs, min_support, max_edges, roots: labels.keys().sorted().reversed(), branches: [] }
+}
+
+// Returns the next frequent code that's the smallest for its shape, or none if there are no more.
+pub fn Search.next(edit self) -> Found? {
+  loop {
+    edit branch = @branches.last() else {
+      @start_from(try @roots.pop())
+      continue
+    }
+
+    candidate = branch.candidates.pop() else {
+      @branches.pop()
+      continue
+    }
+
+    code = branch.code.then(candidate.step)
+    if not is_smallest(code) { continue }
+    occurrences = occurrences_of(code, branch.occurrences, candidate.positions, @graphs)
+    if occurrences.size < @min_support { continue }
+
+    found = Found { code, graphs: occurrences.map(occurrence => occurrence.graph) }
+    if code.steps.size < @max_edges { @extend(code, occurrences) }
+    return found
+  }
+}
+
+fn Search.start_from(edit self, label: Label) {
+  root = Code.of_vertex(label)
+  var occurrences = List<Occurrence>()
+  for graph, adjacency in @graphs {
+    embeddings = Embeddings.of_root(root, adjacency) else continue
+    occurrences.push(Occurrence { graph, embeddings })
+  }
+
+  if occurrences.size >= @min_support { @extend(root, occurrences) }
+}
+
+fn Search.extend(edit self, take code: Code, take occurrences: List<Occurrence>) {
+  candidates = @candidates_after(code, occurrences)
+  @branches.push(Branch { code, occurrences, candidates })
+}
+
+fn Search.candidates_after(self, code: Code, occurrences: [Occurrence]) -> List<Candidate> {
+  var positions_by_step = Map<Step, List<Int>>()
+  for position, occurrence in occurrences {
+    occurrence.embeddings.each_step(code, @graphs[occurrence.graph], step => {
+      edit positions = positions_by_step.get_or_insert(step, [])
+      if positions.last() != position { positions.push(position) }
+    })
+  }
+
+  var candidates = List<Candidate>()
+  for step, positions in positions_by_step {
+    if positions.size >= @min_support { candidates.push(Candidate { step, positions }) }
+  }
+
+  candidates.sort_with((a, b) => a.step.rank() > b.step.rank())
+  candidates
+}
+
+// Looks for a code in some of its parent's occurrences.
+fn occurrences_of(
+  code: Code,
+  parents: [Occurrence],
+  positions: [Int],
+  graphs: [Adjacency],
+) -> List<Occurrence> {
+  var occurrences = List<Occurrence>()
+  for position in positions {
+    parent = parents[position]
+    embeddings = parent.embeddings.extended(code, graphs[parent.graph]) else continue
+    occurrences.push(Occurrence { graph: parent.graph, embeddings })
+  }
+
+  occurrences
+}

@@ -1,0 +1,35 @@
+import ../tests/sketch { code_of, encoded }
+
+fn all_found(graphs: List<Adjacency>, min_support: Int, max_edges: Int) -> List<Found> {
+  var search = Search.new(graphs, min_support, max_edges), all = List<Found>()
+  while search.next() is some(found) { all.push(found) }
+  all
+}
+
+test "repeats within one graph don't add to a code's support" {
+  graphs: List<Adjacency> = [
+    encoded("ABBBCC", "0-1 0-2 0-3 0-4 0-5"),
+    encoded("", ""),
+    encoded("BA", "0-1"),
+  ]
+  expect all_found(graphs, 2, 9) == [Found { code: code_of("AB", "0-1"), graphs: [0, 2] }]
+}
+
+test "a code below the minimum, or at the size limit, is never extended" {
+  graphs: List<Adjacency> = [encoded("ABCD", "0-1 1-2 0-3"), encoded("ABC", "0-1 1-2 0-2")]
+  var search = Search.new(graphs, 2, 2), extended = List<Code>()
+  while search.next() is not none {
+    for branch in search.branches { extended.push_unique(branch.code) }
+  }
+
+  expect extended
+    == [code_of("A", ""), code_of("AB", "0-1"), code_of("B", ""), code_of("BC", "0-1")]
+}
+
+// The expected numbers are the connected graphs on six vertices, by their edges (OEIS A054924).
+test "a complete graph yields every connected graph once" {
+  complete = encoded("AAAAAA", "0-1 0-2 0-3 0-4 0-5 1-2 1-3 1-4 1-5 2-3 2-4 2-5 3-4 3-5 4-5")
+  spanning = all_found([complete], 1, 15).filter(found => found.code.vertex_count() == 6)
+  counts = List.filled_by(11, extra => spanning.count(found => found.code.steps.size == 5 + extra))
+  expect counts == [6, 13, 19, 22, 20, 14, 9, 5, 2, 1, 1]
+}
