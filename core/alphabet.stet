@@ -1,6 +1,7 @@
 // Numbers a collection's labels, so that the search never compares text.
 import ./adjacency { Adjacency, Label, Link }
-import ./labeled { Graph }
+import ./dfs_code { Code, Step }
+import ./labeled { Edge, Graph }
 
 // The numbers follow the order of the texts. So a shape's smallest description is the same whatever
 // else is in the collection.
@@ -37,4 +38,20 @@ pub fn Alphabet.encode(self, graph: Graph) -> Adjacency {
   }
 
   encoded
+}
+
+pub fn Alphabet.decode(self, code: Code) -> Graph {
+  Graph {
+    vertices: code.shape.labels.map(label => @texts[label]),
+    edges: code.steps.map(step => @edge_of(step)),
+  }
+}
+
+fn Alphabet.edge_of(self, step: Step) -> Edge {
+  label = @text(step.link.label)
+  match step.link.heading {
+    :undirected => Edge { from: step.from, to: step.to, label }
+    :outward => Edge { from: step.from, to: step.to, label, is_directed: true }
+    :inward => Edge { from: step.to, to: step.from, label, is_directed: true }
+  }
 }

@@ -1,0 +1,71 @@
+import ./tests/sketch { sketch }
+
+fn patterns_in(graphs: List<Graph>, min_support: Int, max_edges: Int) -> List<Pattern> {
+  mine(graphs, Options { min_support, max_edges }).list().flat_map(batch => batch)
+}
+
+fn shapes_in(graphs: List<Graph>, min_support: Int, max_edges: Int) -> List<Graph> {
+  patterns_in(graphs, min_support, max_edges).map(pattern => pattern.shape)
+}
+
+test "a triangle contains a path, and a path contains no triangle" {
+  patterns = patterns_in([sketch("CCC", "0-1 1-2"), sketch("CCC", "0-1 1-2 0-2")], 1, 9)
+  expect patterns.map(pattern => pattern.shape.edges.size) == [1, 2, 3]
+  expect patterns.map(pattern => pattern.graphs) == [[0, 1], [0, 1], [1]]
+  expect patterns.map(pattern => pattern.support()) == [2, 2, 1]
+}
+
+test "edges match only if their labels and directions do" {
+  other: Text = each("1>0x", "0-1x", "0>1y", "0>1")
+  expect shapes_in([sketch("BA", "0>1x"), sketch("BA", other)], 2, 9) == []
+  expect shapes_in([sketch("BA", "0>1x"), sketch("AB", "1>0x")], 2, 9) == [sketch("AB", "1>0x")]
+}
+
+test "the size limit counts edges" {
+  ring = sketch("CCCC", "0-1 1-2 2-3 3-0")
+  expect shapes_in([ring], 1, 3).map(shape => shape.edges.size) == [1, 2, 3]
+  expect shapes_in([ring], 1, Int.max_value()).map(shape => shape.edges.size) == [1, 2, 3, 4]
+}
+
+test "the batch size changes only how the patterns are grouped" {
+  graphs: List<Graph> = [sketch("ABCD", "0-1 1-2 2-3")]
+  batch_size = each(1, 2, 4, 6, 7, Int.max_value())
+  batches = mine(graphs, Options { min_support: 1, max_edges: 3, batch_size }).list()
+  expect batches.flat_map(batch => batch) == patterns_in(graphs, 1, 3)
+  expect batches.size == 6.ceil_div(batch_size)
+  expect batches[..batches.size - 1].all(batch => batch.size == batch_size)
+}
+
+test "a search that has ended stays ended" {
+  var miner = mine([sketch("AB", "0-1")], Options { min_support: 1, max_edges: 1 })
+  expect miner.next()?.size == 1
+  expect miner.next() is none
+  expect miner.next() is none
+}
+
+test "there are no batches if nothing recurs" {
+  options = Options { min_support: 2, max_edges: 3 }
+  expect mine([], options).count() == 0
+  expect mine([sketch("AB", "0-1")], options).count() == 0
+  expect mine([sketch("", ""), sketch("A", ""), sketch("A", "")], options).count() == 0
+}
+
+test "an option below 1 is refused" {
+  low = each(0, -1, Int.min_value())
+  good = Options { min_support: 1, max_edges: 1 }
+  expect mine([], Options { ..good, min_support: low }) fails :min_support_below_one
+  expect mine([], Options { ..good, max_edges: low }) fails :max_edges_below_one
+  expect mine([], Options { ..good, batch_size: low }) fails :batch_size_below_one
+}
+
+test "an edge to a vertex that isn't there is refused, and named" {
+  (from, to) = each((0, 2), (2, 0), (-1, 0), (0, -1))
+  graphs: List<Graph> = [
+    sketch("AB", "0-1"),
+    Graph { vertices: ["A", "B"], edges: [Edge { from, to }] },
+  ]
+  expect mine(graphs, Options { min_support: 1, max_edges: 1 }) fails :no_such_vertex(BadEdge {
+    graph: 1,
+    edge: 0,
+  })
+}
