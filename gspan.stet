@@ -8,10 +8,12 @@ pub module
 
 import ./core/alphabet { Alphabet }
 import ./core/labeled
+import ./core/location { locate }
 import ./core/search { Found, Search }
 
 pub type Graph = labeled.Graph
 pub type Edge = labeled.Edge
+pub type Location = location.Location
 
 // Each of these has to be at least 1.
 pub data Options {
@@ -27,6 +29,8 @@ pub data Pattern {
   shape: Graph,
   // The positions in the collection of the graphs that contain the shape, in rising order.
   graphs: List<Int>,
+  // One place where the shape occurs, in the first of those graphs.
+  example: Location,
 }
 
 // The number of graphs that contain the pattern.
@@ -53,7 +57,7 @@ Problem is Shown {
 }
 
 // A search in progress. Loop over it for its batches, or call `next` for one at a time.
-pub type Miner { alphabet: Alphabet, search: Search, batch_size: Int }
+pub type Miner { graphs: List<Graph>, alphabet: Alphabet, search: Search, batch_size: Int }
 
 // Checks the input and starts a search. Patterns are only looked for when a batch is asked for, so
 // stopping early saves the rest of the work.
@@ -70,7 +74,7 @@ pub fn mine(take graphs: List<Graph>, options: Options) -> Miner fails Problem {
   alphabet = Alphabet.of(graphs)
   encoded = graphs.map(graph => alphabet.encode(graph))
   search = Search.new(encoded, options.min_support, options.max_edges)
-  Miner { alphabet, search, batch_size: options.batch_size }
+  Miner { graphs, alphabet, search, batch_size: options.batch_size }
 }
 
 pub Miner is Iterator {
@@ -88,5 +92,6 @@ pub Miner is Iterator {
 
 fn Miner.pattern_of(self, take found: Found) -> Pattern {
   shape = @alphabet.decode(found.code)
-  Pattern { shape, graphs: found.graphs }
+  example = locate(shape, @graphs, found.graphs[0], found.example)
+  Pattern { shape, graphs: found.graphs, example }
 }

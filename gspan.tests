@@ -21,6 +21,17 @@ test "edges match only if their labels and directions do" {
   expect shapes_in([sketch("BA", "0>1x"), sketch("AB", "1>0x")], 2, 9) == [sketch("AB", "1>0x")]
 }
 
+test "an example names the vertices and edges of the first graph that has the pattern" {
+  graphs: List<Graph> = [sketch("A", ""), sketch("CXBA", "1-0 0>2 2-3"), sketch("ABC", "0-1 2>1")]
+  pattern = patterns_in(graphs, 2, 2)[1]
+  expect pattern.shape == sketch("ABC", "0-1 2>1")
+  expect pattern.example == Location { graph: 1, vertices: [3, 2, 0], edges: [2, 1] }
+}
+
+test "an example uses each of two parallel edges once" {
+  expect patterns_in([sketch("AB", "0-1 1-0")], 1, 2)[1].example.edges == [0, 1]
+}
+
 test "the size limit counts edges" {
   ring = sketch("CCCC", "0-1 1-2 2-3 3-0")
   expect shapes_in([ring], 1, 3).map(shape => shape.edges.size) == [1, 2, 3]

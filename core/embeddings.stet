@@ -15,6 +15,8 @@ pub fn Embeddings.of_root(root: Code, graph: Adjacency) -> Embeddings? {
   if rows.is_empty() { none } else { Embeddings { rows } }
 }
 
+pub fn Embeddings.first(self, code: Code) -> List<Vertex> { @rows[..code.vertex_count()] }
+
 // Visits each step that can follow the code in this graph, perhaps many times.
 pub fn Embeddings.each_step(self, code: Code, graph: Adjacency, visit: fn(Step)) {
   width = code.vertex_count()

@@ -1,6 +1,6 @@
 // gSpan's depth-first search of the tree of codes. It keeps its own stack, so that it can stop
 // after any pattern and go on later.
-import ./adjacency { Adjacency, Label }
+import ./adjacency { Adjacency, Label, Vertex }
 import ./dfs_code { Code, Step }
 import ./embeddings { Embeddings }
 import ./smallest { is_smallest }
@@ -24,7 +24,8 @@ type Occurrence { graph: Int, embeddings: Embeddings }
 // A step, and the positions among its branch's occurrences of those that have room for it.
 type Candidate { step: Step, positions: List<Int> }
 
-pub data Found { code: Code, graphs: List<Int> }
+// `example` is an embedding of the code in the first of its graphs.
+pub data Found { code: Code, graphs: List<Int>, example: List<Vertex> }
 
 pub fn Search.new(take graphs: List<Adjacency>, min_support: Int, max_edges: Int) -> Search {
   require min_support >= 1 and max_edges >= 1
@@ -52,7 +53,12 @@ pub fn Search.next(edit self) -> Found? {
     occurrences = occurrences_of(code, branch.occurrences, candidate.positions, @graphs)
     if occurrences.size < @min_support { continue }
 
-    found = Found { code, graphs: occurrences.map(occurrence => occurrence.graph) }
+    found = Found {
+      code,
+      graphs: occurrences.map(occurrence => occurrence.graph),
+      example: occurrences[0].embeddings.first(code),
+    }
+
     if code.steps.size < @max_edges { @extend(code, occurrences) }
     return found
   }

@@ -12,7 +12,8 @@ test "repeats within one graph don't add to a code's support" {
     encoded("", ""),
     encoded("BA", "0-1"),
   ]
-  expect all_found(graphs, 2, 9) == [Found { code: code_of("AB", "0-1"), graphs: [0, 2] }]
+  expect all_found(graphs, 2, 9)
+    == [Found { code: code_of("AB", "0-1"), graphs: [0, 2], example: [0, 1] }]
 }
 
 test "a code below the minimum, or at the size limit, is never extended" {
