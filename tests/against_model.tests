@@ -1,0 +1,43 @@
+import gspan { Graph, Options }
+import random
+import ./model { expect_right }
+import ./samples { random_graphs }
+import ./sketch { sketch }
+
+fn expect_same_as_model(graphs: List<Graph>, options: Options) {
+  patterns = gspan.mine(graphs, options).list().flat_map(batch => batch)
+  expect_right(patterns, graphs, options.min_support, options.max_edges)
+}
+
+test "random collections give the model's patterns" (seed: u32) {
+  var rng = random.new(seed)
+  options = Options {
+    min_support: 1 + rng.below(3),
+    max_edges: 1 + rng.below(7),
+    batch_size: 1 + rng.below(9),
+  }
+
+  expect_same_as_model(random_graphs(edit rng), options)
+}
+
+// One graph for each set of the edges.
+fn parts_of(whole: Graph) -> List<Graph> {
+  var parts: List<Graph> = [Graph { ..whole, edges: [] }]
+  for edge in whole.edges {
+    parts.append(parts.map(each => Graph { ..each, edges: each.edges + [edge] }))
+  }
+
+  parts
+}
+
+test "the parts of a small dense graph give the model's patterns" {
+  whole = each(
+    sketch("AAAA", "0-1 0-2 0-3 1-2 1-3 2-3"),
+    sketch("BABA", "0-1x 0-2 0-3 1-2 1-3x 2-3"),
+    sketch("AAA", "0>1 1>0 0>2 2>0 1>2 2>1 0>0"),
+    sketch("AA", "0-1 1-0 0>1 0>1 0-0 0>0 1-1"),
+  )
+
+  options = Options { min_support: each(1, 16, 17), max_edges: 7 }
+  expect_same_as_model(parts_of(whole), options)
+}

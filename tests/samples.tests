@@ -1,0 +1,23 @@
+import gspan { Edge, Graph }
+import random { Rng }
+
+const labels: List<Text> = ["b", "a", ""]
+
+// A few graphs that are small enough for the model. They have loops, parallel edges and separate
+// pieces, and so few labels that shapes recur and are often symmetric.
+pub fn random_graphs(edit rng: Rng) -> List<Graph> {
+  vertex_labels = 1 + rng.below(3)
+  edge_labels = 1 + rng.below(2)
+  directed_share = [0.0, 0.5, 1.0][rng.below(3)]
+  List.filled_by(1 + rng.below(5), _ => {
+    vertices = List.filled_by(1 + rng.below(6), _ => labels[rng.below(vertex_labels)])
+    edges = List.filled_by(rng.below(8), _ => Edge {
+      from: rng.below(vertices.size),
+      to: rng.below(vertices.size),
+      label: labels[rng.below(edge_labels)],
+      is_directed: rng.chance(directed_share),
+    })
+
+    Graph { vertices, edges }
+  })
+}
