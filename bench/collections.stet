@@ -1,0 +1,80 @@
+// Made-up graphs of the kinds that the package is meant for.
+import gspan { Edge, Graph }
+import random { Rng }
+
+const elements: List<Text> = ["C", "C", "C", "C", "C", "C", "C", "N", "O", "S"]
+const tasks: List<Text> = ["fetch", "parse", "check", "convert", "score", "store"]
+const max_bonds = 4
+
+// A ring of six carbons, with 10 to 29 more atoms in side chains.
+pub fn molecule(edit rng: Rng) -> Graph {
+  var graph = Graph {
+    vertices: List.filled(6, "C"),
+    edges: List.filled_by(6, atom => Edge { from: atom, to: (atom + 1) % 6, label: "aromatic" }),
+  }
+
+  for _ in 0..10 + rng.below(20) {
+    newest = graph.vertices.size - 1
+    nearby = newest - rng.below(4)
+    from = if degree(graph, nearby) < max_bonds { nearby } else { newest }
+    to = add_vertex(edit graph, elements[rng.below(elements.size)])
+    graph.edges.push(Edge { from, to, label: if rng.chance(0.1) { "double" } else { "single" } })
+  }
+
+  graph
+}
+
+pub fn with_hydrogens(take graph: Graph) -> Graph {
+  for from in 0..graph.vertices.size {
+    for _ in degree(graph, from)..max_bonds {
+      to = add_vertex(edit graph, "H")
+      graph.edges.push(Edge { from, to, label: "single" })
+    }
+  }
+
+  graph
+}
+
+// Three stages, each of which splits into identical lanes and joins them again.
+pub fn workflow(edit rng: Rng, max_lanes: Int) -> Graph {
+  var graph = Graph { vertices: ["gate"], edges: [] }, split = 0
+  for _ in 0..3 {
+    join = add_vertex(edit graph, "gate")
+    lane = List.filled_by(1 + rng.below(2), _ => tasks[rng.below(tasks.size)])
+    for _ in 0..=rng.below(max_lanes) {
+      var from = split
+      for task in lane {
+        to = add_vertex(edit graph, task)
+        graph.edges.push(Edge { from, to, is_directed: true })
+        from = to
+      }
+
+      graph.edges.push(Edge { from, to: join, is_directed: true })
+    }
+
+    split = join
+  }
+
+  graph
+}
+
+// Twelve vertices with one label, and an edge between half of the pairs.
+pub fn dense(edit rng: Rng) -> Graph {
+  var graph = Graph { vertices: List.filled(12, ""), edges: [] }
+  for to in 0..graph.vertices.size {
+    for from in 0..to {
+      if rng.chance(0.5) { graph.edges.push(Edge { from, to }) }
+    }
+  }
+
+  graph
+}
+
+fn add_vertex(edit graph: Graph, label: Str) -> Int {
+  graph.vertices.push(label)
+  graph.vertices.size - 1
+}
+
+fn degree(graph: Graph, vertex: Int) -> Int {
+  graph.edges.count(edge => edge.from == vertex or edge.to == vertex)
+}
