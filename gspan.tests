@@ -80,3 +80,14 @@ test "an edge to a vertex that isn't there is refused, and named" {
     edge: 0,
   })
 }
+
+fn fan(width: Int) -> Graph {
+  edges = List.filled_by(width, worker => Edge { from: width, to: worker, is_directed: true })
+  Graph { vertices: List.filled(width, "work") + ["split"], edges }
+}
+
+test "support is exact for a pattern that fits a graph in more ways than could be listed" {
+  patterns = patterns_in([fan(30), fan(19), fan(20)], 2, 99)
+  expect patterns.map(pattern => pattern.shape.edges.size) == List.filled_by(20, at => at + 1)
+  expect patterns[18].graphs == [0, 1, 2] and patterns[19].graphs == [0, 2]
+}

@@ -1,11 +1,11 @@
 import ../tests/sketch { code_of, encoded }
 
-fn embeddings_of(code: Code, graph: Adjacency) -> Embeddings? {
+fn embeddings_of(code: Code, graph: Adjacency, max_rows: Int = default_max_rows) -> Embeddings? {
   var prefix = Code.of_vertex(code.shape.labels[0])
   var found = try Embeddings.of_root(prefix, graph)
   for step in code.steps {
     prefix = prefix.then(step)
-    found = try found.extended(prefix, graph)
+    found = try found.extended(prefix, graph, max_rows)
   }
 
   found
@@ -33,4 +33,10 @@ test "a code grows from its rightmost path, and steps back only from its newest 
   graph = encoded("ABCD", "0-1 0-2 0-3 1-2 1-3 2-3 0-0 2-2")
   expect ends_of_steps(code_of("ABC", "0-1 1-2"), graph) == [(0, 3), (1, 3), (2, 0), (2, 2), (2, 3)]
   expect ends_of_steps(code_of("ABC", "0-1 0-2"), graph) == [(0, 3), (2, 2), (2, 3)]
+}
+
+test "an embedding that a sample left out is still found" {
+  graph = encoded("ABABC", "0-1 2-3 3-4")
+  expect embeddings_of(code_of("AB", "0-1"), graph, 1)?.rows == [0, 1]
+  expect embeddings_of(code_of("ABC", "0-1 1-2"), graph, 1)?.rows == [2, 3, 4]
 }

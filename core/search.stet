@@ -2,13 +2,15 @@
 // after any pattern and go on later.
 import ./adjacency { Adjacency, Label, Vertex }
 import ./dfs_code { Code, Step }
-import ./embeddings { Embeddings }
+import ./embeddings { Embeddings, default_max_rows }
 import ./smallest { is_smallest }
 
 pub type Search {
   graphs: List<Adjacency>,
   min_support: Int,
   max_edges: Int,
+  // How many embeddings in one graph are listed before a sample is kept instead.
+  max_rows: Int,
   // The labels that no code has started from yet, with the smallest last.
   roots: List<Label>,
   // The codes that are being extended. Each is the parent of the next.
@@ -27,12 +29,18 @@ type Candidate { step: Step, positions: List<Int> }
 // `example` is an embedding of the code in the first of its graphs.
 pub data Found { code: Code, graphs: List<Int>, example: List<Vertex> }
 
-pub fn Search.new(take graphs: List<Adjacency>, min_support: Int, max_edges: Int) -> Search {
+pub fn Search.new(
+  take graphs: List<Adjacency>,
+  min_support: Int,
+  max_edges: Int,
+  max_rows: Int = default_max_rows,
+) -> Search {
   require min_support >= 1 and max_edges >= 1
 
   var labels = Set<Label>()
   for graph in graphs { labels.extend(graph.labels) }
-  Search { graphs, min_support, max_edges, roots: labels.keys().sorted().reversed(), branches: [] }
+  roots = labels.keys().sorted().reversed()
+  Search { graphs, min_support, max_edges, max_rows, roots, branches: [] }
 }
 
 // Returns the next frequent code that's the smallest for its shape, or none if there are no more.
@@ -49,9 +57,8 @@ pub fn Search.next(edit self) -> Found? {
     }
 
     code = branch.code.then(candidate.step)
-    if not is_smallest(code) { continue }
-    occurrences = occurrences_of(code, branch.occurrences, candidate.positions, @graphs)
-    if occurrences.size < @min_support { continue }
+    if not is_smallest(code, @max_rows) { continue }
+    occurrences = @frequent_occurrences(code, branch.occurrences, candidate.positions) else continue
 
     found = Found {
       code,
@@ -98,19 +105,22 @@ fn Search.candidates_after(self, code: Code, occurrences: [Occurrence]) -> List<
   candidates
 }
 
-// Looks for a code in some of its parent's occurrences.
-fn occurrences_of(
+// Looks for a code in some of its parent's occurrences. Returns none if it's below the minimum.
+fn Search.frequent_occurrences(
+  self,
   code: Code,
   parents: [Occurrence],
   positions: [Int],
-  graphs: [Adjacency],
-) -> List<Occurrence> {
+) -> List<Occurrence>? {
   var occurrences = List<Occurrence>()
-  for position in positions {
+  for tried, position in positions {
+    // The rest are too few to reach the minimum.
+    if occurrences.size + positions.size - tried < @min_support { return none }
+
     parent = parents[position]
-    embeddings = parent.embeddings.extended(code, graphs[parent.graph]) else continue
+    embeddings = parent.embeddings.extended(code, @graphs[parent.graph], @max_rows) else continue
     occurrences.push(Occurrence { graph: parent.graph, embeddings })
   }
 
-  occurrences
+  if occurrences.size < @min_support { none } else { occurrences }
 }

@@ -1,7 +1,17 @@
+import random
+import ../bench/collections
+import ../tests/samples { random_graphs }
 import ../tests/sketch { code_of, encoded }
+import ./alphabet { Alphabet }
+import ./labeled { Graph }
 
-fn all_found(graphs: List<Adjacency>, min_support: Int, max_edges: Int) -> List<Found> {
-  var search = Search.new(graphs, min_support, max_edges), all = List<Found>()
+fn all_found(
+  graphs: List<Adjacency>,
+  min_support: Int,
+  max_edges: Int,
+  max_rows: Int = default_max_rows,
+) -> List<Found> {
+  var search = Search.new(graphs, min_support, max_edges, max_rows), all = List<Found>()
   while search.next() is some(found) { all.push(found) }
   all
 }
@@ -33,4 +43,31 @@ test "a complete graph yields every connected graph once" {
   spanning = all_found([complete], 1, 15).filter(found => found.code.vertex_count() == 6)
   counts = List.filled_by(11, extra => spanning.count(found => found.code.steps.size == 5 + extra))
   expect counts == [6, 13, 19, 22, 20, 14, 9, 5, 2, 1, 1]
+}
+
+fn expect_sampling_changes_nothing(
+  graphs: [Graph],
+  min_support: Int,
+  max_edges: Int,
+  max_rows: Int,
+) {
+  alphabet = Alphabet.of(graphs)
+  numbered = graphs.map(graph => alphabet.encode(graph))
+  sampled = all_found(numbered, min_support, max_edges, max_rows)
+  listed = all_found(numbered, min_support, max_edges, 1_000_000_000)
+  expect sampled.map(found => (found.code.steps, found.graphs))
+    == listed.map(found => (found.code.steps, found.graphs))
+}
+
+test "sampling changes no answer for random graphs" (seed: u32) {
+  var rng = random.new(seed)
+  graphs = random_graphs(edit rng)
+  expect_sampling_changes_nothing(graphs, 1 + rng.below(2), 7, 1 + rng.below(3))
+}
+
+test "sampling changes no answer for molecules and workflows" (seed: u32) {
+  var rng = random.new(seed)
+  molecules = List.filled_by(3, _ => collections.molecule(edit rng))
+  workflows = List.filled_by(4, _ => collections.workflow(edit rng, 4))
+  expect_sampling_changes_nothing(molecules + workflows, 2, 7, 1 + rng.below(3))
 }
