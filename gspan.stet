@@ -9,7 +9,7 @@ pub module
 import ./core/alphabet { Alphabet }
 import ./core/labeled
 import ./core/location { locate }
-import ./core/search { Found, Search }
+import ./core/search { Found, Search, is_rising }
 
 pub type Graph = labeled.Graph
 pub type Edge = labeled.Edge
@@ -62,6 +62,18 @@ pub type Miner { graphs: List<Graph>, alphabet: Alphabet, search: Search, batch_
 // Checks the input and starts a search. Patterns are only looked for when a batch is asked for, so
 // stopping early saves the rest of the work.
 pub fn mine(take graphs: List<Graph>, options: Options) -> Miner fails Problem {
+  claim succeeds
+    == (options.min_support >= 1
+      and options.max_edges >= 1
+      and options.batch_size >= 1
+      and every graph in old graphs {
+        every edge in graph.edges {
+          0 <= edge.from < graph.vertices.size and 0 <= edge.to < graph.vertices.size
+        }
+      })
+
+  claim if succeeds { result.options() == options and result.graphs == old graphs }
+
   if options.min_support < 1 { fail :min_support_below_one }
   if options.max_edges < 1 { fail :max_edges_below_one }
   if options.batch_size < 1 { fail :batch_size_below_one }
@@ -80,6 +92,11 @@ pub fn mine(take graphs: List<Graph>, options: Options) -> Miner fails Problem {
 pub Miner is Iterator {
   // Every batch but the last is full, and none is empty.
   fn next(edit self) -> List<Pattern>? {
+    claim @options() == (old self).options() and @graphs == old @graphs
+    claim if result is some(patterns) {
+      1 <= patterns.size <= @batch_size and every pattern in patterns { meets(pattern, @options()) }
+    }
+
     var batch = List<Pattern>()
     while batch.size < @batch_size {
       found = @search.next() else break
@@ -94,4 +111,19 @@ fn Miner.pattern_of(self, take found: Found) -> Pattern {
   shape = @alphabet.decode(found.code)
   example = locate(shape, @graphs, found.graphs[0], found.example)
   Pattern { shape, graphs: found.graphs, example }
+}
+
+spec fn Miner.options(self) -> Options {
+  Options {
+    min_support: @search.min_support,
+    max_edges: @search.max_edges,
+    batch_size: @batch_size,
+  }
+}
+
+// The pattern lists enough different graphs, and is within the size limit.
+spec fn meets(pattern: Pattern, options: Options) -> Bool {
+  pattern.graphs.size >= options.min_support
+    and is_rising(pattern.graphs)
+    and 1 <= pattern.shape.edges.size <= options.max_edges
 }

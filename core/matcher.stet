@@ -47,6 +47,8 @@ fn solve(
   for choice in choices[vertex].iter() {
     var guess = copy choices
     guess[vertex] = BitSet.of([choice])
+
+    // allow(may-not-terminate): each level settles one more of the shape's vertices.
     if solve(shape, graph, guess, [vertex]) is some(embedding) { return embedding }
   }
 
@@ -110,6 +112,8 @@ fn can_all_differ(choices: [BitSet]) -> Bool {
 fn assign(vertex: Vertex, choices: [BitSet], edit held: [Vertex?], edit tried: BitSet) -> Bool {
   for choice in choices[vertex].iter() {
     if not tried.add(choice) { continue }
+
+    // allow(may-not-terminate): each level moves the holder of a choice that wasn't tried before.
     if held.find(choice) is some(holder) and not assign(holder, choices, edit held, edit tried) {
       continue
     }

@@ -7,8 +7,8 @@ import ./smallest { is_smallest }
 
 pub type Search {
   graphs: List<Adjacency>,
-  min_support: Int,
-  max_edges: Int,
+  pub readonly min_support: Int,
+  pub readonly max_edges: Int,
   // How many embeddings in one graph are listed before a sample is kept instead.
   max_rows: Int,
   // The labels that no code has started from yet, with the smallest last.
@@ -16,15 +16,22 @@ pub type Search {
   // The codes that are being extended. Each is the parent of the next.
   branches: List<Branch>,
 }
+  // A code that's below the minimum, or at the size limit, is never extended.
+  claim every branch in @branches {
+    branch.occurrences.size >= @min_support and branch.code.steps.size < @max_edges
+  }
+  claim @max_edges >= 1
 
 // `candidates` are the steps that are still to be tried, with the smallest last.
 type Branch { code: Code, occurrences: List<Occurrence>, candidates: List<Candidate> }
+  claim has_rising_graphs(@occurrences)
 
 // A graph that contains a code. Each has one Occurrence, however often the code repeats in it.
 type Occurrence { graph: Int, embeddings: Embeddings }
 
 // A step, and the positions among its branch's occurrences of those that have room for it.
 type Candidate { step: Step, positions: List<Int> }
+  claim is_rising(@positions)
 
 // `example` is an embedding of the code in the first of its graphs.
 pub data Found { code: Code, graphs: List<Int>, example: List<Vertex> }
@@ -36,6 +43,7 @@ pub fn Search.new(
   max_rows: Int = default_max_rows,
 ) -> Search {
   require min_support >= 1 and max_edges >= 1
+  claim result.min_support == min_support and result.max_edges == max_edges
 
   var labels = Set<Label>()
   for graph in graphs { labels.extend(graph.labels) }
@@ -45,6 +53,13 @@ pub fn Search.new(
 
 // Returns the next frequent code that's the smallest for its shape, or none if there are no more.
 pub fn Search.next(edit self) -> Found? {
+  claim @min_support == old @min_support and @max_edges == old @max_edges
+  claim if result is some(found) {
+    found.graphs.size >= @min_support and is_rising(found.graphs)
+  }
+
+  claim if result is some(found) { 1 <= found.code.steps.size <= @max_edges }
+
   loop {
     edit branch = @branches.last() else {
       @start_from(try @roots.pop())
@@ -83,6 +98,9 @@ fn Search.start_from(edit self, label: Label) {
 }
 
 fn Search.extend(edit self, take code: Code, take occurrences: List<Occurrence>) {
+  proved require occurrences.size >= @min_support and has_rising_graphs(occurrences)
+  proved require code.steps.size < @max_edges
+
   candidates = @candidates_after(code, occurrences)
   @branches.push(Branch { code, occurrences, candidates })
 }
@@ -90,7 +108,11 @@ fn Search.extend(edit self, take code: Code, take occurrences: List<Occurrence>)
 fn Search.candidates_after(self, code: Code, occurrences: [Occurrence]) -> List<Candidate> {
   var positions_by_step = Map<Step, List<Int>>()
   for position, occurrence in occurrences {
+    invariant every _, seen in positions_by_step { rises_below(seen, position) }
+
     occurrence.embeddings.each_step(code, @graphs[occurrence.graph], step => {
+      invariant every _, seen in positions_by_step { rises_below(seen, position + 1) }
+
       edit positions = positions_by_step.get_or_insert(step, [])
       if positions.last() != position { positions.push(position) }
     })
@@ -112,8 +134,16 @@ fn Search.frequent_occurrences(
   parents: [Occurrence],
   positions: [Int],
 ) -> List<Occurrence>? {
+  proved require has_rising_graphs(parents) and is_rising(positions)
+  claim if result is some(found) { found.size >= @min_support and has_rising_graphs(found) }
+
   var occurrences = List<Occurrence>()
   for tried, position in positions {
+    invariant has_rising_graphs(occurrences)
+    invariant if tried < positions.size and 0 <= positions[tried] < parents.size {
+      every occurrence in occurrences { occurrence.graph < parents[positions[tried]].graph }
+    }
+
     // The rest are too few to reach the minimum.
     if occurrences.size + positions.size - tried < @min_support { return none }
 
@@ -123,4 +153,21 @@ fn Search.frequent_occurrences(
   }
 
   if occurrences.size < @min_support { none } else { occurrences }
+}
+
+// Each number is larger than all those before it, so none is there twice.
+pub spec fn is_rising(numbers: [Int]) -> Bool {
+  every later in 0..numbers.size {
+    every earlier in 0..later { numbers[earlier] < numbers[later] }
+  }
+}
+
+spec fn rises_below(numbers: [Int], limit: Int) -> Bool {
+  is_rising(numbers) and every number in numbers { number < limit }
+}
+
+spec fn has_rising_graphs(occurrences: [Occurrence]) -> Bool {
+  every later in 0..occurrences.size {
+    every earlier in 0..later { occurrences[earlier].graph < occurrences[later].graph }
+  }
 }
