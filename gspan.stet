@@ -97,6 +97,12 @@ pub Miner is Iterator {
       1 <= patterns.size <= @batch_size and every pattern in patterns { meets(pattern, @options()) }
     }
 
+    claim if result is some(patterns) {
+      every pattern in patterns {
+        pattern.shape.is_connected_in_order() and has_true_example(pattern, @graphs)
+      }
+    }
+
     var batch = List<Pattern>()
     while batch.size < @batch_size {
       found = @search.next() else break
@@ -108,6 +114,8 @@ pub Miner is Iterator {
 }
 
 fn Miner.pattern_of(self, take found: Found) -> Pattern {
+  claim result.shape.is_connected_in_order() and has_true_example(result, @graphs)
+
   shape = @alphabet.decode(found.code)
   example = locate(shape, @graphs, found.graphs[0], found.example)
   Pattern { shape, graphs: found.graphs, example }
@@ -126,4 +134,8 @@ spec fn meets(pattern: Pattern, options: Options) -> Bool {
   pattern.graphs.size >= options.min_support
     and is_rising(pattern.graphs)
     and 1 <= pattern.shape.edges.size <= options.max_edges
+}
+
+spec fn has_true_example(pattern: Pattern, graphs: [Graph]) -> Bool {
+  pattern.graphs.first() == pattern.example.graph and pattern.example.holds(pattern.shape, graphs)
 }

@@ -41,6 +41,8 @@ pub fn Alphabet.encode(self, graph: Graph) -> Adjacency {
 }
 
 pub fn Alphabet.decode(self, code: Code) -> Graph {
+  claim result.is_connected_in_order()
+
   Graph {
     vertices: code.shape.labels.map(label => @texts[label]),
     edges: code.steps.map(step => @edge_of(step)),

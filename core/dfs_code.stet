@@ -14,6 +14,12 @@ pub fn Step.rank(self) -> (Int, Int, Int, Int, Int) {
   (@to, -@from, @link.label, Int(@link.heading), @to_label)
 }
 
+// Different steps never tie, or a shape could have two smallest codes.
+pub proof fn steps_never_tie(a: Step, b: Step) {
+  require a.from >= 0 and b.from >= 0
+  claim a == b or a.rank() < b.rank() or b.rank() < a.rank()
+}
+
 pub type Code {
   pub readonly steps: List<Step>,
   pub readonly shape: Adjacency,
@@ -21,6 +27,9 @@ pub type Code {
   // code only grows from these.
   pub readonly rightmost_path: List<Vertex>,
 }
+  claim every vertex in 1..@shape.labels.size {
+    any step in @steps { step.to == vertex and 0 <= step.from < vertex }
+  }
 
 pub fn Code.of_vertex(label: Label) -> Code {
   Code { steps: [], shape: Adjacency.new([label]), rightmost_path: [0] }

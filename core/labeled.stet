@@ -10,3 +10,12 @@ pub data Graph { vertices: List<Text>, edges: List<Edge> }
 pub fn Graph.has_ends_of(self, edge: Edge) -> Bool {
   0 <= edge.from < @vertices.size and 0 <= edge.to < @vertices.size
 }
+
+// Each vertex after the first is joined to an earlier one, so the graph is connected.
+pub spec fn Graph.is_connected_in_order(self) -> Bool {
+  every vertex in 1..@vertices.size {
+    any edge in @edges {
+      max(edge.from, edge.to) == vertex and 0 <= min(edge.from, edge.to) < vertex
+    }
+  }
+}

@@ -13,11 +13,15 @@ pub data Location {
 // Finds a shape's edges, given where its vertices are. This reads the caller's own graph and none
 // of the search's state, so it also stops a wrong example from ever being reported.
 pub fn locate(shape: Graph, graphs: [Graph], position: Int, take vertices: List<Int>) -> Location {
+  claim result.graph == position and result.holds(shape, graphs)
+
   graph = graphs[position]
   if not has_vertices_at(graph, shape, vertices) { panic("an example has its shape's vertices") }
 
   var edges = List<Int>()
-  for wanted in shape.edges {
+  for at, wanted in shape.edges {
+    invariant edges.size == at and edges_match(shape, graph, vertices, edges)
+
     edges.push(
       find_unused(graph.edges, edges, moved(wanted, vertices))
         else panic("an example has its shape's edges")
@@ -52,4 +56,45 @@ fn is_alike(a: Edge, b: Edge) -> Bool {
   has_same_ends =
     (a.from, a.to) == (b.from, b.to) or (not a.is_directed and (a.from, a.to) == (b.to, b.from))
   has_same_ends and a.is_directed == b.is_directed and a.label == b.label
+}
+
+// Whoever looks at this location finds the shape, with no vertex or edge standing for two.
+pub spec fn Location.holds(self, shape: Graph, graphs: [Graph]) -> Bool {
+  0 <= @graph < graphs.size
+    and @vertices.size == shape.vertices.size
+    and @edges.size == shape.edges.size
+    and vertices_match(shape, graphs[@graph], @vertices)
+    and edges_match(shape, graphs[@graph], @vertices, @edges)
+}
+
+spec fn vertices_match(shape: Graph, graph: Graph, vertices: [Int]) -> Bool {
+  all_differ(vertices) and every at, vertex in vertices {
+    at < shape.vertices.size
+      and 0 <= vertex < graph.vertices.size
+      and graph.vertices[vertex] == shape.vertices[at]
+  }
+}
+
+spec fn edges_match(shape: Graph, graph: Graph, vertices: [Int], edges: [Int]) -> Bool {
+  all_differ(edges) and every at, edge in edges {
+    at < shape.edges.size
+      and 0 <= edge < graph.edges.size
+      and stands_for(graph.edges[edge], shape.edges[at], vertices)
+  }
+}
+
+spec fn stands_for(edge: Edge, wanted: Edge, vertices: [Int]) -> Bool {
+  from = vertices.get(wanted.from) else return false
+  to = vertices.get(wanted.to) else return false
+  is_same_way = edge.from == from and edge.to == to
+  is_other_way = edge.from == to and edge.to == from
+  edge.label == wanted.label
+    and edge.is_directed == wanted.is_directed
+    and (is_same_way or (is_other_way and not edge.is_directed))
+}
+
+spec fn all_differ(numbers: [Int]) -> Bool {
+  every later in 0..numbers.size {
+    every earlier in 0..later { numbers[earlier] != numbers[later] }
+  }
 }
