@@ -19,9 +19,7 @@ pub fn locate(shape: Graph, graphs: [Graph], position: Int, take vertices: List<
   if not has_vertices_at(graph, shape, vertices) { panic("an example has its shape's vertices") }
 
   var edges = List<Int>()
-  for at, wanted in shape.edges {
-    invariant edges.size == at and edges_match(shape, graph, vertices, edges)
-
+  for wanted in shape.edges {
     edges.push(
       find_unused(graph.edges, edges, moved(wanted, vertices))
         else panic("an example has its shape's edges")

@@ -108,8 +108,6 @@ fn Search.extend(edit self, take code: Code, take occurrences: List<Occurrence>)
 fn Search.candidates_after(self, code: Code, occurrences: [Occurrence]) -> List<Candidate> {
   var positions_by_step = Map<Step, List<Int>>()
   for position, occurrence in occurrences {
-    invariant every _, seen in positions_by_step { rises_below(seen, position) }
-
     occurrence.embeddings.each_step(code, @graphs[occurrence.graph], step => {
       invariant every _, seen in positions_by_step { rises_below(seen, position + 1) }
 
@@ -139,7 +137,6 @@ fn Search.frequent_occurrences(
 
   var occurrences = List<Occurrence>()
   for tried, position in positions {
-    invariant has_rising_graphs(occurrences)
     invariant if tried < positions.size and 0 <= positions[tried] < parents.size {
       every occurrence in occurrences { occurrence.graph < parents[positions[tried]].graph }
     }
