@@ -66,6 +66,7 @@ test "sampling changes no answer for random graphs" (seed: u32) {
 }
 
 test "sampling changes no answer for molecules and workflows" (seed: u32) {
+  set_time_limit(120s)
   var rng = random.new(seed)
   molecules = List.filled_by(3, _ => collections.molecule(edit rng))
   workflows = List.filled_by(4, _ => collections.workflow(edit rng, 4))
