@@ -21,3 +21,7 @@
 - Labels are compared byte for byte. The empty label is one like any other, and not a wildcard.
 - A graph that's in the collection twice counts twice.
 - An empty collection, or a minimum above the number of graphs, gives no batches and isn't an error.
+- Patterns come depth first, with each before those that grew from it, and not in order of support
+  or size. The same input always gives the same order.
+- A shape's vertices and edges are always numbered the same way, whatever the collection, so `==`
+  compares shapes from different searches.
