@@ -1,0 +1,30 @@
+// Compares the patterns of 500 graphs, and the graphs that each lists, with the plain miner's.
+import gspan { Graph, Options }
+import random { Rng }
+import ../bench/collections
+import ../tests/plain_miner { mistake_in }
+
+fn compare(name: Str, max_edges: Int, sample: fn(edit Rng) -> Graph) {
+  var rng = random.new(1)
+  graphs = List.filled_by(500, _ => sample(edit rng))
+  options = Options { min_support: 50, max_edges }
+  patterns = gspan.mine(graphs, options).list().flat_map(batch => batch)
+  Console.print("{name}: {patterns.size} patterns")
+  if not patterns.any(pattern => pattern.shape.edges.size == max_edges) {
+    panic("no pattern reached the size limit")
+  }
+
+  if mistake_in(patterns, graphs, options) is some(mistake) {
+    Console.print(mistake)
+    panic("the plain miner disagrees")
+  }
+}
+
+// The plain miner tries identical lanes in every order, so it takes either many lanes or large
+// patterns, and not both. Either is enough to make the package keep samples.
+fn main() {
+  compare("molecules", 6, collections.molecule)
+  compare("workflows", 6, (edit rng) => collections.workflow(edit rng, 6))
+  compare("wide workflows", 3, (edit rng) => collections.workflow(edit rng, 30))
+  compare("dense graphs", 4, collections.dense)
+}

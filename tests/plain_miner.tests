@@ -1,0 +1,28 @@
+import random
+import ./samples { random_graphs }
+import ./sketch { sketch }
+
+fn mined(graphs: List<Graph>, options: Options) -> List<Pattern> {
+  gspan.mine(graphs, options).list().flat_map(batch => batch)
+}
+
+// The brute-force model judges the package on the same kind of input, so this ties the two models.
+test "the plain miner agrees with the package on small collections" (seed: u32) {
+  var rng = random.new(seed)
+  options = Options { min_support: 1 + rng.below(3), max_edges: 1 + rng.below(7) }
+  graphs = random_graphs(edit rng)
+  expect mistake_in(mined(graphs, options), graphs, options) is none
+}
+
+test "the plain miner notices a missed pattern, a repeat and a wrong list of graphs" {
+  graphs: List<Graph> = [sketch("AB", "0-1"), sketch("BA", "0-1")]
+  options = Options { min_support: 1, max_edges: 1 }
+  right = mined(graphs, options)[0]
+  (patterns, words): (List<Pattern>, Text) = each(
+    ([], "was missed"),
+    ([right, Pattern { ..right, shape: sketch("BA", "0-1") }], "is repeated"),
+    ([Pattern { ..right, graphs: [0] }], "lists [0], not [0, 1]"),
+  )
+
+  expect mistake_in(patterns, graphs, options) is some(mistake) and mistake.contains(words)
+}
