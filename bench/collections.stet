@@ -70,6 +70,19 @@ pub fn dense(edit rng: Rng) -> Graph {
   graph
 }
 
+// The same graph, with its vertices and edges in another order.
+pub fn renumbered(graph: Graph, edit rng: Rng) -> Graph {
+  var numbers = List.filled_by(graph.vertices.size, vertex => vertex)
+  rng.shuffle(edit numbers)
+  var vertices = copy graph.vertices
+  for vertex, label in graph.vertices { vertices[numbers[vertex]] = label }
+
+  var edges =
+    graph.edges.map(edge => Edge { ..edge, from: numbers[edge.from], to: numbers[edge.to] })
+  rng.shuffle(edit edges)
+  Graph { vertices, edges }
+}
+
 fn add_vertex(edit graph: Graph, label: Str) -> Int {
   graph.vertices.push(label)
   graph.vertices.size - 1

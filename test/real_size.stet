@@ -1,20 +1,8 @@
 // Mines collections that are far too large for the model. Renumbering the vertices of each graph
 // changes no shape, so it mustn't change the patterns or the graphs that they list.
-import gspan { Edge, Graph, Options }
+import gspan { Graph, Options }
 import random { Rng }
-import ../bench/collections
-
-fn renumbered(graph: Graph, edit rng: Rng) -> Graph {
-  var numbers = List.filled_by(graph.vertices.size, vertex => vertex)
-  rng.shuffle(edit numbers)
-  var vertices = copy graph.vertices
-  for vertex, label in graph.vertices { vertices[numbers[vertex]] = label }
-
-  var edges =
-    graph.edges.map(edge => Edge { ..edge, from: numbers[edge.from], to: numbers[edge.to] })
-  rng.shuffle(edit edges)
-  Graph { vertices, edges }
-}
+import ../bench/collections { renumbered }
 
 fn findings(graphs: List<Graph>, max_edges: Int) -> List<(Graph, List<Int>)> {
   batches = gspan.mine(graphs, Options { min_support: 50, max_edges }).list()
