@@ -58,6 +58,7 @@ Problem is Shown {
 
 // A search in progress. Loop over it for its batches, or call `next` for one at a time.
 pub type Miner { graphs: List<Graph>, alphabet: Alphabet, search: Search, batch_size: Int }
+  claim @batch_size >= 1
 
 // Checks the input and starts a search. Patterns are only looked for when a batch is asked for, so
 // stopping early saves the rest of the work.
@@ -73,6 +74,7 @@ pub fn mine(take graphs: List<Graph>, options: Options) -> Miner fails Problem {
       })
 
   claim if succeeds { result.options() == options and result.graphs == old graphs }
+  claim never uses Search.next
 
   if options.min_support < 1 { fail :min_support_below_one }
   if options.max_edges < 1 { fail :max_edges_below_one }
@@ -102,6 +104,13 @@ pub Miner is Iterator {
         pattern.shape.is_connected_in_order() and has_true_example(pattern, @graphs)
       }
     }
+
+    // Only the end of the search cuts a batch short, and nothing comes after that.
+    claim result?.size == @batch_size or @search.is_over()
+    claim if (old @search).is_over() { result is none }
+
+    // It doesn't look for patterns beyond this batch.
+    claim Search.next.calls.size <= @batch_size
 
     var batch = List<Pattern>()
     while batch.size < @batch_size {

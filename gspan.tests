@@ -47,6 +47,33 @@ test "the batch size changes only how the patterns are grouped" {
   expect batches[..batches.size - 1].all(batch => batch.size == batch_size)
 }
 
+// A hub whose spokes all differ, so that each set of them is a pattern.
+fn star(spokes: Int) -> Graph {
+  Graph {
+    vertices: List.filled_by(spokes + 1, vertex => "{vertex}"),
+    edges: List.filled_by(spokes, spoke => Edge { from: 0, to: spoke + 1 }),
+  }
+}
+
+test "every batch but the last is full, however large" {
+  batch_size = each(11, 256, 1022, 1023, 1024)
+  batches = mine([star(10)], Options { min_support: 1, max_edges: 10, batch_size }).list()
+  expect batches.map(batch => batch.size)
+    == List.filled(1023, 0).chunks(batch_size).map(chunk => chunk.size)
+  expect batches.flat_map(batch => batch) == patterns_in([star(10)], 1, 10)
+}
+
+test "a batch has 100 patterns unless another size is given" {
+  batches = mine([star(8)], Options { min_support: 1, max_edges: 8 })
+  expect batches.map(batch => batch.size) == [100, 100, 55]
+}
+
+// There are 2^60 patterns, so this runs out of time if anything searches ahead.
+test "the first batches of a search that could never finish come at once" {
+  var miner = mine([star(60)], Options { min_support: 1, max_edges: 60, batch_size: 3 })
+  for _ in 0..2 { expect miner.next()?.size == 3 }
+}
+
 test "a search that has ended stays ended" {
   var miner = mine([sketch("AB", "0-1")], Options { min_support: 1, max_edges: 1 })
   expect miner.next()?.size == 1

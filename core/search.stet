@@ -59,6 +59,7 @@ pub fn Search.next(edit self) -> Found? {
   }
 
   claim if result is some(found) { 1 <= found.code.steps.size <= @max_edges }
+  claim if result is none { @is_over() } else { not (old self).is_over() }
 
   loop {
     edit branch = @branches.last() else {
@@ -85,6 +86,8 @@ pub fn Search.next(edit self) -> Found? {
     return found
   }
 }
+
+pub spec fn Search.is_over(self) -> Bool { @roots.size == 0 and @branches.size == 0 }
 
 fn Search.start_from(edit self, label: Label) {
   root = Code.of_vertex(label)
