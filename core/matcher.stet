@@ -3,25 +3,65 @@
 // Each vertex of the shape has a set of choices among the graph's vertices. The sets are narrowed
 // after every guess, so that a hopeless guess is usually dropped at once, and not after trying all
 // the arrangements of a graph's identical parts.
+part proofs/matcher
+
 import bitset { BitSet }
-import ./adjacency { Adjacency, Label, Link, Vertex }
+import ./adjacency { Adjacency, Arc, Label, Link, Vertex }
+import ./outline { Outline, Row }
 
 // Returns the graph's vertex for each of the shape's, or none if the graph doesn't contain it.
 pub fn find_embedding(shape: Adjacency, graph: Adjacency) -> List<Vertex>? {
+  claim if result is some(vertices) {
+    Row { vertices }.embeds(shape.outline(), graph.outline())
+  } else {
+    not graph.outline().contains(shape.outline())
+  }
+
   vertices = List.filled_by(shape.labels.size, vertex => vertex)
   solve(shape, graph, vertices.map(vertex => choices_for(vertex, shape, graph)), vertices)
 }
 
 // The graph's vertices that have the right label, and enough neighbors of each kind.
 fn choices_for(vertex: Vertex, shape: Adjacency, graph: Adjacency) -> BitSet {
+  claim every choice: Int {
+    if result.has(choice) {
+      0 <= choice < graph.labels.size and graph.labels.get(choice) == shape.labels.get(vertex)
+    }
+  }
+
+  claim every row: Row {
+    if row.embeds(shape.outline(), graph.outline()) and 0 <= vertex < shape.labels.size {
+      result.has(row.vertices[vertex])
+    }
+  }
+
   var choices = BitSet.new()
   for choice, label in graph.labels {
+    invariant every row: Row {
+      if row.embeds(shape.outline(), graph.outline())
+          and 0 <= vertex < shape.labels.size
+          and 0 <= row.vertices[vertex] < choice {
+        choices.has(row.vertices[vertex])
+      }
+    }
+
     if label != shape.labels[vertex] { continue }
     has_enough = shape.arcs[vertex].all(arc => {
       far_label = shape.labels[arc.to]
       needed = neighbor_count(shape, vertex, arc.link, far_label)
       neighbor_count(graph, choice, arc.link, far_label) >= needed
     })
+
+    prove every row: Row {
+      every arc in shape.arcs[vertex] {
+        if row.embeds(shape.outline(), graph.outline()) and row.vertices[vertex] == choice {
+          neighbors(shape, vertex, arc.link, shape.labels[arc.to]).size
+            <= neighbors(graph, choice, arc.link, shape.labels[arc.to]).size
+        }
+      }
+    } by {
+      keeps_neighbors(row, shape, graph, vertex, arc.link, shape.labels[arc.to])
+    }
 
     if has_enough { choices.add(choice) }
   }
@@ -30,6 +70,8 @@ fn choices_for(vertex: Vertex, shape: Adjacency, graph: Adjacency) -> BitSet {
 }
 
 fn neighbor_count(graph: Adjacency, vertex: Vertex, link: Link, label: Label) -> Int {
+  claim result == neighbors(graph, vertex, link, label).size
+
   graph.arcs[vertex].count(arc => arc.link == link and graph.labels[arc.to] == label)
 }
 
@@ -40,11 +82,30 @@ fn solve(
   take choices: List<BitSet>,
   take changed: List<Vertex>,
 ) -> List<Vertex>? {
+  proved require have_labels(choices, shape, graph)
+  proved require every vertex in 0..choices.size {
+    changed.has(vertex) or is_narrowed(vertex, choices, shape, graph.outline())
+  }
+
+  claim if result is some(vertices) {
+    Row { vertices }.embeds(shape.outline(), graph.outline())
+  } else {
+    every row: Row {
+      not (row.embeds(shape.outline(), graph.outline()) and allows(old choices, row))
+    }
+  }
+
   if not narrow(shape, graph, edit choices, changed) { return none }
   if not can_all_differ(choices) { return none }
 
-  vertex = most_constrained(choices) else return choices.flat_map(only => only.list())
+  vertex = most_constrained(choices) else return settled_choices(choices)
   for choice in choices[vertex].iter() {
+    invariant every row: Row {
+      if row.embeds(shape.outline(), graph.outline()) and allows(choices, row) {
+        _rest.has(row.vertices[vertex])
+      }
+    }
+
     var guess = copy choices
     guess[vertex] = BitSet.of([choice])
 
@@ -57,8 +118,22 @@ fn solve(
 
 // The undecided vertex that has the fewest choices.
 fn most_constrained(choices: [BitSet]) -> Vertex? {
-  counts = choices.map(set => set.count())
-  counts.find(try counts.filter(count => count > 1).min())
+  claim if result is none {
+    every set in choices { not has_several(set) }
+  }
+
+  if not choices.any(has_several) { return none }
+  choices.find_min_by(set => if has_several(set) { set.count() } else { Int.max_value() })
+}
+
+fn has_several(set: BitSet) -> Bool {
+  set.first_from(0) is some(first) and set.first_from(first + 1) is not none
+}
+
+fn settled_choices(choices: [BitSet]) -> List<Vertex> {
+  claim result.size == choices.size and every at, set in choices { set.first_from(0) == result[at] }
+
+  choices.map(set => set.first_from(0) else panic("narrowing leaves each vertex a choice"))
 }
 
 // Removes the choices that no neighbor's choice is joined to, and those that another vertex has
@@ -69,23 +144,53 @@ fn narrow(
   edit choices: List<BitSet>,
   take changed: List<Vertex>,
 ) -> Bool {
+  proved require choices.size == shape.labels.size
+  proved require every vertex in 0..choices.size {
+    changed.has(vertex) or is_narrowed(vertex, choices, shape, graph.outline())
+  }
+
+  claim choices.size == old choices.size
+    and every at, set in choices { is_within(set, (old choices)[at]) }
+  claim loses_nothing(old choices, choices, shape.outline(), graph.outline())
+  claim if result {
+    every vertex in 0..choices.size { is_narrowed(vertex, choices, shape, graph.outline()) }
+  } else {
+    every row: Row { not allows(choices, row) }
+  }
+
   var joined = BitSet.new()
   while changed.pop() is some(vertex) {
+    invariant choices.size == old choices.size
+      and every at, set in choices { is_within(set, (old choices)[at]) }
+    invariant loses_nothing(old choices, choices, shape.outline(), graph.outline())
+    invariant every each in 0..choices.size {
+      changed.has(each) or is_narrowed(each, choices, shape, graph.outline())
+    }
+
+    spec before = choices
+    spec waiting = changed
     first = choices[vertex].first_from(0) else return false
-    if choices[vertex].count() == 1 {
+    if not has_several(choices[vertex]) {
       for other in 0..choices.size {
+        invariant has_shrunk(before, choices, changed)
+          and every each in waiting { changed.has(each) }
+        invariant loses_nothing(before, choices, shape.outline(), graph.outline())
+        invariant every each in 0..other { each == vertex or not choices[each].has(first) }
+
         if other != vertex and choices[other].remove(first) { changed.push_unique(other) }
       }
     }
 
-    for wanted in shape.arcs[vertex] {
-      joined.clear()
-      for choice in choices[vertex].iter() {
-        for arc in graph.arcs[choice] {
-          if arc.link == wanted.link and arc.count >= wanted.count { joined.add(arc.to) }
-        }
+    spec reserved = choices
+    for done, wanted in shape.arcs[vertex] {
+      invariant has_shrunk(before, choices, changed) and every each in waiting { changed.has(each) }
+      invariant every at, set in choices { is_within(set, reserved[at]) }
+      invariant loses_nothing(before, choices, shape.outline(), graph.outline())
+      invariant every arc in shape.arcs[vertex][..done] {
+        are_joined(before[vertex], choices[arc.to], arc, graph.outline())
       }
 
+      find_joined(graph, choices[vertex], wanted, edit joined)
       if not joined.has_all(choices[wanted.to]) {
         choices[wanted.to].retain_all(joined)
         changed.push_unique(wanted.to)
@@ -96,13 +201,64 @@ fn narrow(
   true
 }
 
+// Sets `joined` to the vertices that an arc like `wanted` leads to, from any of `near`.
+fn find_joined(graph: Adjacency, near: BitSet, wanted: Arc, edit joined: BitSet) {
+  proved require wanted.count > 0
+  claim are_joined(near, joined, wanted, graph.outline())
+  claim every from: Int {
+    every to: Int {
+      if near.has(from) and graph.outline().edge_count(from, to, wanted.link) >= wanted.count {
+        joined.has(to)
+      }
+    }
+  }
+
+  joined.clear()
+  for choice in near.iter() {
+    invariant are_joined(near, joined, wanted, graph.outline())
+    invariant every from: Int {
+      every to: Int {
+        if near.has(from)
+            and not _rest.has(from)
+            and graph.outline().edge_count(from, to, wanted.link) >= wanted.count {
+          joined.has(to)
+        }
+      }
+    }
+
+    spec before = joined
+    for done, arc in graph.arcs[choice] {
+      invariant is_within(before, joined) and every each in graph.arcs[choice][..done] {
+        if each.link == wanted.link and each.count >= wanted.count { joined.has(each.to) }
+      }
+
+      if arc.link == wanted.link and arc.count >= wanted.count { joined.add(arc.to) }
+    }
+  }
+}
+
 // Whether each vertex can have a choice to itself, by Kuhn's bipartite matching. Without this,
 // finding that ten lanes don't fit into nine would take 9! guesses.
 fn can_all_differ(choices: [BitSet]) -> Bool {
+  claim result or every row: Row {
+    not (allows(choices, row) and row.vertices.all_distinct(vertex => vertex))
+  }
+
   var held = List<Vertex?>.filled(choices.size, none), tried = BitSet.new()
   for vertex in 0..choices.size {
+    invariant held.size == choices.size and every later in vertex..held.size { held[later] is none }
+
     tried.clear()
-    if not assign(vertex, choices, edit held, edit tried) { return false }
+    spec before = tried
+    if not assign(vertex, choices, edit held, edit tried) {
+      prove every row: Row {
+        not (allows(choices, row) and row.vertices.all_distinct(each => each))
+      } by {
+        too_few_choices(vertex, choices, held, before, tried, row)
+      }
+
+      return false
+    }
   }
 
   true
@@ -110,7 +266,26 @@ fn can_all_differ(choices: [BitSet]) -> Bool {
 
 // Gives a vertex a choice that's free, or whose holder can move to another.
 fn assign(vertex: Vertex, choices: [BitSet], edit held: [Vertex?], edit tried: BitSet) -> Bool {
+  proved require held.size == choices.size
+  claim every other, choice in old held {
+    other == vertex or choice is not none or held[other] is none
+  }
+
+  claim if not result {
+    held == old held
+      and is_within(old tried, tried)
+      and is_within(choices[vertex], tried)
+      and are_dead_ends(old tried, tried, choices, held)
+  }
+
   for choice in choices[vertex].iter() {
+    invariant held == old held and is_within(old tried, tried)
+    invariant every each: Int {
+      if choices[vertex].has(each) { _rest.has(each) or tried.has(each) }
+    }
+
+    invariant are_dead_ends(old tried, tried, choices, held)
+
     if not tried.add(choice) { continue }
 
     // allow(may-not-terminate): each level moves the holder of a choice that wasn't tried before.

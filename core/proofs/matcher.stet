@@ -1,0 +1,142 @@
+// The terms and lemmas that the matcher's proof uses.
+part of matcher
+
+// Each of the row's vertices is still a choice.
+spec fn allows(choices: [BitSet], row: Row) -> Bool {
+  row.vertices.size == choices.size and every at, vertex in row.vertices {
+    0 <= vertex <= Int.max_value() and choices[at].has(vertex)
+  }
+}
+
+// Each choice is a vertex of the graph, and has the right label.
+spec fn have_labels(choices: [BitSet], shape: Adjacency, graph: Adjacency) -> Bool {
+  choices.size == shape.labels.size and every vertex, set in choices {
+    every choice: Int {
+      if set.has(choice) { graph.labels.get(choice) == shape.labels[vertex] }
+    }
+  }
+}
+
+spec fn loses_nothing(before: [BitSet], after: [BitSet], shape: Outline, graph: Outline) -> Bool {
+  every row: Row {
+    if row.embeds(shape, graph) and allows(before, row) { allows(after, row) }
+  }
+}
+
+// No vertex has gained a choice, and each that has lost one is in `changed`.
+spec fn has_shrunk(before: [BitSet], after: [BitSet], changed: [Vertex]) -> Bool {
+  after.size == before.size and every vertex, set in after {
+    is_within(set, before[vertex]) and (changed.has(vertex) or is_within(before[vertex], set))
+  }
+}
+
+// The vertex has a choice, and if that's its only one, no other vertex has it.
+spec fn has_own_choice(vertex: Vertex, choices: [BitSet]) -> Bool {
+  require 0 <= vertex < choices.size
+
+  first = choices[vertex].first_from(0) else return false
+  has_several(choices[vertex])
+    or every other, set in choices { other == vertex or not set.has(first) }
+}
+
+// Each of `far` is joined to one of `near` by enough edges.
+spec fn are_joined(near: BitSet, far: BitSet, wanted: Arc, graph: Outline) -> Bool {
+  every to: Int {
+    if far.has(to) {
+      any from: Int {
+        near.has(from) and graph.edge_count(from, to, wanted.link) >= wanted.count
+      }
+    }
+  }
+}
+
+// `narrow` can learn nothing more from this vertex.
+spec fn is_narrowed(vertex: Vertex, choices: [BitSet], shape: Adjacency, graph: Outline) -> Bool {
+  0 <= vertex < choices.size
+    and choices.size == shape.labels.size
+    and has_own_choice(vertex, choices)
+    and every arc in shape.arcs[vertex] { are_joined(choices[vertex], choices[arc.to], arc, graph) }
+}
+
+// An embedding takes different neighbors to different neighbors.
+proof fn keeps_neighbors(
+  row: Row,
+  shape: Adjacency,
+  graph: Adjacency,
+  vertex: Vertex,
+  link: Link,
+  label: Label,
+) {
+  require row.embeds(shape.outline(), graph.outline()), 0 <= vertex < shape.labels.size
+  claim neighbors(shape, vertex, link, label).size
+    <= neighbors(graph, row.vertices[vertex], link, label).size
+
+  unfold row.embeds(shape.outline(), graph.outline())
+  near = neighbors(shape, vertex, link, label)
+  far = neighbors(graph, row.vertices[vertex], link, label)
+  prove every to in near { 0 <= to < row.vertices.size and far.has(row.vertices[to]) }
+  pigeonhole(near, to => row.vertices.get(to) else -1, far)
+}
+
+spec fn neighbors(graph: Adjacency, vertex: Vertex, link: Link, label: Label) -> List<Vertex> {
+  opaque
+
+  claim result.all_distinct(to => to)
+  claim every to in result {
+    graph.labels.get(to) == label and graph.outline().edge_count(vertex, to, link) > 0
+  }
+
+  claim every to, each in graph.labels {
+    if each == label and graph.outline().edge_count(vertex, to, link) > 0 { result.has(to) }
+  }
+
+  arcs = graph.arcs.get(vertex) else return []
+  arcs.filter(arc => arc.link == link and graph.labels[arc.to] == label).map(arc => arc.to)
+}
+
+// Each choice that has been tried since `before` is held by a vertex that has tried all its own.
+spec fn are_dead_ends(before: BitSet, tried: BitSet, choices: [BitSet], held: [Vertex?]) -> Bool {
+  every choice: Int {
+    if tried.has(choice) and not before.has(choice) {
+      any holder, set in choices {
+        holder < held.size and held[holder] == choice and is_within(set, tried)
+      }
+    }
+  }
+}
+
+spec fn is_within(part: BitSet, whole: BitSet) -> Bool {
+  every number: Int {
+    if part.has(number) { whole.has(number) }
+  }
+}
+
+// Hall's argument. If a row gave each vertex its own choice, then the holders of the tried choices
+// would use up all of those, and leave none for the vertex that's stuck.
+proof fn too_few_choices(
+  stuck: Vertex,
+  choices: [BitSet],
+  held: [Vertex?],
+  before: BitSet,
+  tried: BitSet,
+  row: Row,
+) {
+  require 0 <= stuck < choices.size, held.size == choices.size, held[stuck] is none
+  require every choice: Int { not before.has(choice) }
+  require is_within(choices[stuck], tried), are_dead_ends(before, tried, choices, held)
+  claim not (allows(choices, row) and row.vertices.all_distinct(vertex => vertex))
+
+  if allows(choices, row) and row.vertices.all_distinct(vertex => vertex) {
+    crowd = range_list(0, choices.size).filter(vertex => is_within(choices[vertex], tried))
+    prove crowd.has(stuck)
+    prove crowd.all_distinct(vertex => row.vertices.get(vertex) else -1)
+    seats = crowd.map(vertex => held[vertex] else -1)
+    prove every vertex in crowd { seats.has(row.vertices[vertex]) } by {
+      prove tried.has(row.vertices[vertex])
+      prove any holder in crowd { held[holder] == row.vertices[vertex] }
+    }
+
+    pigeonhole(crowd, vertex => row.vertices.get(vertex) else -1, seats)
+    prove seats.has(-1)
+  }
+}
