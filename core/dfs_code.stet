@@ -1,6 +1,7 @@
 // gSpan's DFS codes. A code describes a connected shape by the edges that a depth-first walk of it
 // takes, with the vertices numbered in the order that the walk reaches them.
 import ./adjacency { Adjacency, Label, Link, Vertex }
+import ./walk { Walk, one_more_step }
 
 // A forward step reaches a new vertex. Any other leads from the newest vertex to an ancestor of it,
 // or to itself.
@@ -30,8 +31,13 @@ pub type Code {
   claim every vertex in 1..@shape.labels.size {
     any step in @steps { step.to == vertex and 0 <= step.from < vertex }
   }
+  claim @shape.outline() == @walk().shape() and @rightmost_path == @walk().rightmost_path()
+
+pub spec fn Code.walk(self) -> Walk { Walk { root: @shape.labels.first() else 0, steps: @steps } }
 
 pub fn Code.of_vertex(label: Label) -> Code {
+  claim result.walk() == Walk { root: label, steps: [] }
+
   Code { steps: [], shape: Adjacency.new([label]), rightmost_path: [0] }
 }
 
@@ -40,7 +46,9 @@ pub fn Code.vertex_count(self) -> Size { @shape.labels.size }
 pub fn Code.then(take self, step: Step) -> Code {
   require 0 <= step.from < @vertex_count() and 0 <= step.to
   require if step.is_forward() { step.to == @vertex_count() }
+  claim result.walk() == (old self).walk().then(step)
 
+  proof one_more_step(@walk(), step)
   if step.is_forward() {
     @shape.add_vertex(step.to_label)
     @rightmost_path.retain(vertex => vertex <= step.from)

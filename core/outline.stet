@@ -69,3 +69,8 @@ pub proof fn adding_an_edge(graph: Outline, edge: Join) {
     }
   }
 }
+
+pub proof fn counts_from_either_end(graph: Outline, from: Vertex, to: Vertex, link: Link) {
+  claim from == to
+    or graph.edge_count(from, to, link) == graph.edge_count(to, from, link.reversed())
+}

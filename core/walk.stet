@@ -1,0 +1,132 @@
+// What the proofs mean by a DFS code. A Walk can be one that the search never builds.
+import ./adjacency { Label, Vertex }
+import ./dfs_code { Step }
+import ./outline { Join, Outline, Row }
+
+pub spec data Walk { root: Label, steps: List<Step> }
+
+pub spec fn Walk.then(self, step: Step) -> Walk { Walk { ..self, steps: @steps + [step] } }
+
+pub spec fn Walk.prefix(self, size: Int) -> Walk {
+  require 0 <= size <= @steps.size
+
+  Walk { ..self, steps: @steps[..size] }
+}
+
+pub spec fn Walk.shape(self) -> Outline {
+  decreases @steps.size
+  claim result.labels.first() == @root and result.edges.size == @steps.size
+
+  step = @steps.last() else return Outline { labels: [@root], edges: [] }
+  grown(@prefix(@steps.size - 1).shape(), step)
+}
+
+pub spec fn grown(shape: Outline, step: Step) -> Outline {
+  Outline {
+    labels: if step.is_forward() { shape.labels + [step.to_label] } else { shape.labels },
+    edges: shape.edges + [Join { from: step.from, to: step.to, link: step.link }],
+  }
+}
+
+pub spec fn Walk.vertex_count(self) -> Int { @shape().labels.size }
+
+pub spec fn Walk.rightmost_path(self) -> List<Vertex> {
+  decreases @steps.size
+
+  step = @steps.last() else return [0]
+  before = @prefix(@steps.size - 1).rightmost_path()
+  if step.is_forward() { before.filter(vertex => vertex <= step.from) + [step.to] } else { before }
+}
+
+// gSpan's rule for the steps that may come next.
+pub spec fn Walk.allows(self, step: Step) -> Bool {
+  0 <= step.from < @vertex_count()
+    and @rightmost_path().has(step.from)
+    and if step.is_forward() {
+      step.to == @vertex_count()
+    } else {
+      step.from == @vertex_count() - 1
+        and @rightmost_path().has(step.to)
+        and @shape().labels.get(step.to) == step.to_label
+    }
+}
+
+pub spec fn Walk.is_valid(self) -> Bool {
+  decreases @steps.size
+  claim if result { @shape().is_closed() }
+  claim if result {
+    every vertex in @rightmost_path() { 0 <= vertex < @vertex_count() }
+  }
+
+  step = @steps.last() else return true
+  before = @prefix(@steps.size - 1)
+  before.is_valid() and before.allows(step)
+}
+
+// Given an embedding of the shape, the step can go to the graph's vertex `end`.
+pub spec fn has_room(row: Row, shape: Outline, graph: Outline, step: Step, end: Vertex) -> Bool {
+  start = row.vertices.get(step.from) else return false
+  graph.edge_count(start, end, step.link) > shape.edge_count(step.from, step.to, step.link)
+    and graph.labels.get(end) == step.to_label
+    and if step.is_forward() { not row.vertices.has(end) } else { row.vertices.get(step.to) == end }
+}
+
+pub spec fn row_after(row: Row, step: Step, end: Vertex) -> Row {
+  if step.is_forward() { Row { vertices: row.vertices + [end] } } else { row }
+}
+
+pub spec fn row_before(row: Row, step: Step) -> Row {
+  if step.is_forward() and row.vertices.size > 0 {
+    Row { vertices: row.vertices[..row.vertices.size - 1] }
+  } else {
+    row
+  }
+}
+
+// An embedding that has room for a step gives an embedding of the longer walk.
+pub proof fn embedding_grows(walk: Walk, step: Step, graph: Outline, row: Row, end: Vertex) {
+  require walk.is_valid(), walk.allows(step)
+  claim if row.embeds(walk.shape(), graph) and has_room(row, walk.shape(), graph, step, end) {
+    row_after(row, step, end).embeds(grown(walk.shape(), step), graph)
+  }
+
+  counts_after_step(walk.shape(), step)
+  if row.embeds(walk.shape(), graph) and has_room(row, walk.shape(), graph, step, end) {
+    unfold row.embeds(walk.shape(), graph)
+    unfold row_after(row, step, end).embeds(grown(walk.shape(), step), graph)
+    outline.counts_from_either_end(graph, row.vertices[step.from], end, step.link)
+    outline.counts_from_either_end(walk.shape(), step.from, step.to, step.link)
+  }
+}
+
+// Every embedding of the longer walk comes about in that way.
+pub proof fn embedding_shrinks(walk: Walk, step: Step, graph: Outline, row: Row) {
+  require walk.is_valid(), walk.allows(step), row.embeds(grown(walk.shape(), step), graph)
+  claim row_before(row, step).embeds(walk.shape(), graph)
+  claim has_room(row_before(row, step), walk.shape(), graph, step, row.vertices[step.to])
+  claim row == row_after(row_before(row, step), step, row.vertices[step.to])
+
+  counts_after_step(walk.shape(), step)
+  unfold row.embeds(grown(walk.shape(), step), graph)
+  unfold row_before(row, step).embeds(walk.shape(), graph)
+  prove grown(walk.shape(), step).edge_count(step.from, step.to, step.link)
+    > walk.shape().edge_count(step.from, step.to, step.link)
+}
+
+pub proof fn counts_after_step(shape: Outline, step: Step) {
+  spec edge = Join { from: step.from, to: step.to, link: step.link }
+  claim every from in 0..grown(shape, step).labels.size {
+    every to in 0..grown(shape, step).labels.size {
+      every link: adjacency.Link {
+        grown(shape, step).edge_count(from, to, link)
+          == shape.edge_count(from, to, link) + Int(edge.leads(from, to, link))
+      }
+    }
+  }
+}
+
+pub proof fn one_more_step(walk: Walk, step: Step) {
+  claim walk.then(step).prefix(walk.steps.size) == walk
+  claim walk.then(step).shape() == grown(walk.shape(), step)
+  claim walk.then(step).is_valid() == (walk.is_valid() and walk.allows(step))
+}
