@@ -31,6 +31,7 @@ pub type Code {
   claim every vertex in 1..@shape.labels.size {
     any step in @steps { step.to == vertex and 0 <= step.from < vertex }
   }
+  claim @walk().is_valid()
   claim @shape.outline() == @walk().shape() and @rightmost_path == @walk().rightmost_path()
 
 pub spec fn Code.walk(self) -> Walk { Walk { root: @shape.labels.first() else 0, steps: @steps } }
@@ -46,6 +47,7 @@ pub fn Code.vertex_count(self) -> Size { @shape.labels.size }
 pub fn Code.then(take self, step: Step) -> Code {
   require 0 <= step.from < @vertex_count() and 0 <= step.to
   require if step.is_forward() { step.to == @vertex_count() }
+  proved require @walk().allows(step)
   claim result.walk() == (old self).walk().then(step)
 
   proof one_more_step(@walk(), step)

@@ -3,19 +3,57 @@
 // Listing them all is quickest while they're few. But a code with 8 identical branches fits a graph
 // with 30 in 236 billion ways, so past some number only a sample is kept, and the matcher answers
 // whatever the sample can't. That number affects time and memory, and never an answer.
-import ./adjacency { Adjacency, Vertex }
+part proofs/embeddings
+
+import ./adjacency { Adjacency, Arc, Vertex }
 import ./dfs_code { Code, Step }
 import ./matcher { find_embedding }
+import ./outline { Outline, Row }
+import ./walk {
+  Move, embedding_grows, embeddings_shrink, grown, grew_by, has_room, row_after, row_before,
+}
 
 pub const default_max_rows = 100  // Chosen by timing bench/.
 
 // `rows` has a row for each embedding, with the graph's vertex for each of the code's.
 pub type Embeddings { rows: List<Vertex>, is_sample: Bool }
 
+// There's a row, and each is an embedding of the shape. Unless it's a sample, none is left out.
+pub spec fn Embeddings.are_of(self, shape: Outline, graph: Outline) -> Bool {
+  opaque
+
+  claim if result { graph.contains(shape) }
+
+  @rows.size > 0
+    and all_embed(@rows, shape, graph)
+    and (@is_sample or every row: Row {
+      if row.embeds(shape, graph) { rows_in(@rows, shape.labels.size).has(row) }
+    })
+}
+
+pub spec fn is_answer(answer: Embeddings?, shape: Outline, graph: Outline) -> Bool {
+  if answer is some(embeddings) {
+    embeddings.are_of(shape, graph)
+  } else {
+    not graph.contains(shape)
+  }
+}
+
 // The embeddings of a code that has no steps yet, or none if the graph lacks its vertex.
 pub fn Embeddings.of_root(root: Code, graph: Adjacency) -> Embeddings? {
+  proved require root.steps.size == 0
+  claim is_answer(result, root.walk().shape(), graph.outline())
+
   var rows = List<Vertex>()
   for vertex, label in graph.labels {
+    invariant all_embed(rows, root.walk().shape(), graph.outline())
+    invariant every row: Row {
+      if row.embeds(root.walk().shape(), graph.outline()) and row.vertices[0] < vertex {
+        rows_in(rows, 1).has(row)
+      }
+    }
+
+    proof adding_a_row(rows, 1, Row { vertices: [vertex] })
     if label == root.shape.labels[0] { rows.push(vertex) }
   }
 
@@ -24,38 +62,162 @@ pub fn Embeddings.of_root(root: Code, graph: Adjacency) -> Embeddings? {
 
 pub fn Embeddings.first(self, code: Code) -> List<Vertex> { @rows[..code.vertex_count()] }
 
-// Visits each step that can follow the code in this graph, perhaps many times. A sample also visits
-// some that can't, so it's `extended` that decides.
-pub fn Embeddings.each_step(self, code: Code, graph: Adjacency, visit: fn(Step)) {
-  if @is_sample { return each_plausible_step(code, graph, visit) }
+// Sets `steps` to those that can follow the code in this graph. A sample also gives some that
+// can't, so it's `extended` that decides.
+pub fn Embeddings.find_steps(self, code: Code, graph: Adjacency, edit steps: Set<Step>) {
+  proved require @are_of(code.walk().shape(), graph.outline())
+  claim all_allowed(steps, code)
+  claim every step: Step {
+    if code.walk().can_take(step, graph.outline()) { steps.has(step) }
+  }
 
-  width = code.vertex_count()
-  for row in @rows.chunks(width) {
-    for from in code.rightmost_path {
-      for arc in graph.arcs[row[from]] {
-        to = row.find(arc.to) else width
-        step = Step { from, to, link: arc.link, to_label: graph.labels[arc.to] }
-        if to == width or can_step_back(code, step, arc.count) { visit(step) }
+  proof walk.steps_have_room(code.walk(), graph.outline())
+  if @is_sample { return find_plausible_steps(code, graph, edit steps) }
+
+  proof chunks_are_rows(@rows, code.vertex_count())
+  steps.clear()
+  for row in @rows.chunks(code.vertex_count()) {
+    invariant all_allowed(steps, code)
+    invariant every vertices in _rest.remaining() {
+      Row { vertices }.embeds(code.walk().shape(), graph.outline())
+    }
+
+    invariant every move: Move {
+      if move.is_open(code.walk(), graph.outline()) {
+        steps.has(move.step) or _rest.remaining().has(move.row.vertices)
+      }
+    }
+
+    add_steps_from(row, code, graph, edit steps)
+  }
+}
+
+// Adds the steps that one embedding has room for.
+fn add_steps_from(row: [Vertex], code: Code, graph: Adjacency, edit steps: Set<Step>) {
+  proved require Row { vertices: row }.embeds(code.walk().shape(), graph.outline())
+  claim has_added(old steps, steps, code)
+  claim every move: Move {
+    if move.is_open(code.walk(), graph.outline()) and move.row.vertices == row {
+      steps.has(move.step)
+    }
+  }
+
+  proof unfold Row { vertices: row }.embeds(code.walk().shape(), graph.outline())
+  for done, from in code.rightmost_path {
+    invariant has_added(old steps, steps, code)
+    invariant every move: Move {
+      if move.is_open(code.walk(), graph.outline())
+          and move.row.vertices == row
+          and code.rightmost_path[..done].has(move.step.from) {
+        steps.has(move.step)
+      }
+    }
+
+    spec before = steps
+    for seen, arc in graph.arcs[row[from]] {
+      invariant has_added(before, steps, code)
+      invariant every move: Move {
+        if move.is_open(code.walk(), graph.outline())
+            and move.row.vertices == row
+            and move.step.from == from
+            and follows_any(move, graph.arcs[row[from]][..seen]) {
+          steps.has(move.step)
+        }
+      }
+
+      to = row.find(arc.to) else row.size
+      step = Step { from, to, link: arc.link, to_label: graph.labels[arc.to] }
+      if to == row.size or can_step_back(code, step, arc.count) { steps.add(step) }
+    }
+  }
+}
+
+// Sets `steps` to those whose labels match an edge anywhere in the graph.
+fn find_plausible_steps(code: Code, graph: Adjacency, edit steps: Set<Step>) {
+  claim all_allowed(steps, code)
+  claim every move: Move {
+    if move.is_open(code.walk(), graph.outline()) { steps.has(move.step) }
+  }
+
+  prove every move: Move {
+    if move.is_open(code.walk(), graph.outline()) {
+      graph.labels.get(move.start()) == code.shape.labels[move.step.from]
+    }
+  }
+
+  steps.clear()
+  for done, from in code.rightmost_path {
+    invariant all_allowed(steps, code)
+    invariant every move: Move {
+      if move.is_open(code.walk(), graph.outline())
+          and code.rightmost_path[..done].has(move.step.from) {
+        steps.has(move.step)
+      }
+    }
+
+    spec before = steps
+    for vertex, label in graph.labels {
+      invariant has_added(before, steps, code)
+      invariant every move: Move {
+        if move.is_open(code.walk(), graph.outline())
+            and move.step.from == from
+            and move.start() < vertex {
+          steps.has(move.step)
+        }
+      }
+
+      if label == code.shape.labels[from] {
+        add_plausible_steps(from, vertex, code, graph, edit steps)
       }
     }
   }
 }
 
-// Visits each step whose labels match those of an edge anywhere in the graph.
-fn each_plausible_step(code: Code, graph: Adjacency, visit: fn(Step)) {
-  for from in code.rightmost_path {
-    for vertex, label in graph.labels {
-      if label != code.shape.labels[from] { continue }
-      for arc in graph.arcs[vertex] {
-        to_label = graph.labels[arc.to]
-        forward = Step { from, to: code.vertex_count(), link: arc.link, to_label }
-        visit(forward)
-        for to in code.rightmost_path {
-          back = Step { ..forward, to }
-          if code.shape.labels[to] == to_label and can_step_back(code, back, arc.count) {
-            visit(back)
-          }
+// Adds the steps that might leave the code's vertex `from`, if it were at the graph's `vertex`.
+fn add_plausible_steps(
+  from: Vertex,
+  vertex: Vertex,
+  code: Code,
+  graph: Adjacency,
+  edit steps: Set<Step>,
+) {
+  proved require code.rightmost_path.has(from)
+  claim has_added(old steps, steps, code)
+  claim every move: Move {
+    if move.is_open(code.walk(), graph.outline())
+        and move.step.from == from
+        and move.start() == vertex {
+      steps.has(move.step)
+    }
+  }
+
+  for seen, arc in graph.arcs[vertex] {
+    invariant has_added(old steps, steps, code)
+    invariant every move: Move {
+      if move.is_open(code.walk(), graph.outline())
+          and move.step.from == from
+          and move.start() == vertex
+          and follows_any(move, graph.arcs[vertex][..seen]) {
+        steps.has(move.step)
+      }
+    }
+
+    to_label = graph.labels[arc.to]
+    forward = Step { from, to: code.vertex_count(), link: arc.link, to_label }
+    steps.add(forward)
+    spec before = steps
+    for done, to in code.rightmost_path {
+      invariant has_added(before, steps, code)
+      invariant every each in code.rightmost_path[..done] {
+        if code.walk().allows(Step { ..forward, to: each })
+            and code.walk().shape().edge_count(from, each, arc.link) < arc.count {
+          steps.has(Step { ..forward, to: each })
         }
+      }
+
+      back = Step { ..forward, to }
+      if code.shape.labels[to] == to_label and can_step_back(code, back, arc.count) {
+        steps.add(back)
       }
     }
   }
@@ -71,15 +233,48 @@ fn can_step_back(code: Code, step: Step, edge_count: Int) -> Bool {
 // Given the embeddings of a code, returns those of `child`, which has one more step. Returns none
 // if the graph doesn't contain the child.
 pub fn Embeddings.extended(self, child: Code, graph: Adjacency, max_rows: Int) -> Embeddings? {
+  spec parent = child.walk().parent()
+  spec shape = child.walk().shape()
+
   require max_rows >= 1
+  proved require @are_of(parent.shape(), graph.outline())
+  claim is_answer(result, shape, graph.outline())
 
   step = child.steps[child.steps.size - 1]
   needed = child.shape.edge_count(step.from, step.to, step.link)
   width = child.vertex_count()
+  prove parent.is_valid() and parent.allows(step) and shape == grown(parent.shape(), step)
+  prove needed == parent.shape().edge_count(step.from, step.to, step.link) + 1
+  proof embeddings_shrink(parent, step, graph.outline())
+  proof chunks_are_rows(@rows, width - Int(step.is_forward()))
+
   var rows = List<Vertex>()
   for row in @rows.chunks(width - Int(step.is_forward())) {
+    invariant all_embed(rows, shape, graph.outline())
+    invariant every vertices in _rest.remaining() {
+      Row { vertices }.embeds(parent.shape(), graph.outline())
+    }
+
+    invariant @is_sample or every each: Row {
+      if each.embeds(shape, graph.outline()) {
+        rows_in(rows, width).has(each) or _rest.remaining().has(row_before(each, step).vertices)
+      }
+    }
+
     if rows.size >= max_rows * width { return Embeddings { rows, is_sample: true } }
-    for arc in graph.arcs[row[step.from]] {
+    spec earlier = rows_in(rows, width)
+    for done, arc in graph.arcs[row[step.from]] {
+      invariant all_embed(rows, shape, graph.outline())
+      invariant every each in earlier { rows_in(rows, width).has(each) }
+      invariant every each in graph.arcs[row[step.from]][..done] {
+        if each.link == step.link
+            and has_room(Row { vertices: row }, parent.shape(), graph.outline(), step, each.to) {
+          rows_in(rows, width).has(row_after(Row { vertices: row }, step, each.to))
+        }
+      }
+
+      proof embedding_grows(parent, step, graph.outline(), Row { vertices: row }, arc.to)
+      proof adding_a_row(rows, width, row_after(Row { vertices: row }, step, arc.to))
       if arc.link != step.link or arc.count < needed { continue }
       if not step.is_forward() {
         if arc.to == row[step.to] { rows.extend(row) }

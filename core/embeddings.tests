@@ -13,9 +13,9 @@ fn embeddings_of(code: Code, graph: Adjacency, max_rows: Int = default_max_rows)
 
 fn ends_of_steps(code: Code, graph: Adjacency) -> List<(Int, Int)> {
   found = embeddings_of(code, graph) else panic("the graph contains the code")
-  var ends = Set<(Int, Int)>()
-  found.each_step(code, graph, step => { ends.add((step.from, step.to)) })
-  ends.keys().sorted()
+  var steps = Set<Step>()
+  found.find_steps(code, graph, edit steps)
+  Set.of(steps.map(step => (step.from, step.to))).keys().sorted()
 }
 
 test "an edge is found each way that its direction allows" {

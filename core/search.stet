@@ -1,12 +1,16 @@
 // gSpan's depth-first search of the tree of codes. It keeps its own stack, so that it can stop
 // after any pattern and go on later.
+part proofs/search
+
 import ./adjacency { Adjacency, Label, Vertex }
 import ./dfs_code { Code, Step }
 import ./embeddings { Embeddings, default_max_rows }
+import ./outline { Outline }
 import ./smallest { is_smallest }
+import ./walk { Walk, grown, one_more_step }
 
 pub type Search {
-  graphs: List<Adjacency>,
+  pub readonly graphs: List<Adjacency>,
   pub readonly min_support: Int,
   pub readonly max_edges: Int,
   // How many embeddings in one graph are listed before a sample is kept instead.
@@ -21,6 +25,7 @@ pub type Search {
     branch.occurrences.size >= @min_support and branch.code.steps.size < @max_edges
   }
   claim @max_edges >= 1
+  claim every branch in @branches { branch.is_true_to(@graphs) }
 
 // `candidates` are the steps that are still to be tried, with the smallest last.
 type Branch { code: Code, occurrences: List<Occurrence>, candidates: List<Candidate> }
@@ -44,6 +49,7 @@ pub fn Search.new(
 ) -> Search {
   require min_support >= 1 and max_edges >= 1
   claim result.min_support == min_support and result.max_edges == max_edges
+  claim identical(result.graphs, graphs)
 
   var labels = Set<Label>()
   for graph in graphs { labels.extend(graph.labels) }
@@ -54,6 +60,11 @@ pub fn Search.new(
 // Returns the next frequent code that's the smallest for its shape, or none if there are no more.
 pub fn Search.next(edit self) -> Found? {
   claim @min_support == old @min_support and @max_edges == old @max_edges
+  claim identical(@graphs, old @graphs)
+  claim if result is some(found) {
+    are_graphs_with(found.graphs, found.code.walk().shape(), @graphs)
+  }
+
   claim if result is some(found) {
     found.graphs.size >= @min_support and is_rising(found.graphs)
   }
@@ -72,6 +83,7 @@ pub fn Search.next(edit self) -> Found? {
       continue
     }
 
+    proof one_more_step(branch.code.walk(), candidate.step)
     code = branch.code.then(candidate.step)
     if not is_smallest(code, @max_rows) { continue }
     occurrences = @frequent_occurrences(code, branch.occurrences, candidate.positions) else continue
@@ -93,6 +105,13 @@ fn Search.start_from(edit self, label: Label) {
   root = Code.of_vertex(label)
   var occurrences = List<Occurrence>()
   for graph, adjacency in @graphs {
+    invariant every occurrence in occurrences { occurrence.is_of(root.walk().shape(), @graphs) }
+    invariant every earlier in 0..graph {
+      if @graphs[earlier].outline().contains(root.walk().shape()) {
+        any occurrence in occurrences { occurrence.graph == earlier }
+      }
+    }
+
     embeddings = Embeddings.of_root(root, adjacency) else continue
     occurrences.push(Occurrence { graph, embeddings })
   }
@@ -103,20 +122,38 @@ fn Search.start_from(edit self, label: Label) {
 fn Search.extend(edit self, take code: Code, take occurrences: List<Occurrence>) {
   proved require occurrences.size >= @min_support and has_rising_graphs(occurrences)
   proved require code.steps.size < @max_edges
+  proved require are_occurrences(occurrences, code.walk().shape(), @graphs)
 
   candidates = @candidates_after(code, occurrences)
   @branches.push(Branch { code, occurrences, candidates })
 }
 
 fn Search.candidates_after(self, code: Code, occurrences: [Occurrence]) -> List<Candidate> {
-  var positions_by_step = Map<Step, List<Int>>()
+  proved require are_occurrences(occurrences, code.walk().shape(), @graphs)
+  claim every candidate in result { candidate.follows(code.walk(), occurrences, @graphs) }
+
+  var positions_by_step = Map<Step, List<Int>>(), steps = Set<Step>()
   for position, occurrence in occurrences {
-    occurrence.embeddings.each_step(code, @graphs[occurrence.graph], step => {
-      invariant every _, seen in positions_by_step { rises_below(seen, position + 1) }
+    invariant every step, seen in positions_by_step {
+      code.walk().allows(step) and rises_below(seen, position)
+    }
+
+    invariant has_noted(positions_by_step, code.walk(), occurrences[..position], @graphs)
+
+    occurrence.embeddings.find_steps(code, @graphs[occurrence.graph], edit steps)
+    for step in steps {
+      invariant every each, seen in positions_by_step {
+        code.walk().allows(each) and rises_below(seen, position + 1)
+      }
+
+      invariant has_noted(positions_by_step, code.walk(), occurrences[..position], @graphs)
+      invariant every each in steps {
+        _rest.has(each) or (positions_by_step.get(each) is some(seen) and seen.has(position))
+      }
 
       edit positions = positions_by_step.get_or_insert(step, [])
       if positions.last() != position { positions.push(position) }
-    })
+    }
   }
 
   var candidates = List<Candidate>()
@@ -135,13 +172,26 @@ fn Search.frequent_occurrences(
   parents: [Occurrence],
   positions: [Int],
 ) -> List<Occurrence>? {
-  proved require has_rising_graphs(parents) and is_rising(positions)
-  claim if result is some(found) { found.size >= @min_support and has_rising_graphs(found) }
+  spec shape = code.walk().shape()
 
+  proved require has_rising_graphs(parents) and is_rising(positions)
+  proved require are_occurrences(parents, code.walk().parent().shape(), @graphs)
+  proved require leaves_none_out(positions, parents, shape, @graphs)
+  claim if result is some(found) { found.size >= @min_support and has_rising_graphs(found) }
+  claim if result is some(found) { are_occurrences(found, shape, @graphs) }
+
+  proof walk.parent_is_contained(code.walk())
   var occurrences = List<Occurrence>()
   for tried, position in positions {
     invariant if tried < positions.size and 0 <= positions[tried] < parents.size {
       every occurrence in occurrences { occurrence.graph < parents[positions[tried]].graph }
+    }
+
+    invariant every occurrence in occurrences { occurrence.is_of(shape, @graphs) }
+    invariant every at, each in parents {
+      if positions[..tried].has(at) and @graphs[each.graph].outline().contains(shape) {
+        any occurrence in occurrences { occurrence.graph == each.graph }
+      }
     }
 
     // The rest are too few to reach the minimum.
@@ -162,12 +212,10 @@ pub spec fn is_rising(numbers: [Int]) -> Bool {
   }
 }
 
-spec fn rises_below(numbers: [Int], limit: Int) -> Bool {
-  is_rising(numbers) and every number in numbers { number < limit }
-}
-
-spec fn has_rising_graphs(occurrences: [Occurrence]) -> Bool {
-  every later in 0..occurrences.size {
-    every earlier in 0..later { occurrences[earlier].graph < occurrences[later].graph }
-  }
+// These are the positions of all the graphs that contain the shape, and of no others.
+pub spec fn are_graphs_with(positions: [Int], shape: Outline, graphs: [Adjacency]) -> Bool {
+  (every position in positions { 0 <= position < graphs.size })
+    and every position, graph in graphs {
+      positions.has(position) == graph.outline().contains(shape)
+    }
 }

@@ -13,12 +13,14 @@ pub spec fn Walk.prefix(self, size: Int) -> Walk {
   Walk { ..self, steps: @steps[..size] }
 }
 
+pub spec fn Walk.parent(self) -> Walk { @prefix(max(@steps.size - 1, 0)) }
+
 pub spec fn Walk.shape(self) -> Outline {
   decreases @steps.size
   claim result.labels.first() == @root and result.edges.size == @steps.size
 
   step = @steps.last() else return Outline { labels: [@root], edges: [] }
-  grown(@prefix(@steps.size - 1).shape(), step)
+  grown(@parent().shape(), step)
 }
 
 pub spec fn grown(shape: Outline, step: Step) -> Outline {
@@ -34,7 +36,7 @@ pub spec fn Walk.rightmost_path(self) -> List<Vertex> {
   decreases @steps.size
 
   step = @steps.last() else return [0]
-  before = @prefix(@steps.size - 1).rightmost_path()
+  before = @parent().rightmost_path()
   if step.is_forward() { before.filter(vertex => vertex <= step.from) + [step.to] } else { before }
 }
 
@@ -59,7 +61,7 @@ pub spec fn Walk.is_valid(self) -> Bool {
   }
 
   step = @steps.last() else return true
-  before = @prefix(@steps.size - 1)
+  before = @parent()
   before.is_valid() and before.allows(step)
 }
 
@@ -83,6 +85,15 @@ pub spec fn row_before(row: Row, step: Step) -> Row {
   }
 }
 
+// The row is an embedding of the shape that had room for the step, and then took it.
+pub spec fn grew_by(row: Row, shape: Outline, graph: Outline, step: Step) -> Bool {
+  before = row_before(row, step)
+  end = row.vertices.get(step.to) else return false
+  before.embeds(shape, graph)
+    and has_room(before, shape, graph, step, end)
+    and row == row_after(before, step, end)
+}
+
 // An embedding that has room for a step gives an embedding of the longer walk.
 pub proof fn embedding_grows(walk: Walk, step: Step, graph: Outline, row: Row, end: Vertex) {
   require walk.is_valid(), walk.allows(step)
@@ -102,9 +113,7 @@ pub proof fn embedding_grows(walk: Walk, step: Step, graph: Outline, row: Row, e
 // Every embedding of the longer walk comes about in that way.
 pub proof fn embedding_shrinks(walk: Walk, step: Step, graph: Outline, row: Row) {
   require walk.is_valid(), walk.allows(step), row.embeds(grown(walk.shape(), step), graph)
-  claim row_before(row, step).embeds(walk.shape(), graph)
-  claim has_room(row_before(row, step), walk.shape(), graph, step, row.vertices[step.to])
-  claim row == row_after(row_before(row, step), step, row.vertices[step.to])
+  claim grew_by(row, walk.shape(), graph, step)
 
   counts_after_step(walk.shape(), step)
   unfold row.embeds(grown(walk.shape(), step), graph)
@@ -126,7 +135,69 @@ pub proof fn counts_after_step(shape: Outline, step: Step) {
 }
 
 pub proof fn one_more_step(walk: Walk, step: Step) {
-  claim walk.then(step).prefix(walk.steps.size) == walk
+  claim walk.then(step).parent() == walk
   claim walk.then(step).shape() == grown(walk.shape(), step)
   claim walk.then(step).is_valid() == (walk.is_valid() and walk.allows(step))
+}
+
+pub proof fn embeddings_shrink(walk: Walk, step: Step, graph: Outline) {
+  require walk.is_valid(), walk.allows(step)
+  claim every row: Row {
+    if row.embeds(grown(walk.shape(), step), graph) { grew_by(row, walk.shape(), graph, step) }
+  } by {
+    embedding_shrinks(walk, step, graph, row)
+  }
+}
+
+// The graph contains the walk with one more step.
+pub spec fn Walk.can_take(self, step: Step, graph: Outline) -> Bool {
+  @allows(step) and graph.contains(grown(@shape(), step))
+}
+
+// A step that one embedding takes, to the graph's vertex `end`.
+pub spec data Move { row: Row, step: Step, end: Vertex }
+
+pub spec fn Move.start(self) -> Vertex { @row.vertices.get(@step.from) else -1 }
+
+pub spec fn Move.is_open(self, walk: Walk, graph: Outline) -> Bool {
+  walk.allows(@step)
+    and @row.embeds(walk.shape(), graph)
+    and has_room(@row, walk.shape(), graph, @step, @end)
+}
+
+pub proof fn steps_have_room(walk: Walk, graph: Outline) {
+  require walk.is_valid()
+  claim every step: Step {
+    if walk.can_take(step, graph) {
+      any move: Move { move.step == step and move.is_open(walk, graph) }
+    }
+  }
+
+  prove every step: Step {
+    every row: Row {
+      if walk.allows(step) and row.embeds(grown(walk.shape(), step), graph) {
+        Move { row: row_before(row, step), step, end: row.vertices[step.to] }.is_open(walk, graph)
+      }
+    }
+  } by {
+    embedding_shrinks(walk, step, graph, row)
+  }
+}
+
+pub proof fn prefix_is_valid(walk: Walk, size: Int) {
+  require walk.is_valid(), 0 <= size <= walk.steps.size
+  decreases walk.steps.size
+  claim walk.prefix(size).is_valid()
+  claim size == walk.steps.size or walk.prefix(size).allows(walk.steps[size])
+
+  if size < walk.steps.size { prefix_is_valid(walk.parent(), size) }
+}
+
+pub proof fn parent_is_contained(walk: Walk) {
+  require walk.is_valid()
+  claim every graph: Outline {
+    if graph.contains(walk.shape()) { graph.contains(walk.parent().shape()) }
+  } by {
+    if walk.steps.last() is some(step) { embeddings_shrink(walk.parent(), step, graph) }
+  }
 }

@@ -1,0 +1,60 @@
+// The terms and lemmas that the proofs about embeddings use.
+part of embeddings
+
+// The rows that a flat list holds.
+spec fn rows_in(flat: [Vertex], width: Int) -> List<Row> {
+  opaque
+
+  decreases flat.size
+  claim (result.size == 0) == (flat.size == 0 or width < 1)
+
+  end = min(width, flat.size)
+  if end < 1 {
+    []
+  } else {
+    [Row { vertices: flat[..end] }] + rows_in(flat[end..], width)
+  }
+}
+
+spec fn all_embed(flat: [Vertex], shape: Outline, graph: Outline) -> Bool {
+  shape.labels.size >= 1
+    and every row in rows_in(flat, shape.labels.size) { row.embeds(shape, graph) }
+}
+
+proof fn adding_a_row(flat: [Vertex], width: Int, row: Row) {
+  require width >= 1, row.vertices.size == width
+  require every each in rows_in(flat, width) { each.vertices.size == width }
+  decreases flat.size
+  claim rows_in(flat + row.vertices, width) == rows_in(flat, width) + [row]
+
+  unfold rows_in(flat + row.vertices, width)
+  if flat.size > 0 {
+    unfold rows_in(flat, width)
+    prove rows_in(flat, width)[0].vertices.size == width
+    prove (flat + row.vertices)[width..] == flat[width..] + row.vertices
+    adding_a_row(flat[width..], width, row)
+  }
+}
+
+proof fn chunks_are_rows(flat: [Vertex], width: Size) {
+  require width >= 1
+  decreases flat.size
+  claim flat.chunks(width).remaining() == rows_in(flat, width).map(row => row.vertices)
+
+  unfold rows_in(flat, width)
+  if flat.size > 0 { chunks_are_rows(flat[min(width, flat.size)..], width) }
+}
+
+spec fn all_allowed(steps: Set<Step>, code: Code) -> Bool {
+  every step in steps { code.walk().allows(step) }
+}
+
+// No step has been lost, and each new one is allowed.
+spec fn has_added(before: Set<Step>, after: Set<Step>, code: Code) -> Bool {
+  (every step in before { after.has(step) })
+    and (all_allowed(after, code) or not all_allowed(before, code))
+}
+
+spec fn follows_any(move: Move, arcs: [Arc]) -> Bool {
+  any arc in arcs { arc.to == move.end and arc.link == move.step.link }
+}
