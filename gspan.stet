@@ -6,10 +6,14 @@
 
 pub module
 
-import ./core/alphabet { Alphabet }
+part proofs/gspan
+
+import ./core/adjacency { Adjacency }
+import ./core/alphabet { Alphabet, numbering_keeps_containment }
 import ./core/labeled
-import ./core/location { locate }
-import ./core/search { Found, Search, is_rising }
+import ./core/location { contains, locate }
+import ./core/outline { Outline }
+import ./core/search { Found, Search, are_graphs_with, is_rising }
 
 pub type Graph = labeled.Graph
 pub type Edge = labeled.Edge
@@ -59,6 +63,7 @@ Problem is Shown {
 // A search in progress. Loop over it for its batches, or call `next` for one at a time.
 pub type Miner { graphs: List<Graph>, alphabet: Alphabet, search: Search, batch_size: Int }
   claim @batch_size >= 1
+  claim are_numbered(@graphs, @alphabet, @search.graphs)
 
 // Checks the input and starts a search. Patterns are only looked for when a batch is asked for, so
 // stopping early saves the rest of the work.
@@ -105,6 +110,10 @@ pub Miner is Iterator {
       }
     }
 
+    claim if result is some(patterns) {
+      every pattern in patterns { has_exact_support(pattern, @graphs) }
+    }
+
     // Only the end of the search cuts a batch short, and nothing comes after that.
     claim result?.size == @batch_size or @search.is_over()
     claim if (old @search).is_over() { result is none }
@@ -123,9 +132,21 @@ pub Miner is Iterator {
 }
 
 fn Miner.pattern_of(self, take found: Found) -> Pattern {
+  proved require found.graphs.size >= 1
+  proved require are_graphs_with(found.graphs, found.code.walk().shape(), @search.graphs)
   claim result.shape.is_connected_in_order() and has_true_example(result, @graphs)
+  claim has_exact_support(result, @graphs)
 
   shape = @alphabet.decode(found.code)
+  proof {
+    outline.parts_have_no_inward_loop(
+      @search.graphs[found.graphs[0]].outline(),
+      found.code.walk().shape(),
+    )
+    outline.contains_its_like(@alphabet.outline_of(shape), found.code.walk().shape())
+    same_graphs_contain(shape, found.code.walk().shape(), @graphs, @alphabet, @search.graphs)
+  }
+
   example = locate(shape, @graphs, found.graphs[0], found.example)
   Pattern { shape, graphs: found.graphs, example }
 }
@@ -147,4 +168,12 @@ spec fn meets(pattern: Pattern, options: Options) -> Bool {
 
 spec fn has_true_example(pattern: Pattern, graphs: [Graph]) -> Bool {
   pattern.graphs.first() == pattern.example.graph and pattern.example.holds(pattern.shape, graphs)
+}
+
+// The pattern lists each graph that contains its shape, and nothing else.
+spec fn has_exact_support(pattern: Pattern, graphs: [Graph]) -> Bool {
+  (every position in pattern.graphs { 0 <= position < graphs.size })
+    and every position, graph in graphs {
+      pattern.graphs.has(position) == contains(graph, pattern.shape)
+    }
 }

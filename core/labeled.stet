@@ -11,6 +11,10 @@ pub fn Graph.has_ends_of(self, edge: Edge) -> Bool {
   0 <= edge.from < @vertices.size and 0 <= edge.to < @vertices.size
 }
 
+pub spec fn Graph.has_all_ends(self) -> Bool {
+  every edge in @edges { @has_ends_of(edge) }
+}
+
 // Each vertex after the first is joined to an earlier one, so the graph is connected.
 pub spec fn Graph.is_connected_in_order(self) -> Bool {
   every vertex in 1..@vertices.size {

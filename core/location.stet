@@ -59,10 +59,26 @@ fn is_alike(a: Edge, b: Edge) -> Bool {
 // Whoever looks at this location finds the shape, with no vertex or edge standing for two.
 pub spec fn Location.holds(self, shape: Graph, graphs: [Graph]) -> Bool {
   0 <= @graph < graphs.size
-    and @vertices.size == shape.vertices.size
+    and Place { vertices: @vertices, edges: @edges }.holds(shape, graphs[@graph])
+}
+
+// Where a shape is in one graph. Unlike a Location's, its lists have no limits to be proved.
+pub spec data Place { vertices: List<Int>, edges: List<Int> }
+
+pub spec fn Place.holds(self, shape: Graph, graph: Graph) -> Bool {
+  @vertices.size == shape.vertices.size
     and @edges.size == shape.edges.size
-    and vertices_match(shape, graphs[@graph], @vertices)
-    and edges_match(shape, graphs[@graph], @vertices, @edges)
+    and vertices_match(shape, graph, @vertices)
+    and edges_match(shape, graph, @vertices, @edges)
+}
+
+// What "contains" means in the package's claims.
+pub spec fn contains(graph: Graph, shape: Graph) -> Bool {
+  opaque
+
+  claim if result { shape.has_all_ends() }
+
+  any place: Place { place.holds(shape, graph) }
 }
 
 spec fn vertices_match(shape: Graph, graph: Graph, vertices: [Int]) -> Bool {
@@ -73,7 +89,7 @@ spec fn vertices_match(shape: Graph, graph: Graph, vertices: [Int]) -> Bool {
   }
 }
 
-spec fn edges_match(shape: Graph, graph: Graph, vertices: [Int], edges: [Int]) -> Bool {
+pub spec fn edges_match(shape: Graph, graph: Graph, vertices: [Int], edges: [Int]) -> Bool {
   all_differ(edges) and every at, edge in edges {
     at < shape.edges.size
       and 0 <= edge < graph.edges.size
@@ -81,7 +97,7 @@ spec fn edges_match(shape: Graph, graph: Graph, vertices: [Int], edges: [Int]) -
   }
 }
 
-spec fn stands_for(edge: Edge, wanted: Edge, vertices: [Int]) -> Bool {
+pub spec fn stands_for(edge: Edge, wanted: Edge, vertices: [Int]) -> Bool {
   from = vertices.get(wanted.from) else return false
   to = vertices.get(wanted.to) else return false
   is_same_way = edge.from == from and edge.to == to

@@ -59,6 +59,18 @@ pub spec fn Outline.contains(self, shape: Outline) -> Bool {
   any row: Row { row.embeds(shape, self) }
 }
 
+// A directed loop is always written as leaving its vertex.
+pub spec fn Outline.has_no_inward_loop(self) -> Bool {
+  every edge in @edges { edge.from != edge.to or edge.link.heading != :inward }
+}
+
+// They differ only in which end some edges are written from.
+pub spec fn Outline.is_like(self, other: Outline) -> Bool {
+  @labels == other.labels
+    and @edges.size == other.edges.size
+    and every at, edge in other.edges { @edges[at].leads(edge.from, edge.to, edge.link) }
+}
+
 pub proof fn adding_an_edge(graph: Outline, edge: Join) {
   claim every from: Vertex {
     every to: Vertex {
@@ -73,4 +85,55 @@ pub proof fn adding_an_edge(graph: Outline, edge: Join) {
 pub proof fn counts_from_either_end(graph: Outline, from: Vertex, to: Vertex, link: Link) {
   claim from == to
     or graph.edge_count(from, to, link) == graph.edge_count(to, from, link.reversed())
+}
+
+pub proof fn contains_its_like(a: Outline, b: Outline) {
+  require a.is_like(b)
+  claim a.contains(b) and b.contains(a)
+
+  prove every from in 0..a.labels.size {
+    every to in 0..a.labels.size {
+      every link: Link { a.edge_count(from, to, link) == b.edge_count(from, to, link) }
+    }
+  } by {
+    counts_like(a.edges, b.edges, from, to, link)
+  }
+
+  row = Row { vertices: range_list(0, a.labels.size) }
+  prove row.embeds(a, b) and row.embeds(b, a)
+}
+
+proof fn counts_like(a: [Join], b: [Join], from: Vertex, to: Vertex, link: Link) {
+  require a.size == b.size and every at, edge in b { a[at].leads(edge.from, edge.to, edge.link) }
+  claim a.count(edge => edge.leads(from, to, link)) == b.count(edge => edge.leads(from, to, link))
+
+  if a.size > 0 { counts_like(a[1..], b[1..], from, to, link) }
+}
+
+pub proof fn containment_is_transitive(whole: Outline, middle: Outline, part: Outline) {
+  claim if whole.contains(middle) and middle.contains(part) { whole.contains(part) }
+
+  prove every outer: Row {
+    every inner: Row {
+      if outer.embeds(middle, whole) and inner.embeds(part, middle) { whole.contains(part) }
+    }
+  } by {
+    unfold outer.embeds(middle, whole)
+    unfold inner.embeds(part, middle)
+    prove Row { vertices: inner.vertices.map(vertex => outer.vertices[vertex]) }.embeds(part, whole)
+  }
+}
+
+pub proof fn parts_have_no_inward_loop(whole: Outline, part: Outline) {
+  require whole.contains(part), whole.has_no_inward_loop(), part.is_closed()
+  claim part.has_no_inward_loop()
+
+  prove every row: Row {
+    every edge in part.edges {
+      if row.embeds(part, whole) and edge.from == edge.to { edge.link.heading != :inward }
+    }
+  } by {
+    prove part.edge_count(edge.from, edge.to, edge.link) > 0
+    prove whole.edge_count(row.vertices[edge.from], row.vertices[edge.to], edge.link) > 0
+  }
 }

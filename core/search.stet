@@ -24,7 +24,7 @@ pub type Search {
   claim every branch in @branches {
     branch.occurrences.size >= @min_support and branch.code.steps.size < @max_edges
   }
-  claim @max_edges >= 1
+  claim @min_support >= 1 and @max_edges >= 1
   claim every branch in @branches { branch.is_true_to(@graphs) }
 
 // `candidates` are the steps that are still to be tried, with the smallest last.

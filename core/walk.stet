@@ -201,3 +201,12 @@ pub proof fn parent_is_contained(walk: Walk) {
     if walk.steps.last() is some(step) { embeddings_shrink(walk.parent(), step, graph) }
   }
 }
+
+pub proof fn edges_are_steps(walk: Walk) {
+  decreases walk.steps.size
+  claim every at, step in walk.steps {
+    walk.shape().edges[at] == Join { from: step.from, to: step.to, link: step.link }
+  }
+
+  if walk.steps.size > 0 { edges_are_steps(walk.parent()) }
+}

@@ -1,0 +1,135 @@
+// Why a graph contains a shape exactly when the graph's outline contains the shape's. A location
+// pairs edges off one by one, and an embedding only counts them.
+part of alphabet
+
+// An edge stands for another exactly when their joins lead the same ways.
+proof fn standing_for(alphabet: Alphabet, edge: Edge, wanted: Edge, vertices: [Int]) {
+  require alphabet.labels.has(edge.label), vertices.all_distinct(vertex => vertex)
+  require 0 <= wanted.from < vertices.size and 0 <= wanted.to < vertices.size
+
+  spec join = alphabet.join_of(edge)
+  spec wanted_join = alphabet.join_of(wanted)
+  claim stands_for(edge, wanted, vertices)
+    == join.leads(vertices[wanted.from], vertices[wanted.to], wanted_join.link)
+  claim if stands_for(edge, wanted, vertices) {
+    every from, start in vertices {
+      every to, end in vertices {
+        every link: Link {
+          wanted_join.leads(from, to, link) == join.leads(start, end, link)
+        }
+      }
+    }
+  }
+}
+
+// Those of the positions whose edge leads this way.
+spec fn leading(positions: [Int], graph: Outline, way: Join) -> List<Int> {
+  positions.filter(
+    at => graph.edges.get(at) is some(edge) and edge.leads(way.from, way.to, way.link)
+  )
+}
+
+proof fn counting_positions(graph: Outline, way: Join, size: Int) {
+  require 0 <= size <= graph.edges.size
+  claim leading(range_list(0, size), graph, way).size
+    == graph.edges[..size].count(edge => edge.leads(way.from, way.to, way.link))
+
+  if size > 0 { counting_positions(graph, way, size - 1) }
+}
+
+// Different positions name no more edges than there are, and if they name fewer, one is left over.
+proof fn counting_used(graph: Outline, way: Join, used: [Int]) {
+  require used.all_distinct(at => at)
+
+  spec count = graph.edge_count(way.from, way.to, way.link)
+  claim leading(used, graph, way).size <= count
+  claim leading(used, graph, way).size == count
+    or any at, edge in graph.edges { edge.leads(way.from, way.to, way.link) and not used.has(at) }
+
+  all = leading(range_list(0, graph.edges.size), graph, way)
+  some_of = leading(used, graph, way)
+  counting_positions(graph, way, graph.edges.size)
+  prove all.size == count
+  prove every at in some_of { range_list(0, graph.edges.size)[at] == at }
+  pigeonhole(some_of, at => at, all)
+  if every at in all { used.has(at) } { pigeonhole(all, at => at, some_of) }
+}
+
+// The edges that stand for the shape's first ones lead each way as often as those do.
+proof fn counting_matched(
+  alphabet: Alphabet,
+  graph: Graph,
+  shape: Graph,
+  vertices: [Int],
+  edges: [Int],
+  way: Join,
+) {
+  require alphabet.knows(graph), shape.has_all_ends(), vertices.size == shape.vertices.size
+  require vertices.all_distinct(vertex => vertex), edges_match(shape, graph, vertices, edges)
+  require edges.size <= shape.edges.size, 0 <= way.from < vertices.size, 0 <= way.to < vertices.size
+  decreases edges.size
+
+  spec moved = Join { ..way, from: vertices[way.from], to: vertices[way.to] }
+  claim leading(edges, alphabet.outline_of(graph), moved).size
+    == alphabet.outline_of(shape).edges[..edges.size]
+      .count(edge => edge.leads(way.from, way.to, way.link))
+
+  if edges.size > 0 {
+    last = edges.size - 1
+    counting_matched(alphabet, graph, shape, vertices, edges[..last], way)
+    standing_for(alphabet, graph.edges[edges[last]], shape.edges[last], vertices)
+    prove edges == edges[..last] + [edges[last]]
+  }
+}
+
+proof fn location_embeds(alphabet: Alphabet, graph: Graph, shape: Graph, place: Place) {
+  require alphabet.knows(graph), shape.has_all_ends(), place.holds(shape, graph)
+  claim Row { vertices: place.vertices }.embeds(
+    alphabet.outline_of(shape),
+    alphabet.outline_of(graph),
+  )
+
+  prove every from, start in place.vertices {
+    every to, end in place.vertices {
+      every link: Link {
+        alphabet.outline_of(shape).edge_count(from, to, link)
+          <= alphabet.outline_of(graph).edge_count(start, end, link)
+      }
+    }
+  } by {
+    counting_matched(alphabet, graph, shape, place.vertices, place.edges, Join { from, to, link })
+    counting_used(alphabet.outline_of(graph), Join { from: start, to: end, link }, place.edges)
+  }
+}
+
+// Finds an edge of the graph for each of the shape's that has none yet.
+proof fn embedding_locates(alphabet: Alphabet, graph: Graph, shape: Graph, row: Row, edges: [Int]) {
+  require alphabet.knows(graph), shape.has_all_ends()
+  require row.embeds(alphabet.outline_of(shape), alphabet.outline_of(graph))
+  require edges.size <= shape.edges.size, edges_match(shape, graph, row.vertices, edges)
+  decreases shape.edges.size - edges.size
+  claim contains(graph, shape)
+
+  (part, whole) = (alphabet.outline_of(shape), alphabet.outline_of(graph))
+  unfold row.embeds(part, whole)
+  if edges.size == shape.edges.size {
+    prove Place { vertices: row.vertices, edges }.holds(shape, graph)
+    return
+  }
+
+  way = part.edges[edges.size]
+  moved = Join { ..way, from: row.vertices[way.from], to: row.vertices[way.to] }
+  counting_matched(alphabet, graph, shape, row.vertices, edges, way)
+  counting_used(whole, moved, edges)
+  prove leading(edges, whole, moved).size < part.edge_count(way.from, way.to, way.link)
+  prove any at, edge in whole.edges {
+    edge.leads(moved.from, moved.to, way.link) and not edges.has(at)
+  }
+
+  prove every at, edge in whole.edges {
+    if edge.leads(moved.from, moved.to, way.link) and not edges.has(at) { contains(graph, shape) }
+  } by {
+    standing_for(alphabet, graph.edges[at], shape.edges[edges.size], row.vertices)
+    embedding_locates(alphabet, graph, shape, row, edges + [at])
+  }
+}
