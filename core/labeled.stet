@@ -23,3 +23,40 @@ pub spec fn Graph.is_connected_in_order(self) -> Bool {
     }
   }
 }
+
+// Some of a graph's vertices.
+pub spec data Group { vertices: List<Int> }
+
+// Any group that no edge leaves has either all of the vertices or none.
+pub spec fn Graph.is_connected(self) -> Bool {
+  every group: Group {
+    if group.is_cut_off_in(self) { group.has_all_or_none(@vertices.size) }
+  }
+}
+
+pub spec fn Group.is_cut_off_in(self, graph: Graph) -> Bool {
+  every edge in graph.edges { @vertices.has(edge.from) == @vertices.has(edge.to) }
+}
+
+pub spec fn Group.has_all_or_none(self, vertex_count: Int) -> Bool {
+  every vertex in 0..vertex_count { @vertices.has(vertex) == @vertices.has(0) }
+}
+
+pub proof fn in_order_is_connected(graph: Graph) {
+  require graph.is_connected_in_order()
+  claim graph.is_connected()
+
+  prove every group: Group {
+    if group.is_cut_off_in(graph) { group.has_all_or_none(graph.vertices.size) }
+  } by {
+    group_spreads(graph, group, graph.vertices.size)
+  }
+}
+
+proof fn group_spreads(graph: Graph, group: Group, count: Int) {
+  require graph.is_connected_in_order(), 0 <= count <= graph.vertices.size
+  require group.is_cut_off_in(graph)
+  claim group.has_all_or_none(count)
+
+  if count > 0 { group_spreads(graph, group, count - 1) }
+}

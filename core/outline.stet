@@ -1,5 +1,6 @@
 // What the proofs mean by a graph, and by one graph containing another. None of this ever runs.
 import ./adjacency { Label, Link, Vertex }
+import ./labeled { Group }
 
 // A graph with numbers for labels, and a plain list of edges.
 pub spec data Outline { labels: List<Label>, edges: List<Join> }
@@ -57,6 +58,16 @@ pub spec fn Row.embeds(self, shape: Outline, graph: Outline) -> Bool {
 
 pub spec fn Outline.contains(self, shape: Outline) -> Bool {
   any row: Row { row.embeds(shape, self) }
+}
+
+pub spec fn Outline.is_connected(self) -> Bool {
+  every group: Group {
+    if @is_cut_off(group) { group.has_all_or_none(@labels.size) }
+  }
+}
+
+pub spec fn Outline.is_cut_off(self, group: Group) -> Bool {
+  every edge in @edges { group.vertices.has(edge.from) == group.vertices.has(edge.to) }
 }
 
 // A directed loop is always written as leaving its vertex.
@@ -135,5 +146,64 @@ pub proof fn parts_have_no_inward_loop(whole: Outline, part: Outline) {
   } by {
     prove part.edge_count(edge.from, edge.to, edge.link) > 0
     prove whole.edge_count(row.vertices[edge.from], row.vertices[edge.to], edge.link) > 0
+  }
+}
+
+pub proof fn parts_are_no_larger(whole: Outline, part: Outline) {
+  require whole.contains(part), part.is_closed()
+  claim part.labels.size <= whole.labels.size and part.edges.size <= whole.edges.size
+
+  prove every row: Row {
+    if row.embeds(part, whole) {
+      part.labels.size <= whole.labels.size and part.edges.size <= whole.edges.size
+    }
+  } by {
+    pigeonhole_in_range(row.vertices, vertex => vertex, 0, whole.labels.size)
+    embedding_needs_edges(row, part, whole)
+  }
+}
+
+// Takes an edge out of the part, and one like it out of the whole, until the part has none.
+proof fn embedding_needs_edges(row: Row, part: Outline, whole: Outline) {
+  require row.embeds(part, whole), part.is_closed()
+  decreases part.edges.size
+  claim part.edges.size <= whole.edges.size
+
+  if part.edges.first() is some(edge) {
+    unfold row.embeds(part, whole)
+    (from, to) = (row.vertices[edge.from], row.vertices[edge.to])
+    prove part.edge_count(edge.from, edge.to, edge.link) > 0
+    prove whole.edge_count(from, to, edge.link) > 0
+    at = whole.edges.find_where(each => each.leads(from, to, edge.link)) else -1
+    prove 0 <= at
+    removing_an_edge(part, 0)
+    removing_an_edge(whole, at)
+    prove every a, start in row.vertices {
+      every b, end in row.vertices {
+        every link: Link {
+          edge.leads(a, b, link) == whole.edges[at].leads(start, end, link)
+        }
+      }
+    }
+
+    embedding_needs_edges(row, part.without_edge(0), whole.without_edge(at))
+  }
+}
+
+spec fn Outline.without_edge(self, at: Int) -> Outline {
+  require 0 <= at < @edges.size
+
+  Outline { ..self, edges: @edges.without(at) }
+}
+
+proof fn removing_an_edge(graph: Outline, at: Int) {
+  require 0 <= at < graph.edges.size
+  claim every from in 0..graph.labels.size {
+    every to in 0..graph.labels.size {
+      every link: Link {
+        graph.without_edge(at).edge_count(from, to, link)
+          == graph.edge_count(from, to, link) - Int(graph.edges[at].leads(from, to, link))
+      }
+    }
   }
 }

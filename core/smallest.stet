@@ -1,12 +1,17 @@
 // A shape has many codes, and just one of them is the smallest. The search reports and extends only
 // that one, which is how it meets each shape once without remembering any. Nothing is lost by this,
 // because every prefix of a smallest code is the smallest code of its own shape.
-part proofs/smallest
+part proofs/smallest, proofs/greedy
 
+import ./adjacency { Link, Vertex }
 import ./dfs_code { Code, Step }
 import ./embeddings { Embeddings, default_max_rows }
-import ./outline { Outline }
-import ./walk { Walk, one_more_step, parent_is_contained, prefix_is_valid }
+import ./labeled { Group }
+import ./outline { Outline, Row }
+import ./walk {
+  Move, Walk, counts_after_step, embedding_grows, embedding_shrinks, has_room, one_more_step,
+  parent_is_contained, prefix_is_valid, row_before,
+}
 
 // Walks the code's own shape in every way that agrees with the code so far, and looks for a point
 // where a smaller step could have been taken.
