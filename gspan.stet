@@ -63,7 +63,7 @@ Problem is Shown {
 // A search in progress. Loop over it for its batches, or call `next` for one at a time.
 pub type Miner { graphs: List<Graph>, alphabet: Alphabet, search: Search, batch_size: Int }
   claim @batch_size >= 1
-  claim are_numbered(@graphs, @alphabet, @search.graphs)
+  claim are_numbered(@graphs, @alphabet, @search.graphs) and @search.is_on_track()
 
 // Checks the input and starts a search. Patterns are only looked for when a batch is asked for, so
 // stopping early saves the rest of the work.

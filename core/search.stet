@@ -1,13 +1,13 @@
 // gSpan's depth-first search of the tree of codes. It keeps its own stack, so that it can stop
 // after any pattern and go on later.
-part proofs/search
+part proofs/search, proofs/frontier
 
 import ./adjacency { Adjacency, Label, Vertex }
 import ./dfs_code { Code, Step }
 import ./embeddings { Embeddings, default_max_rows }
 import ./outline { Outline }
-import ./smallest { is_smallest }
-import ./walk { Walk, grown, one_more_step }
+import ./smallest { is_canonical, is_smallest }
+import ./walk { Walk, grown, one_more_step, parent_is_contained }
 
 pub type Search {
   pub readonly graphs: List<Adjacency>,
@@ -19,6 +19,8 @@ pub type Search {
   roots: List<Label>,
   // The codes that are being extended. Each is the parent of the next.
   branches: List<Branch>,
+  // The codes that `next` has returned.
+  pub readonly history: ProofOnly<List<Walk>> = proof_only([]),
 }
   // A code that's below the minimum, or at the size limit, is never extended.
   claim every branch in @branches {
@@ -30,6 +32,7 @@ pub type Search {
 // `candidates` are the steps that are still to be tried, with the smallest last.
 type Branch { code: Code, occurrences: List<Occurrence>, candidates: List<Candidate> }
   claim has_rising_graphs(@occurrences)
+  claim @candidates.all_distinct(candidate => candidate.step)
 
 // A graph that contains a code. Each has one Occurrence, however often the code repeats in it.
 type Occurrence { graph: Int, embeddings: Embeddings }
@@ -49,16 +52,32 @@ pub fn Search.new(
 ) -> Search {
   require min_support >= 1 and max_edges >= 1
   claim result.min_support == min_support and result.max_edges == max_edges
-  claim identical(result.graphs, graphs)
+  claim identical(result.graphs, graphs) and result.history.size == 0
+  claim result.is_on_track()
 
   var labels = Set<Label>()
-  for graph in graphs { labels.extend(graph.labels) }
+  for done, graph in graphs {
+    invariant every earlier in graphs[..done] {
+      every label in earlier.labels { labels.has(label) }
+    }
+
+    labels.extend(graph.labels)
+  }
+
   roots = labels.keys().sorted().reversed()
+  prove every walk: Walk {
+    if support_of(walk.shape(), graphs) > 0 { roots.has(walk.root) }
+  } by {
+    root_is_somewhere(walk, graphs)
+  }
+
   Search { graphs, min_support, max_edges, max_rows, roots, branches: [] }
 }
 
 // Returns the next frequent code that's the smallest for its shape, or none if there are no more.
 pub fn Search.next(edit self) -> Found? {
+  proved require @is_on_track()
+  claim @is_on_track()
   claim @min_support == old @min_support and @max_edges == old @max_edges
   claim identical(@graphs, old @graphs)
   claim if result is some(found) {
@@ -70,9 +89,13 @@ pub fn Search.next(edit self) -> Found? {
   }
 
   claim if result is some(found) { 1 <= found.code.steps.size <= @max_edges }
+  claim @history
+    == if result is some(found) { old @history + [found.code.walk()] } else { old @history }
   claim if result is none { @is_over() } else { not (old self).is_over() }
 
   loop {
+    invariant @is_on_track() and (@is_over() or not (old self).is_over())
+
     edit branch = @branches.last() else {
       @start_from(try @roots.pop())
       continue
@@ -84,7 +107,10 @@ pub fn Search.next(edit self) -> Found? {
     }
 
     proof one_more_step(branch.code.walk(), candidate.step)
+    proof where_a_step_leads(branch.code.walk(), candidate.step)
     code = branch.code.then(candidate.step)
+    prove @can_open(code.walk()) and not @is_ahead(code.walk()) and not @history.has(code.walk())
+    proof wanted_codes_grow_from(code.walk(), self)
     if not is_smallest(code, @max_rows) { continue }
     occurrences = @frequent_occurrences(code, branch.occurrences, candidate.positions) else continue
 
@@ -94,6 +120,7 @@ pub fn Search.next(edit self) -> Found? {
       example: occurrences[0].embeddings.first(code),
     }
 
+    @history = proof_only(@history + [code.walk()])
     if code.steps.size < @max_edges { @extend(code, occurrences) }
     return found
   }
@@ -101,7 +128,35 @@ pub fn Search.next(edit self) -> Found? {
 
 pub spec fn Search.is_over(self) -> Bool { @roots.size == 0 and @branches.size == 0 }
 
+// Each code that's been returned is a smallest one, and can't come up again. Every other wanted
+// code is still to come.
+pub spec fn Search.is_on_track(self) -> Bool {
+  opaque
+
+  @has_no_overlap()
+    and @history.all_distinct(walk => walk)
+    and (every walk in @history { is_canonical(walk) and not @is_ahead(walk) })
+    and every walk: Walk {
+      if @wants(walk) { @history.has(walk) or @is_ahead(walk) }
+    }
+}
+
+pub spec fn Search.wants(self, walk: Walk) -> Bool {
+  is_canonical(walk)
+    and 1 <= walk.steps.size <= @max_edges
+    and support_of(walk.shape(), @graphs) >= @min_support
+}
+
+pub spec fn support_of(shape: Outline, graphs: [Adjacency]) -> Int {
+  opaque
+
+  graphs.count(graph => graph.outline().contains(shape))
+}
+
 fn Search.start_from(edit self, label: Label) {
+  proved require @can_open(Walk { root: label, steps: [] })
+  claim has_opened(old self, self, Walk { root: label, steps: [] })
+
   root = Code.of_vertex(label)
   var occurrences = List<Occurrence>()
   for graph, adjacency in @graphs {
@@ -116,6 +171,8 @@ fn Search.start_from(edit self, label: Label) {
     occurrences.push(Occurrence { graph, embeddings })
   }
 
+  proof support_is_limited(root.walk().shape(), @graphs, occurrences, [], [])
+  proof wanted_codes_grow_from(root.walk(), self)
   if occurrences.size >= @min_support { @extend(root, occurrences) }
 }
 
@@ -123,7 +180,10 @@ fn Search.extend(edit self, take code: Code, take occurrences: List<Occurrence>)
   proved require occurrences.size >= @min_support and has_rising_graphs(occurrences)
   proved require code.steps.size < @max_edges
   proved require are_occurrences(occurrences, code.walk().shape(), @graphs)
+  proved require @can_open(code.walk())
+  claim has_opened(old self, self, code.walk())
 
+  proof wanted_codes_grow_from(code.walk(), self)
   candidates = @candidates_after(code, occurrences)
   @branches.push(Branch { code, occurrences, candidates })
 }
@@ -131,6 +191,13 @@ fn Search.extend(edit self, take code: Code, take occurrences: List<Occurrence>)
 fn Search.candidates_after(self, code: Code, occurrences: [Occurrence]) -> List<Candidate> {
   proved require are_occurrences(occurrences, code.walk().shape(), @graphs)
   claim every candidate in result { candidate.follows(code.walk(), occurrences, @graphs) }
+  claim result.all_distinct(candidate => candidate.step)
+  claim every step: Step {
+    if code.walk().allows(step)
+        and support_of(grown(code.walk().shape(), step), @graphs) >= @min_support {
+      any candidate in result { candidate.step == step }
+    }
+  }
 
   var positions_by_step = Map<Step, List<Int>>(), steps = Set<Step>()
   for position, occurrence in occurrences {
@@ -156,9 +223,41 @@ fn Search.candidates_after(self, code: Code, occurrences: [Occurrence]) -> List<
     }
   }
 
+  prove every step: Step {
+    if code.walk().allows(step) {
+      support_of(grown(code.walk().shape(), step), @graphs)
+        <= (positions_by_step.get(step) else []).size
+    }
+  } by {
+    step_needs_positions(
+      code.walk(),
+      step,
+      @graphs,
+      occurrences,
+      positions_by_step.get(step) else [],
+    )
+  }
+
+  frequent_candidates(positions_by_step, @min_support)
+}
+
+fn frequent_candidates(
+  positions_by_step: Map<Step, List<Int>>,
+  min_support: Int,
+) -> List<Candidate> {
+  proved require every _, positions in positions_by_step { is_rising(positions) }
+  claim result.all_distinct(candidate => candidate.step)
+  claim every candidate in result { positions_by_step.get(candidate.step) == candidate.positions }
+  claim every step, positions in positions_by_step {
+    positions.size < min_support or any candidate in result { candidate.step == step }
+  }
+
   var candidates = List<Candidate>()
   for step, positions in positions_by_step {
-    if positions.size >= @min_support { candidates.push(Candidate { step, positions }) }
+    invariant candidates.all_distinct(candidate => candidate.step)
+    invariant every candidate in candidates { not _rest.has(candidate.step) }
+
+    if positions.size >= min_support { candidates.push(Candidate { step, positions }) }
   }
 
   candidates.sort_with((a, b) => a.step.rank() > b.step.rank())
@@ -178,9 +277,13 @@ fn Search.frequent_occurrences(
   proved require are_occurrences(parents, code.walk().parent().shape(), @graphs)
   proved require leaves_none_out(positions, parents, shape, @graphs)
   claim if result is some(found) { found.size >= @min_support and has_rising_graphs(found) }
-  claim if result is some(found) { are_occurrences(found, shape, @graphs) }
+  claim if result is some(found) {
+    are_occurrences(found, shape, @graphs)
+  } else {
+    support_of(shape, @graphs) < @min_support
+  }
 
-  proof walk.parent_is_contained(code.walk())
+  proof parent_is_contained(code.walk())
   var occurrences = List<Occurrence>()
   for tried, position in positions {
     invariant if tried < positions.size and 0 <= positions[tried] < parents.size {
@@ -194,6 +297,8 @@ fn Search.frequent_occurrences(
       }
     }
 
+    proof support_is_limited(shape, @graphs, occurrences, parents, positions[tried..])
+
     // The rest are too few to reach the minimum.
     if occurrences.size + positions.size - tried < @min_support { return none }
 
@@ -202,6 +307,7 @@ fn Search.frequent_occurrences(
     occurrences.push(Occurrence { graph: parent.graph, embeddings })
   }
 
+  proof support_is_limited(shape, @graphs, occurrences, [], [])
   if occurrences.size < @min_support { none } else { occurrences }
 }
 
