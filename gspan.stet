@@ -13,7 +13,9 @@ import ./core/alphabet { Alphabet, numbering_keeps_containment }
 import ./core/labeled
 import ./core/location { contains, locate }
 import ./core/outline { Outline }
-import ./core/search { Found, Search, are_graphs_with, is_rising }
+import ./core/search { Found, Search, are_graphs_with, is_rising, support_of }
+import ./core/smallest
+import ./core/walk { Walk }
 
 pub type Graph = labeled.Graph
 pub type Edge = labeled.Edge
@@ -61,7 +63,19 @@ Problem is Shown {
 }
 
 // A search in progress. Loop over it for its batches, or call `next` for one at a time.
-pub type Miner { graphs: List<Graph>, alphabet: Alphabet, search: Search, batch_size: Int }
+pub type Miner {
+  graphs: List<Graph>,
+  alphabet: Alphabet,
+  search: Search,
+  batch_size: Int,
+  // The shapes of all the batches so far.
+  reported: ProofOnly<List<Graph>> = proof_only([]),
+}
+  // No shape is reported twice.
+  claim every later, shape in @reported {
+    every earlier in 0..later { not is_same_shape(@reported[earlier], shape) }
+  }
+  claim are_decoded(@reported, @alphabet, @search.history)
   claim @batch_size >= 1
   claim are_numbered(@graphs, @alphabet, @search.graphs) and @search.is_on_track()
 
@@ -78,7 +92,10 @@ pub fn mine(take graphs: List<Graph>, options: Options) -> Miner fails Problem {
         }
       })
 
-  claim if succeeds { result.options() == options and result.graphs == old graphs }
+  claim if succeeds {
+    result.options() == options and result.graphs == old graphs and result.reported.size == 0
+  }
+
   claim never uses Search.next
 
   if options.min_support < 1 { fail :min_support_below_one }
@@ -100,19 +117,13 @@ pub Miner is Iterator {
   // Every batch but the last is full, and none is empty.
   fn next(edit self) -> List<Pattern>? {
     claim @options() == (old self).options() and @graphs == old @graphs
+    claim @reported == old @reported + (result else []).map(pattern => pattern.shape)
     claim if result is some(patterns) {
-      1 <= patterns.size <= @batch_size and every pattern in patterns { meets(pattern, @options()) }
+      1 <= patterns.size <= @batch_size
+        and every pattern in patterns { is_right(pattern, @graphs, @options()) }
     }
 
-    claim if result is some(patterns) {
-      every pattern in patterns {
-        pattern.shape.is_connected_in_order() and has_true_example(pattern, @graphs)
-      }
-    }
-
-    claim if result is some(patterns) {
-      every pattern in patterns { has_exact_support(pattern, @graphs) }
-    }
+    claim if result is none { misses_nothing(@reported, @graphs, @options()) }
 
     // Only the end of the search cuts a batch short, and nothing comes after that.
     claim result?.size == @batch_size or @search.is_over()
@@ -123,29 +134,31 @@ pub Miner is Iterator {
 
     var batch = List<Pattern>()
     while batch.size < @batch_size {
-      found = @search.next() else break
-      batch.push(@pattern_of(found))
+      invariant @reported == old @reported + batch.map(pattern => pattern.shape)
+
+      batch.push(@next_pattern() else break)
     }
 
+    proof if @search.is_over() { nothing_is_missed(self) }
     if batch.is_empty() { none } else { batch }
   }
 }
 
-fn Miner.pattern_of(self, take found: Found) -> Pattern {
-  proved require found.graphs.size >= 1
-  proved require are_graphs_with(found.graphs, found.code.walk().shape(), @search.graphs)
-  claim result.shape.is_connected_in_order() and has_true_example(result, @graphs)
-  claim has_exact_support(result, @graphs)
-
-  shape = @alphabet.decode(found.code)
-  proof {
-    outline.parts_have_no_inward_loop(
-      @search.graphs[found.graphs[0]].outline(),
-      found.code.walk().shape(),
-    )
-    outline.contains_its_like(@alphabet.outline_of(shape), found.code.walk().shape())
-    same_graphs_contain(shape, found.code.walk().shape(), @graphs, @alphabet, @search.graphs)
+fn Miner.next_pattern(edit self) -> Pattern? {
+  claim @options() == (old self).options() and @graphs == old @graphs
+  claim if result is some(pattern) {
+    is_right(pattern, @graphs, @options())
+      and @reported == old @reported + [pattern.shape]
+      and not (old @search).is_over()
+  } else {
+    @reported == old @reported and @search.is_over()
   }
+
+  found = try @search.next()
+  shape = @alphabet.decode(found.code)
+  proof decoding_keeps_support(shape, found, @graphs, @alphabet, @search.graphs)
+  @reported = proof_only(@reported + [shape])
+  proof shapes_differ(@reported, @alphabet, @search)
 
   example = locate(shape, @graphs, found.graphs[0], found.example)
   Pattern { shape, graphs: found.graphs, example }
@@ -157,6 +170,13 @@ spec fn Miner.options(self) -> Options {
     max_edges: @search.max_edges,
     batch_size: @batch_size,
   }
+}
+
+spec fn is_right(pattern: Pattern, graphs: [Graph], options: Options) -> Bool {
+  meets(pattern, options)
+    and pattern.shape.is_connected_in_order()
+    and has_true_example(pattern, graphs)
+    and has_exact_support(pattern, graphs)
 }
 
 // The pattern lists enough different graphs, and is within the size limit.
@@ -176,4 +196,22 @@ spec fn has_exact_support(pattern: Pattern, graphs: [Graph]) -> Bool {
     and every position, graph in graphs {
       pattern.graphs.has(position) == contains(graph, pattern.shape)
     }
+}
+
+// Each is the other with its vertices and edges in some order.
+spec fn is_same_shape(a: Graph, b: Graph) -> Bool { contains(a, b) and contains(b, a) }
+
+// Any connected shape that's within the size limit, and in enough graphs, has been reported.
+spec fn misses_nothing(reported: [Graph], graphs: [Graph], options: Options) -> Bool {
+  every shape: Graph {
+    if qualifies(shape, graphs, options) {
+      any each in reported { is_same_shape(each, shape) }
+    }
+  }
+}
+
+spec fn qualifies(shape: Graph, graphs: [Graph], options: Options) -> Bool {
+  shape.is_connected()
+    and 1 <= shape.edges.size <= options.max_edges
+    and graphs.count(graph => contains(graph, shape)) >= options.min_support
 }

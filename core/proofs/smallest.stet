@@ -36,8 +36,17 @@ pub proof fn prefix_is_canonical(walk: Walk, size: Int) {
   smallest_in_a_part(walk.prefix(size), walk.shape(), walk.prefix(size).shape())
 }
 
+pub proof fn canonical_code_is_unique(a: Walk, b: Walk) {
+  require is_code_of(a, b.shape()), is_canonical(b)
+  claim a == b
+
+  outline.parts_are_no_larger(a.shape(), b.shape())
+  outline.parts_are_no_larger(b.shape(), a.shape())
+  canonical_codes_agree(a, b, a.steps.size)
+}
+
 // Where two codes of one shape first differed, one of them could have taken a smaller step.
-pub proof fn canonical_codes_agree(a: Walk, b: Walk, size: Int) {
+proof fn canonical_codes_agree(a: Walk, b: Walk, size: Int) {
   require is_canonical(a),
     is_canonical(b),
     a.shape().contains(b.shape()),
