@@ -40,7 +40,11 @@ pub data Pattern {
 }
 
 // The number of graphs that contain the pattern.
-pub fn Pattern.support(self) -> Int { @graphs.size }
+pub fn Pattern.support(self) -> Int {
+  claim result == @graphs.size
+
+  @graphs.size
+}
 
 pub type Problem =
   | min_support_below_one

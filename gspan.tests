@@ -1,3 +1,5 @@
+import random
+import ./tests/samples { random_graphs }
 import ./tests/sketch { sketch }
 
 fn patterns_in(graphs: List<Graph>, min_support: Int, max_edges: Int) -> List<Pattern> {
@@ -36,6 +38,22 @@ test "the size limit counts edges" {
   ring = sketch("CCCC", "0-1 1-2 2-3 3-0")
   expect shapes_in([ring], 1, 3).map(shape => shape.edges.size) == [1, 2, 3]
   expect shapes_in([ring], 1, Int.max_value()).map(shape => shape.edges.size) == [1, 2, 3, 4]
+}
+
+test "patterns come depth first, in the same order whatever the batch size" (seed: u32) {
+  var rng = random.new(seed)
+  graphs = random_graphs(edit rng)
+  options = Options { min_support: 1 + rng.below(2), max_edges: 7, batch_size: 1 + rng.below(40) }
+  patterns = mine(graphs, options).list().flat_map(batch => batch)
+  expect patterns == patterns_in(graphs, options.min_support, 7)
+
+  // Each grew from the pattern just before it, or from one of that pattern's ancestors.
+  var previous = List<Edge>()
+  for pattern in patterns {
+    edges = pattern.shape.edges
+    expect previous.first_items(edges.size - 1) == edges[..edges.size - 1]
+    previous = edges
+  }
 }
 
 test "the batch size changes only how the patterns are grouped" {
@@ -106,6 +124,16 @@ test "an edge to a vertex that isn't there is refused, and named" {
     graph: 1,
     edge: 0,
   })
+}
+
+test "a refusal's message says which edge of which graph is at fault" {
+  graphs: List<Graph> = [sketch("A", ""), sketch("AB", "0-1 1-1 1-2")]
+  _ = mine(graphs, Options { min_support: 1, max_edges: 1 }) catch problem {
+    expect "{problem}" == "edge 2 of graph 1 names a vertex that isn't there"
+    return
+  }
+
+  panic("the graph was accepted")
 }
 
 fn fan(width: Int) -> Graph {
