@@ -137,11 +137,7 @@ pub Miner is Iterator {
     claim Search.next.calls.size <= @batch_size
 
     var batch = List<Pattern>()
-    while batch.size < @batch_size {
-      invariant @reported == old @reported + batch.map(pattern => pattern.shape)
-
-      batch.push(@next_pattern() else break)
-    }
+    while batch.size < @batch_size { batch.push(@next_pattern() else break) }
 
     proof if @search.is_over() { nothing_is_missed(self) }
     if batch.is_empty() { none } else { batch }

@@ -4,7 +4,7 @@ part proofs/alphabet
 import ./adjacency { Adjacency, Label, Link }
 import ./dfs_code { Code, Step }
 import ./labeled { Edge, Graph }
-import ./location { Place, contains, edges_match, stands_for }
+import ./location { Place, contains, edges_match }
 import ./outline { Join, Outline, Row }
 import ./walk
 

@@ -139,15 +139,8 @@ fn find_plausible_steps(code: Code, graph: Adjacency, edit steps: Set<Step>) {
     if move.is_open(code.walk(), graph.outline()) { steps.has(move.step) }
   }
 
-  prove every move: Move {
-    if move.is_open(code.walk(), graph.outline()) {
-      graph.labels.get(move.start()) == code.shape.labels[move.step.from]
-    }
-  }
-
   steps.clear()
   for done, from in code.rightmost_path {
-    invariant all_allowed(steps, code)
     invariant every move: Move {
       if move.is_open(code.walk(), graph.outline())
           and code.rightmost_path[..done].has(move.step.from) {

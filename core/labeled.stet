@@ -45,18 +45,4 @@ pub spec fn Group.has_all_or_none(self, vertex_count: Int) -> Bool {
 pub proof fn in_order_is_connected(graph: Graph) {
   require graph.is_connected_in_order()
   claim graph.is_connected()
-
-  prove every group: Group {
-    if group.is_cut_off_in(graph) { group.has_all_or_none(graph.vertices.size) }
-  } by {
-    group_spreads(graph, group, graph.vertices.size)
-  }
-}
-
-proof fn group_spreads(graph: Graph, group: Group, count: Int) {
-  require graph.is_connected_in_order(), 0 <= count <= graph.vertices.size
-  require group.is_cut_off_in(graph)
-  claim group.has_all_or_none(count)
-
-  if count > 0 { group_spreads(graph, group, count - 1) }
 }

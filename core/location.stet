@@ -97,7 +97,7 @@ pub spec fn edges_match(shape: Graph, graph: Graph, vertices: [Int], edges: [Int
   }
 }
 
-pub spec fn stands_for(edge: Edge, wanted: Edge, vertices: [Int]) -> Bool {
+spec fn stands_for(edge: Edge, wanted: Edge, vertices: [Int]) -> Bool {
   from = vertices.get(wanted.from) else return false
   to = vertices.get(wanted.to) else return false
   is_same_way = edge.from == from and edge.to == to

@@ -279,12 +279,9 @@ fn assign(vertex: Vertex, choices: [BitSet], edit held: [Vertex?], edit tried: B
   }
 
   for choice in choices[vertex].iter() {
-    invariant held == old held and is_within(old tried, tried)
     invariant every each: Int {
       if choices[vertex].has(each) { _rest.has(each) or tried.has(each) }
     }
-
-    invariant are_dead_ends(old tried, tried, choices, held)
 
     if not tried.add(choice) { continue }
 

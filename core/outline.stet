@@ -129,8 +129,6 @@ pub proof fn containment_is_transitive(whole: Outline, middle: Outline, part: Ou
       if outer.embeds(middle, whole) and inner.embeds(part, middle) { whole.contains(part) }
     }
   } by {
-    unfold outer.embeds(middle, whole)
-    unfold inner.embeds(part, middle)
     prove Row { vertices: inner.vertices.map(vertex => outer.vertices[vertex]) }.embeds(part, whole)
   }
 }
@@ -145,7 +143,6 @@ pub proof fn parts_have_no_inward_loop(whole: Outline, part: Outline) {
     }
   } by {
     prove part.edge_count(edge.from, edge.to, edge.link) > 0
-    prove whole.edge_count(row.vertices[edge.from], row.vertices[edge.to], edge.link) > 0
   }
 }
 
@@ -173,9 +170,7 @@ proof fn embedding_needs_edges(row: Row, part: Outline, whole: Outline) {
     unfold row.embeds(part, whole)
     (from, to) = (row.vertices[edge.from], row.vertices[edge.to])
     prove part.edge_count(edge.from, edge.to, edge.link) > 0
-    prove whole.edge_count(from, to, edge.link) > 0
     at = whole.edges.find_where(each => each.leads(from, to, edge.link)) else -1
-    prove 0 <= at
     removing_an_edge(part, 0)
     removing_an_edge(whole, at)
     prove every a, start in row.vertices {

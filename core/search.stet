@@ -160,13 +160,6 @@ fn Search.start_from(edit self, label: Label) {
   root = Code.of_vertex(label)
   var occurrences = List<Occurrence>()
   for graph, adjacency in @graphs {
-    invariant every occurrence in occurrences { occurrence.is_of(root.walk().shape(), @graphs) }
-    invariant every earlier in 0..graph {
-      if @graphs[earlier].outline().contains(root.walk().shape()) {
-        any occurrence in occurrences { occurrence.graph == earlier }
-      }
-    }
-
     embeddings = Embeddings.of_root(root, adjacency) else continue
     occurrences.push(Occurrence { graph, embeddings })
   }
@@ -255,7 +248,6 @@ fn frequent_candidates(
   var candidates = List<Candidate>()
   for step, positions in positions_by_step {
     invariant candidates.all_distinct(candidate => candidate.step)
-    invariant every candidate in candidates { not _rest.has(candidate.step) }
 
     if positions.size >= min_support { candidates.push(Candidate { step, positions }) }
   }
@@ -291,11 +283,6 @@ fn Search.frequent_occurrences(
     }
 
     invariant every occurrence in occurrences { occurrence.is_of(shape, @graphs) }
-    invariant every at, each in parents {
-      if positions[..tried].has(at) and @graphs[each.graph].outline().contains(shape) {
-        any occurrence in occurrences { occurrence.graph == each.graph }
-      }
-    }
 
     proof support_is_limited(shape, @graphs, occurrences, parents, positions[tried..])
 

@@ -103,8 +103,6 @@ pub proof fn embedding_grows(walk: Walk, step: Step, graph: Outline, row: Row, e
 
   counts_after_step(walk.shape(), step)
   if row.embeds(walk.shape(), graph) and has_room(row, walk.shape(), graph, step, end) {
-    unfold row.embeds(walk.shape(), graph)
-    unfold row_after(row, step, end).embeds(grown(walk.shape(), step), graph)
     outline.counts_from_either_end(graph, row.vertices[step.from], end, step.link)
     outline.counts_from_either_end(walk.shape(), step.from, step.to, step.link)
   }
@@ -116,10 +114,7 @@ pub proof fn embedding_shrinks(walk: Walk, step: Step, graph: Outline, row: Row)
   claim grew_by(row, walk.shape(), graph, step)
 
   counts_after_step(walk.shape(), step)
-  unfold row.embeds(grown(walk.shape(), step), graph)
   unfold row_before(row, step).embeds(walk.shape(), graph)
-  prove grown(walk.shape(), step).edge_count(step.from, step.to, step.link)
-    > walk.shape().edge_count(step.from, step.to, step.link)
 }
 
 pub proof fn counts_after_step(shape: Outline, step: Step) {

@@ -25,11 +25,6 @@ proof fn same_graphs_contain(
       same,
       alphabet.outline_of(shape),
     )
-    outline.containment_is_transitive(
-      numbered[position].outline(),
-      alphabet.outline_of(shape),
-      same,
-    )
   }
 }
 
@@ -73,13 +68,11 @@ proof fn shapes_differ(shapes: [Graph], alphabet: Alphabet, search: Search) {
   } by {
     (a, b) = (search.history[earlier], search.history[later])
     numbering_keeps_containment(alphabet, shapes[earlier], shape)
-    numbering_keeps_containment(alphabet, shape, shapes[earlier])
     sameness_is_transitive(
       a.shape(),
       alphabet.outline_of(shapes[earlier]),
       alphabet.outline_of(shape),
     )
-    sameness_is_transitive(a.shape(), alphabet.outline_of(shape), b.shape())
     smallest.canonical_code_is_unique(a, b)
   }
 }
@@ -89,7 +82,7 @@ proof fn sameness_is_transitive(a: Outline, b: Outline, c: Outline) {
   claim a.contains(c) and c.contains(a)
 
   outline.containment_is_transitive(a, b, c)
-  outline.containment_is_transitive(c, b, a)
+  outline.containment_is_transitive(c, b, a)  // The same holds the other way round.
 }
 
 // A shape that qualifies has a smallest code, which the search has to come to before it's over.
@@ -103,10 +96,6 @@ proof fn nothing_is_missed(miner: Miner) {
     }
   } by {
     numbered = miner.alphabet.outline_of(shape)
-    prove shape.has_all_ends()
-    prove every group: labeled.Group {
-      if numbered.is_cut_off(group) { group.is_cut_off_in(shape) }
-    }
 
     smallest.canonical_code_exists(numbered)
     prove every code: Walk {
@@ -133,6 +122,8 @@ proof fn code_was_reported(miner: Miner, shape: Graph, code: Walk) {
   same_graphs_contain(shape, code.shape(), miner.graphs, alphabet, search.graphs)
   prove support_of(code.shape(), search.graphs)
     == miner.graphs.count(graph => contains(graph, shape))
+
+  // A search that's over has nothing ahead of it, so each code that it wants is in its history.
   prove search.wants(code)
   prove search.history.has(code)
   prove every at, each in miner.reported {
@@ -141,6 +132,5 @@ proof fn code_was_reported(miner: Miner, shape: Graph, code: Walk) {
     sameness_is_transitive(alphabet.outline_of(each), code.shape(), numbered)
     numbering_keeps_containment(alphabet, each, shape)
     prove alphabet.knows(shape) by { unfold contains(each, shape) }
-    numbering_keeps_containment(alphabet, shape, each)
   }
 }

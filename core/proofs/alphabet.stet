@@ -2,26 +2,6 @@
 // pairs edges off one by one, and an embedding only counts them.
 part of alphabet
 
-// An edge stands for another exactly when their joins lead the same ways.
-proof fn standing_for(alphabet: Alphabet, edge: Edge, wanted: Edge, vertices: [Int]) {
-  require alphabet.labels.has(edge.label), vertices.all_distinct(vertex => vertex)
-  require 0 <= wanted.from < vertices.size and 0 <= wanted.to < vertices.size
-
-  spec join = alphabet.join_of(edge)
-  spec wanted_join = alphabet.join_of(wanted)
-  claim stands_for(edge, wanted, vertices)
-    == join.leads(vertices[wanted.from], vertices[wanted.to], wanted_join.link)
-  claim if stands_for(edge, wanted, vertices) {
-    every from, start in vertices {
-      every to, end in vertices {
-        every link: Link {
-          wanted_join.leads(from, to, link) == join.leads(start, end, link)
-        }
-      }
-    }
-  }
-}
-
 // Those of the positions whose edge leads this way.
 spec fn leading(positions: [Int], graph: Outline, way: Join) -> List<Int> {
   positions.filter(
@@ -77,8 +57,6 @@ proof fn counting_matched(
   if edges.size > 0 {
     last = edges.size - 1
     counting_matched(alphabet, graph, shape, vertices, edges[..last], way)
-    standing_for(alphabet, graph.edges[edges[last]], shape.edges[last], vertices)
-    prove edges == edges[..last] + [edges[last]]
   }
 }
 
@@ -111,25 +89,17 @@ proof fn embedding_locates(alphabet: Alphabet, graph: Graph, shape: Graph, row: 
   claim contains(graph, shape)
 
   (part, whole) = (alphabet.outline_of(shape), alphabet.outline_of(graph))
-  unfold row.embeds(part, whole)
-  if edges.size == shape.edges.size {
-    prove Place { vertices: row.vertices, edges }.holds(shape, graph)
-    return
-  }
+  if edges.size == shape.edges.size { return }
 
   way = part.edges[edges.size]
   moved = Join { ..way, from: row.vertices[way.from], to: row.vertices[way.to] }
   counting_matched(alphabet, graph, shape, row.vertices, edges, way)
   counting_used(whole, moved, edges)
   prove leading(edges, whole, moved).size < part.edge_count(way.from, way.to, way.link)
-  prove any at, edge in whole.edges {
-    edge.leads(moved.from, moved.to, way.link) and not edges.has(at)
-  }
 
   prove every at, edge in whole.edges {
     if edge.leads(moved.from, moved.to, way.link) and not edges.has(at) { contains(graph, shape) }
   } by {
-    standing_for(alphabet, graph.edges[at], shape.edges[edges.size], row.vertices)
     embedding_locates(alphabet, graph, shape, row, edges + [at])
   }
 }

@@ -27,13 +27,7 @@ proof fn adding_a_row(flat: [Vertex], width: Int, row: Row) {
   decreases flat.size
   claim rows_in(flat + row.vertices, width) == rows_in(flat, width) + [row]
 
-  unfold rows_in(flat + row.vertices, width)
-  if flat.size > 0 {
-    unfold rows_in(flat, width)
-    prove rows_in(flat, width)[0].vertices.size == width
-    prove (flat + row.vertices)[width..] == flat[width..] + row.vertices
-    adding_a_row(flat[width..], width, row)
-  }
+  if flat.size > 0 { adding_a_row(flat[width..], width, row) }
 }
 
 proof fn chunks_are_rows(flat: [Vertex], width: Size) {
@@ -41,7 +35,6 @@ proof fn chunks_are_rows(flat: [Vertex], width: Size) {
   decreases flat.size
   claim flat.chunks(width).remaining() == rows_in(flat, width).map(row => row.vertices)
 
-  unfold rows_in(flat, width)
   if flat.size > 0 { chunks_are_rows(flat[min(width, flat.size)..], width) }
 }
 

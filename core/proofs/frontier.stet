@@ -64,11 +64,6 @@ proof fn wanted_codes_grow_from(start: Walk, search: Search) {
     smallest.takes_its_own_step(walk, start.steps.size)
     smallest.contains_its_prefix(walk, start.steps.size)
     parts_are_as_frequent(walk.shape(), start.shape(), search.graphs)
-    parts_are_as_frequent(
-      walk.shape(),
-      grown(start.shape(), walk.steps[start.steps.size]),
-      search.graphs,
-    )
   }
 }
 
@@ -94,8 +89,6 @@ proof fn support_is_at_most(shape: Outline, graphs: [Adjacency], listed: [Int]) 
   if graphs.size > 0 {
     last = graphs.size - 1
     support_is_at_most(shape, graphs[..last], listed)
-    prove listed.count(position => position < graphs.size)
-      == listed.count(position => position < last) + listed.count(position => position == last)
   }
 }
 
@@ -137,7 +130,6 @@ proof fn step_needs_positions(
 
   claim support_of(shape, graphs) <= positions.size
 
-  one_more_step(start, step)
   parent_is_contained(start.then(step))
   support_is_limited(shape, graphs, [], parents, positions)
 }
@@ -145,8 +137,6 @@ proof fn step_needs_positions(
 proof fn root_is_somewhere(walk: Walk, graphs: [Adjacency]) {
   require support_of(walk.shape(), graphs) > 0
   claim any graph in graphs { graph.labels.has(walk.root) }
-
-  prove any graph in graphs { graph.outline().contains(walk.shape()) }
 }
 
 // A candidate leads to the code that it makes, and to that code's extensions.

@@ -53,7 +53,6 @@ proof fn walk_can_finish(walk: Walk, shape: Outline) {
   if every step: Step { not walk.can_take(step, shape) } {
     stuck_walk_covers(walk, shape)
     smallest_in_a_part(walk, shape, walk.shape())
-    prove is_code_of(walk, shape)
     return
   }
 
@@ -167,12 +166,10 @@ proof fn stuck_walk_covers(walk: Walk, shape: Outline) {
       }
     } by {
       to = position_in(row, end)
-      unfold row.embeds(walk.shape(), shape)
       if from < to < row.vertices.size {
         back = Step { from: to, to: from, link: link.reversed(), to_label: shape.labels[start] }
         prove not is_unused_edge(Move { row, step: back, end: start }, walk, shape)
         outline.counts_from_either_end(shape, start, end, link)
-        outline.counts_from_either_end(walk.shape(), from, to, link)
       } else {
         step = Step { from, to, link, to_label: shape.labels[end] }
         prove not is_unused_edge(Move { row, step, end }, walk, shape)
@@ -210,14 +207,12 @@ proof fn full_embedding_reverses(row: Row, part: Outline, whole: Outline) {
 
   claim part.contains(whole)
 
-  unfold row.embeds(part, whole)
   prove every edge in whole.edges { row.vertices.has(edge.from) == row.vertices.has(edge.to) } by {
-    prove whole.edge_count(edge.from, edge.to, edge.link) > 0
     outline.counts_from_either_end(whole, edge.from, edge.to, edge.link)
   }
 
-  prove whole.is_cut_off(Group { vertices: row.vertices })
   prove every vertex in 0..whole.labels.size { row.vertices.has(vertex) }
+
   back = Row { vertices: range_list(0, whole.labels.size).map(vertex => position_in(row, vertex)) }
   prove back.embeds(whole, part)
 }

@@ -71,10 +71,8 @@ proof fn keeps_neighbors(
   claim neighbors(shape, vertex, link, label).size
     <= neighbors(graph, row.vertices[vertex], link, label).size
 
-  unfold row.embeds(shape.outline(), graph.outline())
   near = neighbors(shape, vertex, link, label)
   far = neighbors(graph, row.vertices[vertex], link, label)
-  prove every to in near { 0 <= to < row.vertices.size and far.has(row.vertices[to]) }
   pigeonhole(near, to => row.vertices.get(to) else -1, far)
 }
 
@@ -129,14 +127,11 @@ proof fn too_few_choices(
   if allows(choices, row) and row.vertices.all_distinct(vertex => vertex) {
     crowd = range_list(0, choices.size).filter(vertex => is_within(choices[vertex], tried))
     prove crowd.has(stuck)
-    prove crowd.all_distinct(vertex => row.vertices.get(vertex) else -1)
     seats = crowd.map(vertex => held[vertex] else -1)
-    prove every vertex in crowd { seats.has(row.vertices[vertex]) } by {
-      prove tried.has(row.vertices[vertex])
-      prove any holder in crowd { held[holder] == row.vertices[vertex] }
-    }
 
     pigeonhole(crowd, vertex => row.vertices.get(vertex) else -1, seats)
+
+    // So the row uses every seat. But the stuck vertex holds nothing, and its seat isn't a vertex.
     prove seats.has(-1)
   }
 }

@@ -71,5 +71,4 @@ pub proof fn takes_its_own_step(walk: Walk, at: Int) {
 
   prefix_is_valid(walk, at)
   contains_its_prefix(walk, at + 1)
-  one_more_step(walk.prefix(at), walk.steps[at])
 }
