@@ -64,25 +64,50 @@ and a minimum of 25.
 | Unlabeled, with 12 vertices and about 33 edges | 8 | 358 | 1.4 s | 26 MB |
 | The same | 11 | 11,460 | 71 s | 43 MB |
 
+Very long patterns with a single label are slow too. With no size limit, a ring of 50 identical atoms
+takes 0.03 s, and one of 52 takes a minute, because it fits itself in more ways than the search lists.
+
 ## What's proved
 
-- `mine` fails exactly when an option is below 1, or an edge names a vertex that isn't there.
-- A pattern that was found in fewer graphs than the minimum is never reported, and never extended.
-- No pattern lists a graph twice, however often it repeats there.
+These hold for every collection and all options, whenever a call returns. The claims are in
+gspan.stet, and they're about the graphs that you pass in and the patterns that you get back.
+
+- No two patterns are the same shape with the same labels, in one batch or across batches.
+- A pattern lists exactly the graphs that contain it, each once, in rising order.
+- Once `next()` returns none, every connected shape that meets your minimum and has from 1 to
+  `max_edges` edges has been reported.
+- A pattern that's in fewer graphs than the minimum is never reported, and never extended
+  (core/search.stet).
 - Every pattern is connected, and has from 1 to `max_edges` edges.
-- No batch is empty, or larger than `batch_size`.
+- Every batch but the last has `batch_size` patterns, and the last has from 1 to that many.
+- `mine` never asks the search for a pattern, and `next()` asks for at most `batch_size`.
+- `mine` fails exactly when an option is below 1, or an edge names a vertex that isn't there.
+
+A graph contains a shape if it has a different vertex for each of the shape's vertices, and a
+different edge for each of its edges, with the same ends, directions and labels, byte for byte. Two
+shapes are the same if each contains the other. That's `contains` in core/location.stet, which shares
+no code with the search.
+
+The proofs assume the claims of Stet's std and bitset. They don't show that a call ends, that it
+doesn't panic, or how much time or memory it takes.
+
+Their terms and lemmas are in core/outline.stet, core/walk.stet and the two proofs/ folders. To read
+a file without its proofs, run `stet doc FILE --code`.
 
 ## What's checked at run time
 
 Each example location is checked against your graph before it's reported, and a wrong one would be a
-panic. The check is proved to pass only a true location. Indexes and arithmetic are checked at run
-time too.
+panic. The check is proved to pass only a true location, in the first graph that the pattern lists.
+Indexes and arithmetic are checked at run time too.
 
 ## What's only tested
 
-- No two patterns are the same shape with the same labels.
-- A pattern is found in exactly the graphs that contain it, and no frequent pattern is missed.
-- The batch size changes only how the patterns are grouped, and the search ends.
+- The search ends, and doesn't panic.
+- The first batches of an enormous search come at once.
+- Patterns come depth first, and the batch size changes neither their order nor their examples.
+- A shape is written the same way, whatever else is in the collection.
+- A refusal names the right option or edge.
 
-The first two are compared with a brute-force miner (tests/model.tests) on small graphs. On
-collections of 500, test/real_size.stet checks that renumbering the vertices changes no answer.
+The tests also compare whole answers with two miners that share no code with the package. A
+brute-force one (tests/model.tests) takes small graphs. A plain one (tests/plain_miner.stet) takes
+fused rings, a graph of 300 vertices, and collections of 500 graphs.
