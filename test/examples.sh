@@ -1,6 +1,6 @@
 #!/bin/sh
-# Runs the documented examples in a project that has installed the package. A program in this folder
-# wouldn't do, since it may print the package's records and a user's may not.
+# Runs every example in a project that has installed the package. A program in this folder wouldn't
+# do, since it may print the package's records and a user's may not.
 set -eu
 package=$PWD
 work=$(mktemp -d)
@@ -10,8 +10,20 @@ stet new "$work/user" tool empty
 cd "$work/user"
 stet add "$package" local/gspan
 
+# Runs the program on standard input, and looks for a line in what it prints.
+expect_line() {
+  cat > src/main.stet
+  stet run src/main.stet > printed
+  grep -x "$1" printed
+}
+
+sed -n '/^```stet/,/^```$/{/^```/!p;}' "$package/README.md" |
+  expect_line 'build, test: in graphs \[0, 1\]'
+
+sed 's|^import gspan|import local/gspan|' "$package/demo/main.stet" | expect_line 'A batch of 4:'
+
 # The example at the top of gspan.stet only lacks its graphs.
-cat > src/main.stet <<END
+expect_line '20 graphs have .*C.*O.*' <<END
 import local/gspan { Edge, Graph }
 
 fn main() {
@@ -19,5 +31,3 @@ fn main() {
 $(sed -n 's|^//     |  |p' "$package/gspan.stet")
 }
 END
-stet run src/main.stet > printed
-grep '^20 graphs have .*C.*O' printed
