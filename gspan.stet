@@ -1,7 +1,9 @@
 // Finds the connected patterns that recur in a collection of labeled graphs, by the gSpan method.
 //
 //     for batch in gspan.mine(graphs, gspan.Options { min_support: 20, max_edges: 6 }) {
-//       for pattern in batch { Console.print("{pattern.support()} graphs have {pattern.shape}") }
+//       for pattern in batch {
+//         Console.print("{pattern.support()} graphs have a pattern of {pattern.shape.vertices}")
+//       }
 //     }
 
 pub module
