@@ -51,6 +51,13 @@ test "a cycle of 70 is found, and only in a cycle of that size" {
   expect rings_in(patterns) == [(70, [0, 2])]
 }
 
+test "a ring of 52 has its 51 paths and itself" {
+  options = Options { min_support: 1, max_edges: 99 }
+  patterns = gspan.mine([ring(52)], options).list().flat_map(batch => batch)
+  expect patterns.map(pattern => pattern.shape.edges.size) == List.filled_by(52, at => at + 1)
+  expect rings_in(patterns) == [(52, [0])]
+}
+
 test "a pattern is found at the far end of a large graph" {
   var large = ring(300)
   large.vertices[298] = "N"
