@@ -4,6 +4,11 @@ import random { Rng }
 import ./plain_miner { mistake_in }
 import ./sketch { sketch }
 
+fn all_patterns(graphs: List<Graph>, min_support: Int) -> List<Pattern> {
+  options = Options { min_support, max_edges: Int.max_value() }
+  gspan.mine(graphs, options).list().flat_map(batch => batch)
+}
+
 // Mines with no size limit, and compares the patterns with the plain miner's.
 fn checked_patterns(graphs: List<Graph>, min_support: Int) -> List<Pattern> {
   options = Options { min_support, max_edges: Int.max_value() }
@@ -52,10 +57,27 @@ test "a cycle of 70 is found, and only in a cycle of that size" {
 }
 
 test "a ring of 52 has its 51 paths and itself" {
-  options = Options { min_support: 1, max_edges: 99 }
-  patterns = gspan.mine([ring(52)], options).list().flat_map(batch => batch)
+  patterns = all_patterns([ring(52)], 1)
   expect patterns.map(pattern => pattern.shape.edges.size) == List.filled_by(52, at => at + 1)
   expect rings_in(patterns) == [(52, [0])]
+}
+
+// These two rely on stet's limit on a test's steps, so don't give them a time limit instead.
+test "long rings and chains are mined quickly, with or without directions" {
+  whole = each(ring(51), ring(75), ring(110), cycle(110))
+  size = whole.edges.size
+  chain = Graph { ..whole, edges: whole.edges[1..] }
+  patterns = all_patterns([whole, chain], 1)
+  expect patterns.map(pattern => (pattern.shape.edges.size, pattern.support()))
+    == List.filled_by(size - 1, at => (at + 1, 2)) + [(size, 1)]
+}
+
+test "two large fused rings are mined quickly" {
+  (size, bridge) = each((28, 5), (30, 15), (32, 2))
+  var graph = ring(size)
+  graph.edges.push(Edge { from: 0, to: bridge })
+  expect rings_in(all_patterns([graph], 1)).map(((edges, _)) => edges)
+    == Set.of([bridge + 1, size - bridge + 1, size]).keys()
 }
 
 test "a pattern is found at the far end of a large graph" {
