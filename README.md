@@ -64,8 +64,8 @@ and a minimum of 25.
 | Unlabeled, with 12 vertices and about 33 edges | 8 | 358 | 1.4 s | 26 MB |
 | The same | 11 | 11,460 | 71 s | 43 MB |
 
-Very long patterns with a single label are slow too. With no size limit, a ring of 50 identical atoms
-takes 0.03 s, and one of 52 takes a minute, because it fits itself in more ways than the search lists.
+Each pattern also takes longer the larger it is. With no size limit, a ring of 100 identical atoms
+takes 0.4 s, and one of 200 takes 8 s.
 
 ## What's proved
 

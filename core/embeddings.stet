@@ -236,6 +236,7 @@ pub fn Embeddings.extended(self, child: Code, graph: Adjacency, max_rows: Int) -
   step = child.steps[child.steps.size - 1]
   needed = child.shape.edge_count(step.from, step.to, step.link)
   width = child.vertex_count()
+  limit = if @is_sample { max_rows } else { rows_worth_listing(child, graph, max_rows) }
   prove parent.is_valid() and parent.allows(step) and shape == grown(parent.shape(), step)
   prove needed == parent.shape().edge_count(step.from, step.to, step.link) + 1
   proof embeddings_shrink(parent, step, graph.outline())
@@ -254,7 +255,7 @@ pub fn Embeddings.extended(self, child: Code, graph: Adjacency, max_rows: Int) -
       }
     }
 
-    if rows.size >= max_rows * width { return Embeddings { rows, is_sample: true } }
+    if rows.size >= limit * width { return Embeddings { rows, is_sample: true } }
     spec earlier = rows_in(rows, width)
     for done, arc in graph.arcs[row[step.from]] {
       invariant all_embed(rows, shape, graph.outline())
@@ -280,4 +281,11 @@ pub fn Embeddings.extended(self, child: Code, graph: Adjacency, max_rows: Int) -
 
   if rows.is_empty() and @is_sample { rows = try find_embedding(child.shape, graph) }
   if rows.is_empty() { none } else { Embeddings { rows, is_sample: @is_sample } }
+}
+
+// A sample costs a call of the matcher for each vertex on the rightmost path, and each call looks
+// at the whole graph. So the longer the path and the larger the graph, the more it pays to list
+// them all. By default, this allows about one more row for each pair of those vertices.
+fn rows_worth_listing(code: Code, graph: Adjacency, max_rows: Int) -> Int {
+  max_rows * (1 + code.rightmost_path.size * graph.labels.size / default_max_rows)
 }

@@ -13,7 +13,7 @@ pub type Search {
   pub readonly graphs: List<Adjacency>,
   pub readonly min_support: Int,
   pub readonly max_edges: Int,
-  // How many embeddings in one graph are listed before a sample is kept instead.
+  // How many embeddings a sample has, and how many are listed for a short code in a small graph.
   max_rows: Int,
   // The labels that no code has started from yet, with the smallest last.
   roots: List<Label>,
