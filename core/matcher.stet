@@ -1,13 +1,14 @@
 // Decides whether a graph contains a shape, without listing the ways that it does.
 //
 // Each vertex of the shape has a set of choices among the graph's vertices. The sets are narrowed
-// after every guess, so that a hopeless guess is usually dropped at once, and not after trying all
-// the arrangements of a graph's identical parts.
+// after every guess, so that a hopeless guess is usually dropped at once. A guess that fails also
+// rules out its mirror images, so that identical parts aren't tried in all their arrangements.
 part proofs/matcher
 
 import bitset { BitSet }
 import ./adjacency { Adjacency, Arc, Label, Link, Vertex }
 import ./outline { Outline, Row }
+import ./symmetry { find_swap }
 
 // Returns the graph's vertex for each of the shape's, or none if the graph doesn't contain it.
 pub fn find_embedding(shape: Adjacency, graph: Adjacency) -> List<Vertex>? {
@@ -95,25 +96,90 @@ fn solve(
     }
   }
 
-  if not narrow(shape, graph, edit choices, changed) { return none }
-  if not can_all_differ(choices) { return none }
-
-  vertex = most_constrained(choices) else return settled_choices(choices)
-  for choice in choices[vertex].iter() {
-    invariant every row: Row {
-      if row.embeds(shape.outline(), graph.outline()) and allows(choices, row) {
-        _rest.has(row.vertices[vertex])
-      }
+  loop {
+    invariant have_labels(choices, shape, graph)
+    invariant loses_nothing(old choices, choices, shape.outline(), graph.outline())
+    invariant every each in 0..choices.size {
+      changed.has(each) or is_narrowed(each, choices, shape, graph.outline())
     }
 
+    if not narrow(shape, graph, edit choices, changed) { return none }
+    if not can_all_differ(choices) { return none }
+
+    vertex = most_constrained(choices) else return settled_choices(choices)
+    choice = choices[vertex].first_from(0) else panic("narrowing leaves each vertex a choice")
     var guess = copy choices
     guess[vertex] = BitSet.of([choice])
 
     // allow(may-not-terminate): each level settles one more of the shape's vertices.
     if solve(shape, graph, guess, [vertex]) is some(embedding) { return embedding }
+    changed = rule_out(vertex, choice, shape, graph, edit choices)
+  }
+}
+
+// Removes a guess that failed, and those that differ from it only by swapping identical parts of
+// the shape or of the graph. Returns the vertices whose choices may have shrunk.
+fn rule_out(
+  vertex: Vertex,
+  choice: Size,
+  shape: Adjacency,
+  graph: Adjacency,
+  edit choices: List<BitSet>,
+) -> List<Vertex> {
+  proved require is_hopeless(vertex, choice, choices, shape.outline(), graph.outline())
+  claim has_shrunk(old choices, choices, result)
+  claim loses_nothing(old choices, choices, shape.outline(), graph.outline())
+
+  var hopeless = BitSet.of([choice])
+  for other in choices[vertex].iter() {
+    invariant are_hopeless(vertex, hopeless, choices, shape.outline(), graph.outline())
+
+    if other != choice and can_swap_choices(choice, other, graph, choices) { hopeless.add(other) }
   }
 
-  none
+  var alike: List<Vertex> = [vertex]
+  for other in 0..choices.size {
+    invariant every each in alike {
+      are_hopeless(each, hopeless, choices, shape.outline(), graph.outline())
+    }
+
+    if other != vertex and can_swap_vertices(vertex, other, shape, choices) { alike.push(other) }
+  }
+
+  for each in alike {
+    invariant has_shrunk(old choices, choices, alike)
+    invariant loses_nothing(old choices, choices, shape.outline(), graph.outline())
+
+    choices[each].remove_all(hopeless)
+  }
+
+  alike
+}
+
+// Whether two of the graph's vertices are in identical parts that no guess has told apart.
+fn can_swap_choices(a: Vertex, b: Vertex, graph: Adjacency, choices: [BitSet]) -> Bool {
+  claim if result { are_choices_alike(a, b, choices, graph.outline()) }
+
+  places = find_swap(graph, b, a) else return false
+  if not choices.all(set => set.list().all(choice => set.has(places[choice]))) { return false }
+
+  proof swapping_choices(a, b, Row { vertices: places }, choices, graph.outline())
+  true
+}
+
+// Whether two of the shape's vertices are in identical parts that no guess has told apart.
+fn can_swap_vertices(a: Vertex, b: Vertex, shape: Adjacency, choices: [BitSet]) -> Bool {
+  claim if result { are_vertices_alike(a, b, choices, shape.outline()) }
+
+  places = find_swap(shape, a, b) else return false
+  for vertex, place in places {
+    invariant keeps_choices(places[..vertex], choices)
+
+    if not choices[vertex].has_all(choices[place]) { return false }
+  }
+
+  proof swapping_vertices(a, b, Row { vertices: places }, choices, shape.outline())
+  true
 }
 
 // The undecided vertex that has the fewest choices.

@@ -135,3 +135,105 @@ proof fn too_few_choices(
     prove seats.has(-1)
   }
 }
+
+// No embedding that's still possible puts the vertex there.
+spec fn is_hopeless(
+  vertex: Vertex,
+  choice: Vertex,
+  choices: [BitSet],
+  shape: Outline,
+  graph: Outline,
+) -> Bool {
+  every row: Row {
+    if row.embeds(shape, graph) and allows(choices, row) { row.vertices.get(vertex) != choice }
+  }
+}
+
+spec fn are_hopeless(
+  vertex: Vertex,
+  set: BitSet,
+  choices: [BitSet],
+  shape: Outline,
+  graph: Outline,
+) -> Bool {
+  every choice: Int {
+    if set.has(choice) { is_hopeless(vertex, choice, choices, shape, graph) }
+  }
+}
+
+// A vertex that can't be at `a` can't be at `b` either.
+spec fn are_choices_alike(a: Vertex, b: Vertex, choices: [BitSet], graph: Outline) -> Bool {
+  every shape: Outline {
+    every vertex: Vertex {
+      if is_hopeless(vertex, a, choices, shape, graph) {
+        is_hopeless(vertex, b, choices, shape, graph)
+      }
+    }
+  }
+}
+
+// Where `a` can't be, `b` can't be either.
+spec fn are_vertices_alike(a: Vertex, b: Vertex, choices: [BitSet], shape: Outline) -> Bool {
+  every graph: Outline {
+    every choice: Vertex {
+      if is_hopeless(a, choice, choices, shape, graph) {
+        is_hopeless(b, choice, choices, shape, graph)
+      }
+    }
+  }
+}
+
+// Each vertex has all the choices of the one that it trades places with.
+spec fn keeps_choices(places: [Vertex], choices: [BitSet]) -> Bool {
+  every vertex, place in places {
+    vertex < choices.size
+      and 0 <= place < choices.size
+      and is_within(choices[place], choices[vertex])
+  }
+}
+
+// Swapping the graph's parts would turn an embedding that uses `b` into one that uses `a`.
+proof fn swapping_choices(a: Vertex, b: Vertex, places: Row, choices: [BitSet], graph: Outline) {
+  require places.embeds(graph, graph), places.vertices.get(b) == a
+  require graph.labels.size <= Int.max_value()
+  require every set in choices {
+    every choice, place in places.vertices {
+      if set.has(choice) { set.has(place) }
+    }
+  }
+
+  claim are_choices_alike(a, b, choices, graph)
+
+  prove every shape: Outline {
+    every row: Row {
+      every vertex, choice in row.vertices {
+        if row.embeds(shape, graph) and allows(choices, row) and choice == b {
+          not is_hopeless(vertex, a, choices, shape, graph)
+        }
+      }
+    }
+  } by {
+    swapped = Row { vertices: row.vertices.map(each => places.vertices[each]) }
+    prove swapped.embeds(shape, graph)
+    prove allows(choices, swapped)
+  }
+}
+
+// Swapping the shape's parts would turn an embedding with `b` somewhere into one with `a` there.
+proof fn swapping_vertices(a: Vertex, b: Vertex, places: Row, choices: [BitSet], shape: Outline) {
+  require places.embeds(shape, shape), places.vertices.get(a) == b
+  require keeps_choices(places.vertices, choices)
+  claim are_vertices_alike(a, b, choices, shape)
+
+  prove every graph: Outline {
+    every row: Row {
+      if row.embeds(shape, graph) and allows(choices, row) {
+        not is_hopeless(a, row.vertices[b], choices, shape, graph)
+      }
+    }
+  } by {
+    swapped = Row { vertices: places.vertices.map(place => row.vertices[place]) }
+    prove swapped.embeds(shape, graph)
+    prove allows(choices, swapped)
+  }
+}
