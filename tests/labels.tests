@@ -64,3 +64,16 @@ test "a shape is written the same way among other graphs and labels" (seed: u32)
   shapes = patterns_in(mixed, 1).map(pattern => pattern.shape)
   for pattern in patterns_in(graphs, 1) { expect shapes.has(pattern.shape) }
 }
+
+// A chain of 100 vertices, whose labels are only in chains of the same name.
+fn chain_named(name: Int) -> Graph {
+  Graph {
+    vertices: List.filled_by(100, vertex => "{name}/{vertex}"),
+    edges: List.filled_by(99, from => Edge { from, to: from + 1 }),
+  }
+}
+
+// This relies on stet's limit on a test's steps, so don't give it a time limit instead.
+test "it's quick to find that graphs with no label in common have no pattern in common" {
+  expect patterns_in(List.filled_by(1500, chain_named), 2) == []
+}
