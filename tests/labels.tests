@@ -77,3 +77,12 @@ fn chain_named(name: Int) -> Graph {
 test "it's quick to find that graphs with no label in common have no pattern in common" {
   expect patterns_in(List.filled_by(1500, chain_named), 2) == []
 }
+
+// So does this. Skipping only the labels that are too rare wouldn't pass it.
+test "a label costs time only in the graphs that have it" {
+  (sharing, min_support) = each((1, 1), (2, 2), (2, 3))
+  graphs = List.filled_by(2000, position => chain_named(position / sharing))
+  supports = gspan.mine(graphs, Options { min_support, max_edges: 1 })
+    .map(batch => batch.sum(pattern => pattern.support()))
+  expect supports.sum() == if sharing >= min_support { 2000 * 99 } else { 0 }
+}
