@@ -15,6 +15,8 @@ pub type Search {
   pub readonly max_edges: Int,
   // How many embeddings a sample has, and how many are listed for a short code in a small graph.
   max_rows: Int,
+  // The positions of the graphs that have a vertex with each label.
+  graphs_by_label: Map<Label, List<Int>>,
   // The labels that no code has started from yet, with the smallest last.
   roots: List<Label>,
   // The codes that are being extended. Each is the parent of the next.
@@ -28,6 +30,7 @@ pub type Search {
   }
   claim @min_support >= 1 and @max_edges >= 1
   claim every branch in @branches { branch.is_true_to(@graphs) }
+  claim is_index_of(@graphs_by_label, @graphs)
 
 // `candidates` are the steps that are still to be tried, with the smallest last.
 type Branch { code: Code, occurrences: List<Occurrence>, candidates: List<Candidate> }
@@ -55,23 +58,35 @@ pub fn Search.new(
   claim identical(result.graphs, graphs) and result.history.size == 0
   claim result.is_on_track()
 
-  var labels = Set<Label>()
-  for done, graph in graphs {
-    invariant every earlier in graphs[..done] {
-      every label in earlier.labels { labels.has(label) }
-    }
-
-    labels.extend(graph.labels)
-  }
-
-  roots = labels.keys().sorted().reversed()
+  graphs_by_label = index_by_label(graphs)
+  roots = graphs_by_label.keys().sorted().reversed()
   prove every walk: Walk {
     if support_of(walk.shape(), graphs) > 0 { roots.has(walk.root) }
   } by {
     root_is_somewhere(walk, graphs)
   }
 
-  Search { graphs, min_support, max_edges, max_rows, roots, branches: [] }
+  Search { graphs, min_support, max_edges, max_rows, graphs_by_label, roots, branches: [] }
+}
+
+fn index_by_label(graphs: [Adjacency]) -> Map<Label, List<Int>> {
+  claim is_index_of(result, graphs)
+
+  var index = Map<Label, List<Int>>()
+  for position, graph in graphs {
+    invariant is_index_of(index, graphs[..position])
+
+    for done, label in graph.labels {
+      invariant every _, seen in index { rises_below(seen, position + 1) }
+      invariant every earlier, each in graphs[..position] { is_listed(index, earlier, each.labels) }
+      invariant is_listed(index, position, graph.labels[..done])
+
+      edit positions = index.get_or_insert(label, [])
+      if positions.last() != position { positions.push(position) }
+    }
+  }
+
+  index
 }
 
 // Returns the next frequent code that's the smallest for its shape, or none if there are no more.
@@ -158,9 +173,11 @@ fn Search.start_from(edit self, label: Label) {
   claim has_opened(old self, self, Walk { root: label, steps: [] })
 
   root = Code.of_vertex(label)
+  graphs = @graphs_by_label.get(label) else panic("each root is in the index")
   var occurrences = List<Occurrence>()
-  for graph, adjacency in @graphs {
-    embeddings = Embeddings.of_root(root, adjacency) else continue
+  for graph in graphs {
+    embeddings = Embeddings.of_root(root, @graphs[graph])
+      else panic("a graph has the labels that it's indexed by")
     occurrences.push(Occurrence { graph, embeddings })
   }
 

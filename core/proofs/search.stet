@@ -5,6 +5,18 @@ spec fn rises_below(numbers: [Int], limit: Int) -> Bool {
   is_rising(numbers) and every number in numbers { number < limit }
 }
 
+// Each graph is listed once under each of its labels.
+spec fn is_index_of(index: Map<Label, List<Int>>, graphs: [Adjacency]) -> Bool {
+  (every _, positions in index { rises_below(positions, graphs.size) })
+    and every position, graph in graphs { is_listed(index, position, graph.labels) }
+}
+
+spec fn is_listed(index: Map<Label, List<Int>>, position: Int, labels: [Label]) -> Bool {
+  every label in labels {
+    index.get(label) is some(positions) and positions.has(position)
+  }
+}
+
 spec fn has_rising_graphs(occurrences: [Occurrence]) -> Bool {
   every later in 0..occurrences.size {
     every earlier in 0..later { occurrences[earlier].graph < occurrences[later].graph }
