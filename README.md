@@ -81,7 +81,8 @@ gspan.stet, and they're about the graphs that you pass in and the patterns that 
 - Every pattern is connected, and has from 1 to `max_edges` edges.
 - Every batch but the last has `batch_size` patterns, and the last has from 1 to that many.
 - `mine` never asks the search for a pattern, and `next()` asks for at most `batch_size`.
-- `mine` fails exactly when an option is below 1, or an edge names a vertex that isn't there.
+- `mine` fails exactly when an option is below 1, or an edge names a vertex that isn't there. Its
+  `Problem` names an option or an edge that's really at fault.
 
 A graph contains a shape if it has a different vertex for each of the shape's vertices, and a
 different edge for each of its edges, with the same ends, directions and labels, byte for byte. Two
@@ -106,7 +107,7 @@ Indexes and arithmetic are checked at run time too.
 - The first batches of an enormous search come at once.
 - Patterns come depth first, and the batch size changes neither their order nor their examples.
 - A shape is written the same way, whatever else is in the collection.
-- A refusal names the right option or edge.
+- The wording of a refusal's message.
 
 The tests also compare whole answers with two miners that share no code with the package. A
 brute-force one (tests/model.tests) takes small graphs. A plain one (tests/plain_miner.stet) takes

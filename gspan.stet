@@ -102,6 +102,12 @@ pub fn mine(take graphs: List<Graph>, options: Options) -> Miner fails Problem {
     result.options() == options and result.graphs == old graphs and result.reported.size == 0
   }
 
+  // A refusal blames something that's really at fault.
+  claim if fails :min_support_below_one { options.min_support < 1 }
+  claim if fails :max_edges_below_one { options.max_edges < 1 }
+  claim if fails :batch_size_below_one { options.batch_size < 1 }
+  claim if fails :no_such_vertex(bad) { lacks_an_end(bad, old graphs) }
+
   claim never uses Search.next
 
   if options.min_support < 1 { fail :min_support_below_one }
@@ -172,6 +178,12 @@ spec fn Miner.options(self) -> Options {
     max_edges: @search.max_edges,
     batch_size: @batch_size,
   }
+}
+
+spec fn lacks_an_end(bad: BadEdge, graphs: [Graph]) -> Bool {
+  graph = graphs.get(bad.graph) else return false
+  edge = graph.edges.get(bad.edge) else return false
+  graph.vertices.get(edge.from) is none or graph.vertices.get(edge.to) is none
 }
 
 spec fn is_right(pattern: Pattern, graphs: [Graph], options: Options) -> Bool {

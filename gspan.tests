@@ -114,6 +114,12 @@ test "an option below 1 is refused" {
   expect mine([], Options { ..good, batch_size: low }) fails :batch_size_below_one
 }
 
+test "a refusal's message says which option is at fault" {
+  expect "{Problem.min_support_below_one}" == "min_support has to be at least 1"
+  expect "{Problem.max_edges_below_one}" == "max_edges has to be at least 1"
+  expect "{Problem.batch_size_below_one}" == "batch_size has to be at least 1"
+}
+
 test "an edge to a vertex that isn't there is refused, and named" {
   (from, to) = each((0, 2), (2, 0), (-1, 0), (0, -1))
   graphs: List<Graph> = [
