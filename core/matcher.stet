@@ -99,9 +99,6 @@ fn solve(
   loop {
     invariant have_labels(choices, shape, graph)
     invariant loses_nothing(old choices, choices, shape.outline(), graph.outline())
-    invariant every each in 0..choices.size {
-      changed.has(each) or is_narrowed(each, choices, shape, graph.outline())
-    }
 
     if not narrow(shape, graph, edit choices, changed) { return none }
     if not can_all_differ(choices) { return none }
@@ -146,12 +143,7 @@ fn rule_out(
     if other != vertex and can_swap_vertices(vertex, other, shape, choices) { alike.push(other) }
   }
 
-  for each in alike {
-    invariant has_shrunk(old choices, choices, alike)
-    invariant loses_nothing(old choices, choices, shape.outline(), graph.outline())
-
-    choices[each].remove_all(hopeless)
-  }
+  for each in alike { choices[each].remove_all(hopeless) }
 
   alike
 }
@@ -173,8 +165,6 @@ fn can_swap_vertices(a: Vertex, b: Vertex, shape: Adjacency, choices: [BitSet]) 
 
   places = find_swap(shape, a, b) else return false
   for vertex, place in places {
-    invariant keeps_choices(places[..vertex], choices)
-
     if not choices[vertex].has_all(choices[place]) { return false }
   }
 

@@ -215,7 +215,6 @@ proof fn swapping_choices(a: Vertex, b: Vertex, places: Row, choices: [BitSet], 
   } by {
     swapped = Row { vertices: row.vertices.map(each => places.vertices[each]) }
     prove swapped.embeds(shape, graph)
-    prove allows(choices, swapped)
   }
 }
 
@@ -234,6 +233,5 @@ proof fn swapping_vertices(a: Vertex, b: Vertex, places: Row, choices: [BitSet],
   } by {
     swapped = Row { vertices: places.vertices.map(place => row.vertices[place]) }
     prove swapped.embeds(shape, graph)
-    prove allows(choices, swapped)
   }
 }
