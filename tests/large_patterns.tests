@@ -106,3 +106,12 @@ test "random fused rings give the plain miner's patterns" (seed: u32) {
   var rng = random.new(seed)
   _ = checked_patterns(List.filled_by(3, _ => bridged_ring(edit rng)), 2)
 }
+
+// This relies on the limit on steps too. Each embedding that's listed costs a look at every spoke.
+test "hubs with very many spokes are mined quickly" {
+  spokes = 5000
+  edges = List.filled_by(spokes, spoke => Edge { from: 0, to: spoke + 1 })
+  hub = Graph { vertices: List.filled(spokes + 1, "C"), edges }
+  batches = gspan.mine(List.filled(60, hub), Options { min_support: 1, max_edges: 2 })
+  expect batches.map(batch => batch.size) == [2]
+}
