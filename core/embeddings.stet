@@ -285,7 +285,8 @@ pub fn Embeddings.extended(self, child: Code, graph: Adjacency, max_rows: Int) -
 
 // A sample costs a call of the matcher for each vertex on the rightmost path, and each call looks
 // at the whole graph. So the longer the path and the larger the graph, the more it pays to list
-// them all. By default, this allows about one more row for each pair of those vertices.
+// every embedding. There's a cap, since each row may cost a look at all of a hub's arcs.
 fn rows_worth_listing(code: Code, graph: Adjacency, max_rows: Int) -> Int {
-  max_rows * (1 + code.rightmost_path.size * graph.labels.size / default_max_rows)
+  sample_cost = code.rightmost_path.size * graph.labels.size
+  max_rows * min(1 + sample_cost / 100, 10)  // Chosen by timing rings, hubs and bench/.
 }
