@@ -59,13 +59,14 @@ and a minimum of 25.
 | Graphs | `max_edges` | Patterns | Time | Memory |
 |-|-:|-:|-:|-:|
 | Molecules of 16 to 35 atoms | 99 | 1,323 | 0.1 s | 6 MB |
-| The same, with their hydrogens | 10 | 96,136 | 11 s | 26 MB |
+| The same, with their hydrogens | 10 | 96,136 | 9 s | 26 MB |
 | Workflows with up to 30 identical lanes | 12 | 3,174 | 3 s | 30 MB |
-| Unlabeled, with 12 vertices and about 33 edges | 8 | 358 | 1.4 s | 26 MB |
-| The same | 11 | 11,460 | 71 s | 43 MB |
+| Unlabeled, with 12 vertices and about 33 edges | 8 | 358 | 1 s | 26 MB |
+| The same | 11 | 11,460 | 52 s | 40 MB |
 
 Each pattern also takes longer the larger it is. With no size limit, a ring of 100 identical atoms
-takes 0.4 s, and one of 200 takes 8 s.
+takes 0.4 s, and one of 200 takes 7 s. Two workflows that split into 12 and 13 identical lanes of two
+steps, and join them again, take 22 s for their 7,552 patterns. A call of `next()` has no time limit.
 
 ## What's proved
 
@@ -105,6 +106,7 @@ Indexes and arithmetic are checked at run time too.
 
 - The search ends, and doesn't panic.
 - The first batches of an enormous search come at once.
+- Long rings, identical lanes, large hubs and very many labels don't stall the search.
 - Patterns come depth first, and the batch size changes neither their order nor their examples.
 - A shape is written the same way, whatever else is in the collection.
 - The wording of a refusal's message.
