@@ -1,23 +1,28 @@
 # Notes
 
 ## Open questions about the spec
-- **What does the size limit count?** It counts edges, since patterns grow by edges.
-- **Is a lone vertex a pattern?** It isn't. As in gSpan, the smallest pattern is one edge.
-- **Do edges have a direction?** A workflow's do and a molecule's don't, so each edge says. A
-  directed edge never matches an undirected one.
-- **Does a graph contain a pattern if it has further edges between the same vertices?** It does, as
-  in gSpan. A triangle contains a path of two edges.
+None.
 
 ## Rules that must always hold
 1. I never see the same shape with the same labels twice, in one batch or across batches.
 2. A pattern lists exactly the graphs that contain it, each once, however often it repeats in one.
 3. A pattern that's in fewer graphs than my minimum is never reported, and never extended.
-4. No connected pattern that meets my minimum and my size limit is missed.
-5. Every pattern that I see is connected, and within my size limit.
+4. When I ask for all patterns, no connected one that meets my minimum and my sizes is missed.
+5. Every pattern that I see is connected, and within my sizes.
 6. If I look at a pattern's example location, the pattern is there.
 7. The batch size changes only how the patterns are grouped.
+8. When I ask for closed or maximal patterns, I get every one that's within my sizes, each once, and
+   no others.
+9. Nothing is lost. With a least size of 1, every pattern that's left out lies inside one that I'm
+   given, and if I asked for closed, inside one that lists the same graphs.
+10. A pattern is marked as cut short exactly when a size limit one higher would leave it out.
 
 ## Other rules
+- The size limit and the least size count edges.
+- A lone vertex isn't a pattern. The smallest pattern is one edge.
+- Each edge says whether it's directed, and a directed edge never matches an undirected one.
+- A graph contains a pattern even if it has further edges between the same vertices, so a triangle
+  contains a path of two edges. One pattern contains another in the same way.
 - Labels are compared byte for byte. The empty label is one like any other, and not a wildcard.
 - A graph that's in the collection twice counts twice.
 - An empty collection, or a minimum above the number of graphs, gives no batches and isn't an error.
@@ -25,3 +30,7 @@
   or size. The same input always gives the same order.
 - A shape's vertices and edges are always numbered the same way, whatever the collection, so `==`
   compares shapes from different searches.
+- A pattern that's kept is written the same way, lists the same graphs and comes in the same order as
+  when all are reported.
+- A refusal blames the least size only if the other options and the graphs are all acceptable.
+- A batch has no time limit, graphs have no text form, and graphs far beyond small needn't be fast.
