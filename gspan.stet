@@ -30,6 +30,8 @@ pub data Options {
   // The size limit. The number of patterns can grow exponentially with it, so start small.
   max_edges: Int,
   batch_size: Int = 100,
+  // The least size, which can't be above the size limit. It only hides the smaller patterns.
+  min_edges: Int = 1,
 }
 
 pub data Pattern {
@@ -53,6 +55,8 @@ pub type Problem =
   | max_edges_below_one
   | batch_size_below_one
   | no_such_vertex(BadEdge)
+  | min_edges_below_one
+  | min_edges_above_max_edges
 
 // A graph's position in the collection, and an edge's position in that graph.
 pub data BadEdge { graph: Int, edge: Int }
@@ -64,6 +68,8 @@ Problem is Shown {
       :max_edges_below_one => "max_edges has to be at least 1"
       :batch_size_below_one => "batch_size has to be at least 1"
       :no_such_vertex(bad) => "edge {bad.edge} of graph {bad.graph} names a vertex that isn't there"
+      :min_edges_below_one => "min_edges has to be at least 1"
+      :min_edges_above_max_edges => "min_edges can't be more than max_edges"
     }
   }
 }
@@ -92,6 +98,7 @@ pub fn mine(take graphs: List<Graph>, options: Options) -> Miner fails Problem {
     == (options.min_support >= 1
       and options.max_edges >= 1
       and options.batch_size >= 1
+      and 1 <= options.min_edges <= options.max_edges
       and every graph in old graphs {
         every edge in graph.edges {
           0 <= edge.from < graph.vertices.size and 0 <= edge.to < graph.vertices.size
@@ -107,6 +114,8 @@ pub fn mine(take graphs: List<Graph>, options: Options) -> Miner fails Problem {
   claim if fails :max_edges_below_one { options.max_edges < 1 }
   claim if fails :batch_size_below_one { options.batch_size < 1 }
   claim if fails :no_such_vertex(bad) { lacks_an_end(bad, old graphs) }
+  claim if fails :min_edges_below_one { options.min_edges < 1 }
+  claim if fails :min_edges_above_max_edges { options.min_edges > options.max_edges }
 
   claim never uses Search.next
 
@@ -119,9 +128,13 @@ pub fn mine(take graphs: List<Graph>, options: Options) -> Miner fails Problem {
     }
   }
 
+  // These come last, so that any other fault is blamed first.
+  if options.min_edges < 1 { fail :min_edges_below_one }
+  if options.min_edges > options.max_edges { fail :min_edges_above_max_edges }
+
   alphabet = Alphabet.of(graphs)
   encoded = graphs.map(graph => alphabet.encode(graph))
-  search = Search.new(encoded, options.min_support, options.max_edges)
+  search = Search.new(encoded, options.min_support, options.max_edges, min_edges: options.min_edges)
   Miner { graphs, alphabet, search, batch_size: options.batch_size }
 }
 
@@ -177,6 +190,7 @@ spec fn Miner.options(self) -> Options {
     min_support: @search.min_support,
     max_edges: @search.max_edges,
     batch_size: @batch_size,
+    min_edges: @search.min_edges,
   }
 }
 
@@ -193,11 +207,11 @@ spec fn is_right(pattern: Pattern, graphs: [Graph], options: Options) -> Bool {
     and has_exact_support(pattern, graphs)
 }
 
-// The pattern lists enough different graphs, and is within the size limit.
+// The pattern lists enough different graphs, and is within the sizes.
 spec fn meets(pattern: Pattern, options: Options) -> Bool {
   pattern.graphs.size >= options.min_support
     and is_rising(pattern.graphs)
-    and 1 <= pattern.shape.edges.size <= options.max_edges
+    and max(1, options.min_edges) <= pattern.shape.edges.size <= options.max_edges
 }
 
 spec fn has_true_example(pattern: Pattern, graphs: [Graph]) -> Bool {
@@ -215,13 +229,17 @@ spec fn has_exact_support(pattern: Pattern, graphs: [Graph]) -> Bool {
 // Each is the other with its vertices and edges in some order.
 spec fn is_same_shape(a: Graph, b: Graph) -> Bool { contains(a, b) and contains(b, a) }
 
-// Any connected shape that's within the size limit, and in enough graphs, has been reported.
+// Any connected shape that's within the sizes, and in enough graphs, has been reported.
 spec fn misses_nothing(reported: [Graph], graphs: [Graph], options: Options) -> Bool {
   every shape: Graph {
-    if qualifies(shape, graphs, options) {
+    if is_wanted(shape, graphs, options) {
       any each in reported { is_same_shape(each, shape) }
     }
   }
+}
+
+spec fn is_wanted(shape: Graph, graphs: [Graph], options: Options) -> Bool {
+  qualifies(shape, graphs, options) and shape.edges.size >= options.min_edges
 }
 
 spec fn qualifies(shape: Graph, graphs: [Graph], options: Options) -> Bool {

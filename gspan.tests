@@ -40,6 +40,15 @@ test "the size limit counts edges" {
   expect shapes_in([ring], 1, Int.max_value()).map(shape => shape.edges.size) == [1, 2, 3, 4]
 }
 
+test "a least size only hides the smaller patterns" (seed: u32) {
+  var rng = random.new(seed)
+  graphs = random_graphs(edit rng)
+  options = Options { min_support: 1 + rng.below(2), max_edges: 5, min_edges: 1 + rng.below(5) }
+  all = patterns_in(graphs, options.min_support, 5)
+  expect mine(graphs, options).list().flat_map(batch => batch)
+    == all.filter(pattern => pattern.shape.edges.size >= options.min_edges)
+}
+
 test "patterns come depth first, in the same order whatever the batch size" (seed: u32) {
   var rng = random.new(seed)
   graphs = random_graphs(edit rng)
@@ -112,12 +121,28 @@ test "an option below 1 is refused" {
   expect mine([], Options { ..good, min_support: low }) fails :min_support_below_one
   expect mine([], Options { ..good, max_edges: low }) fails :max_edges_below_one
   expect mine([], Options { ..good, batch_size: low }) fails :batch_size_below_one
+  expect mine([], Options { ..good, min_edges: low }) fails :min_edges_below_one
+}
+
+test "a least size above the size limit is refused" {
+  options = Options { min_support: 2, max_edges: 2, min_edges: each(3, Int.max_value()) }
+  expect mine([], options) fails :min_edges_above_max_edges
+}
+
+test "the least size is blamed only if nothing else is at fault" {
+  options = Options { min_support: 1, max_edges: 1, min_edges: each(0, 2) }
+  expect mine([], Options { ..options, min_support: 0 }) fails :min_support_below_one
+  expect mine([], Options { ..options, max_edges: 0 }) fails :max_edges_below_one
+  expect mine([], Options { ..options, batch_size: 0 }) fails :batch_size_below_one
+  expect mine([sketch("A", "0-1")], options) fails :no_such_vertex(BadEdge { graph: 0, edge: 0 })
 }
 
 test "a refusal's message says which option is at fault" {
   expect "{Problem.min_support_below_one}" == "min_support has to be at least 1"
   expect "{Problem.max_edges_below_one}" == "max_edges has to be at least 1"
   expect "{Problem.batch_size_below_one}" == "batch_size has to be at least 1"
+  expect "{Problem.min_edges_below_one}" == "min_edges has to be at least 1"
+  expect "{Problem.min_edges_above_max_edges}" == "min_edges can't be more than max_edges"
 }
 
 test "an edge to a vertex that isn't there is refused, and named" {

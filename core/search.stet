@@ -13,6 +13,8 @@ pub type Search {
   pub readonly graphs: List<Adjacency>,
   pub readonly min_support: Int,
   pub readonly max_edges: Int,
+  // Shorter codes are extended, but not returned.
+  pub readonly min_edges: Int,
   // How many embeddings a sample has, and how many are listed for a short code in a small graph.
   max_rows: Int,
   // The positions of the graphs that have a vertex with each label.
@@ -52,9 +54,11 @@ pub fn Search.new(
   min_support: Int,
   max_edges: Int,
   max_rows: Int = default_max_rows,
+  min_edges: Int = 1,
 ) -> Search {
   require min_support >= 1 and max_edges >= 1
   claim result.min_support == min_support and result.max_edges == max_edges
+  claim result.min_edges == min_edges
   claim identical(result.graphs, graphs) and result.history.size == 0
   claim result.is_on_track()
 
@@ -66,7 +70,16 @@ pub fn Search.new(
     root_is_somewhere(walk, graphs)
   }
 
-  Search { graphs, min_support, max_edges, max_rows, graphs_by_label, roots, branches: [] }
+  Search {
+    graphs,
+    min_support,
+    max_edges,
+    min_edges,
+    max_rows,
+    graphs_by_label,
+    roots,
+    branches: [],
+  }
 }
 
 fn index_by_label(graphs: [Adjacency]) -> Map<Label, List<Int>> {
@@ -89,11 +102,12 @@ fn index_by_label(graphs: [Adjacency]) -> Map<Label, List<Int>> {
   index
 }
 
-// Returns the next frequent code that's the smallest for its shape, or none if there are no more.
+// Returns the next code that's wanted, or none if there are no more.
 pub fn Search.next(edit self) -> Found? {
   proved require @is_on_track()
   claim @is_on_track()
   claim @min_support == old @min_support and @max_edges == old @max_edges
+  claim @min_edges == old @min_edges
   claim identical(@graphs, old @graphs)
   claim if result is some(found) {
     are_graphs_with(found.graphs, found.code.walk().shape(), @graphs)
@@ -103,7 +117,7 @@ pub fn Search.next(edit self) -> Found? {
     found.graphs.size >= @min_support and is_rising(found.graphs)
   }
 
-  claim if result is some(found) { 1 <= found.code.steps.size <= @max_edges }
+  claim if result is some(found) { max(1, @min_edges) <= found.code.steps.size <= @max_edges }
   claim @history
     == if result is some(found) { old @history + [found.code.walk()] } else { old @history }
   claim if result is none { @is_over() } else { not (old self).is_over() }
@@ -129,15 +143,21 @@ pub fn Search.next(edit self) -> Found? {
     if not is_smallest(code, @max_rows) { continue }
     occurrences = @frequent_occurrences(code, branch.occurrences, candidate.positions) else continue
 
-    found = Found {
-      code,
-      graphs: occurrences.map(occurrence => occurrence.graph),
-      example: occurrences[0].embeddings.first(code),
-    }
-
-    @history = proof_only(@history + [code.walk()])
+    found = @finding(code, occurrences)
+    if found is not none { @history = proof_only(@history + [code.walk()]) }
     if code.steps.size < @max_edges { @extend(code, occurrences) }
-    return found
+    if found is not none { return found }
+  }
+}
+
+// What to report of a frequent code, or none if it's to be left out.
+fn Search.finding(self, code: Code, occurrences: [Occurrence]) -> Found? {
+  if code.steps.size < @min_edges { return none }
+
+  Found {
+    code,
+    graphs: occurrences.map(occurrence => occurrence.graph),
+    example: occurrences[0].embeddings.first(code),
   }
 }
 
@@ -158,7 +178,7 @@ pub spec fn Search.is_on_track(self) -> Bool {
 
 pub spec fn Search.wants(self, walk: Walk) -> Bool {
   is_canonical(walk)
-    and 1 <= walk.steps.size <= @max_edges
+    and max(1, @min_edges) <= walk.steps.size <= @max_edges
     and support_of(walk.shape(), @graphs) >= @min_support
 }
 

@@ -91,7 +91,7 @@ proof fn nothing_is_missed(miner: Miner) {
   claim misses_nothing(miner.reported, miner.graphs, miner.options())
 
   prove every shape: Graph {
-    if qualifies(shape, miner.graphs, miner.options()) {
+    if is_wanted(shape, miner.graphs, miner.options()) {
       any each in miner.reported { is_same_shape(each, shape) }
     }
   } by {
@@ -111,7 +111,7 @@ proof fn nothing_is_missed(miner: Miner) {
 proof fn code_was_reported(miner: Miner, shape: Graph, code: Walk) {
   require miner.search.is_over(),
     shape.has_all_ends(),
-    qualifies(shape, miner.graphs, miner.options())
+    is_wanted(shape, miner.graphs, miner.options())
   require smallest.is_code_of(code, miner.alphabet.outline_of(shape))
   claim any each in miner.reported { is_same_shape(each, shape) }
 
