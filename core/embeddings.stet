@@ -3,7 +3,7 @@
 // Listing them all is quickest while they're few. But a code with 8 identical branches fits a graph
 // with 30 in 236 billion ways, so past some number only a sample is kept, and the matcher answers
 // whatever the sample can't. That number affects time and memory, and never an answer.
-part proofs/embeddings
+part further_edges, proofs/embeddings
 
 import ./adjacency { Adjacency, Arc, Vertex }
 import ./dfs_code { Code, Step }

@@ -40,3 +40,22 @@ test "an embedding that a sample left out is still found" {
   expect embeddings_of(code_of("AB", "0-1"), graph, 1)?.rows == [0, 1]
   expect embeddings_of(code_of("ABC", "0-1 1-2"), graph, 1)?.rows == [2, 3, 4]
 }
+
+fn ends_of_further_edges(code: Code, graph: Adjacency, max_rows: Int) -> List<(Int, Int)> {
+  found = embeddings_of(code, graph, max_rows) else panic("the graph contains the code")
+  listed = Evidence.all.flat_map(evidence => found.further_edges(code, graph, evidence).keys())
+  gained = listed.filter(edge => found.can_gain(edge, code, graph))
+  Set.of(gained.map(edge => (edge.from, edge.to))).keys().sorted()
+}
+
+test "a code can gain an edge at any of its vertices" {
+  graph = encoded("ABCD", "0-1 0-2 0-3 1-2 1-3 2-3 0-0 1-0")
+  expect ends_of_further_edges(code_of("ABC", "0-1 0-2"), graph, each(1, 100))
+    == [(0, 0), (0, 3), (1, 0), (1, 3), (2, 1), (2, 3)]
+}
+
+test "a code can gain an edge that its sample has no room for, but not one that's elsewhere" {
+  graph = encoded("ABABCBD", "0-1 2-3 2-4 3-3 3-2 5-6")
+  expect ends_of_further_edges(code_of("AB", "0-1"), graph, each(1, 100))
+    == [(0, 2), (1, 0), (1, 1)]
+}
