@@ -22,8 +22,9 @@ import ./core/walk { Walk }
 pub type Graph = labeled.Graph
 pub type Edge = labeled.Edge
 pub type Location = location.Location
+pub type Report = search.Report
 
-// Each of these has to be at least 1.
+// Each of the numbers has to be at least 1.
 pub data Options {
   // How many graphs have to contain a pattern.
   min_support: Int,
@@ -32,6 +33,8 @@ pub data Options {
   batch_size: Int = 100,
   // The least size, which can't be above the size limit. It only hides the smaller patterns.
   min_edges: Int = 1,
+  // With :closed or :maximal, the patterns that are left out are still searched, and cost time.
+  report: Report = :all,
 }
 
 pub data Pattern {
@@ -134,7 +137,13 @@ pub fn mine(take graphs: List<Graph>, options: Options) -> Miner fails Problem {
 
   alphabet = Alphabet.of(graphs)
   encoded = graphs.map(graph => alphabet.encode(graph))
-  search = Search.new(encoded, options.min_support, options.max_edges, min_edges: options.min_edges)
+  search = Search.new(
+    encoded,
+    options.min_support,
+    options.max_edges,
+    min_edges: options.min_edges,
+    report: options.report,
+  )
   Miner { graphs, alphabet, search, batch_size: options.batch_size }
 }
 
@@ -191,6 +200,7 @@ spec fn Miner.options(self) -> Options {
     max_edges: @search.max_edges,
     batch_size: @batch_size,
     min_edges: @search.min_edges,
+    report: @search.report,
   }
 }
 

@@ -1,10 +1,10 @@
 // gSpan's depth-first search of the tree of codes. It keeps its own stack, so that it can stop
 // after any pattern and go on later.
-part proofs/search, proofs/frontier
+part growth, proofs/search, proofs/frontier
 
 import ./adjacency { Adjacency, Label, Vertex }
 import ./dfs_code { Code, Step }
-import ./embeddings { Embeddings, default_max_rows }
+import ./embeddings { Embeddings, Evidence, default_max_rows }
 import ./outline { Outline }
 import ./smallest { is_canonical, is_smallest }
 import ./walk { Walk, grown, one_more_step, parent_is_contained }
@@ -15,6 +15,7 @@ pub type Search {
   pub readonly max_edges: Int,
   // Shorter codes are extended, but not returned.
   pub readonly min_edges: Int,
+  pub readonly report: Report,
   // How many embeddings a sample has, and how many are listed for a short code in a small graph.
   max_rows: Int,
   // The positions of the graphs that have a vertex with each label.
@@ -55,10 +56,11 @@ pub fn Search.new(
   max_edges: Int,
   max_rows: Int = default_max_rows,
   min_edges: Int = 1,
+  report: Report = :all,
 ) -> Search {
   require min_support >= 1 and max_edges >= 1
   claim result.min_support == min_support and result.max_edges == max_edges
-  claim result.min_edges == min_edges
+  claim result.min_edges == min_edges and result.report == report
   claim identical(result.graphs, graphs) and result.history.size == 0
   claim result.is_on_track()
 
@@ -75,6 +77,7 @@ pub fn Search.new(
     min_support,
     max_edges,
     min_edges,
+    report,
     max_rows,
     graphs_by_label,
     roots,
@@ -107,7 +110,7 @@ pub fn Search.next(edit self) -> Found? {
   proved require @is_on_track()
   claim @is_on_track()
   claim @min_support == old @min_support and @max_edges == old @max_edges
-  claim @min_edges == old @min_edges
+  claim @min_edges == old @min_edges and @report == old @report
   claim identical(@graphs, old @graphs)
   claim if result is some(found) {
     are_graphs_with(found.graphs, found.code.walk().shape(), @graphs)
@@ -153,6 +156,7 @@ pub fn Search.next(edit self) -> Found? {
 // What to report of a frequent code, or none if it's to be left out.
 fn Search.finding(self, code: Code, occurrences: [Occurrence]) -> Found? {
   if code.steps.size < @min_edges { return none }
+  if code.steps.size < @max_edges and @gives_way(code, occurrences) { return none }
 
   Found {
     code,

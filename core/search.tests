@@ -10,8 +10,10 @@ fn all_found(
   min_support: Int,
   max_edges: Int,
   max_rows: Int = default_max_rows,
+  report: Report = :all,
 ) -> List<Found> {
-  var search = Search.new(graphs, min_support, max_edges, max_rows), all = List<Found>()
+  var search = Search.new(graphs, min_support, max_edges, max_rows, report: report)
+  var all = List<Found>()
   while search.next() is some(found) { all.push(found) }
   all
 }
@@ -50,11 +52,12 @@ fn expect_sampling_changes_nothing(
   min_support: Int,
   max_edges: Int,
   max_rows: Int,
+  report: Report = :all,
 ) {
   alphabet = Alphabet.of(graphs)
   numbered = graphs.map(graph => alphabet.encode(graph))
-  sampled = all_found(numbered, min_support, max_edges, max_rows)
-  listed = all_found(numbered, min_support, max_edges, 1_000_000_000)
+  sampled = all_found(numbered, min_support, max_edges, max_rows, report)
+  listed = all_found(numbered, min_support, max_edges, 1_000_000_000, report)
   expect sampled.map(found => (found.code.steps, found.graphs))
     == listed.map(found => (found.code.steps, found.graphs))
 }
@@ -63,6 +66,14 @@ test "sampling changes no answer for random graphs" (seed: u32) {
   var rng = random.new(seed)
   graphs = random_graphs(edit rng)
   expect_sampling_changes_nothing(graphs, 1 + rng.below(2), 7, 1 + rng.below(3))
+}
+
+test "sampling changes nothing about which patterns are closed or maximal" (seed: u32) {
+  var rng = random.new(seed)
+  graphs = random_graphs(edit rng) + List.filled_by(2, _ => collections.workflow(edit rng, 3))
+  report: Report = if rng.chance(0.5) { :closed } else { :maximal }
+  (min_support, max_edges) = (1 + rng.below(2), 1 + rng.below(5))
+  expect_sampling_changes_nothing(graphs, min_support, max_edges, 1 + rng.below(3), report)
 }
 
 test "sampling changes no answer for molecules and workflows" (seed: u32) {

@@ -1,4 +1,4 @@
-import gspan { Graph, Options }
+import gspan { Graph, Options, Report }
 import random
 import ./model { expect_right }
 import ./samples { random_graphs }
@@ -6,7 +6,7 @@ import ./sketch { sketch }
 
 fn expect_same_as_model(graphs: List<Graph>, options: Options) {
   patterns = gspan.mine(graphs, options).list().flat_map(batch => batch)
-  expect_right(patterns, graphs, options.min_support, options.max_edges)
+  expect_right(patterns, graphs, options)
 }
 
 test "random collections give the model's patterns" (seed: u32) {
@@ -15,6 +15,20 @@ test "random collections give the model's patterns" (seed: u32) {
     min_support: 1 + rng.below(3),
     max_edges: 1 + rng.below(7),
     batch_size: 1 + rng.below(9),
+  }
+
+  expect_same_as_model(random_graphs(edit rng), options)
+}
+
+test "random collections give the model's closed and maximal patterns" (seed: u32) {
+  var rng = random.new(seed)
+  max_edges = 1 + rng.below(6)
+  options = Options {
+    min_support: 1 + rng.below(3),
+    max_edges,
+    batch_size: 1 + rng.below(9),
+    min_edges: if rng.chance(0.5) { 1 } else { 1 + rng.below(max_edges) },
+    report: if rng.chance(0.5) { :closed } else { :maximal },
   }
 
   expect_same_as_model(random_graphs(edit rng), options)
@@ -38,6 +52,11 @@ test "the parts of a small dense graph give the model's patterns" {
     sketch("AA", "0-1 1-0 0>1 0>1 0-0 0>0 1-1"),
   )
 
-  options = Options { min_support: each(1, 16, 17), max_edges: 7 }
+  options = Options {
+    min_support: each(1, 16, 17),
+    max_edges: 7,
+    report: each(Report.all, :closed, :maximal),
+  }
+
   expect_same_as_model(parts_of(whole), options)
 }

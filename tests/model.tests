@@ -1,13 +1,13 @@
 // A slow miner that's written from the spec, and calls nothing of the package's. It tries every set
 // of edges in every graph, and tells shapes apart by trying every numbering of their vertices.
-import gspan { Edge, Graph, Pattern }
+import gspan { Edge, Graph, Options, Pattern }
 
 // Two graphs are the same shape with the same labels exactly when their keys are equal.
 type ShapeKey = (List<Text>, List<EdgeKey>)
 type EdgeKey = (Int, Int, Text, Bool)
 
 // Checks all that the spec says of a search's patterns.
-pub fn expect_right(patterns: [Pattern], graphs: [Graph], min_support: Int, max_edges: Int) {
+pub fn expect_right(patterns: [Pattern], graphs: [Graph], options: Options) {
   var reported = Map<ShapeKey, List<Int>>()
   for pattern in patterns {
     key = key_of(pattern.shape, List.filled_by(pattern.shape.vertices.size, vertex => vertex))
@@ -18,7 +18,7 @@ pub fn expect_right(patterns: [Pattern], graphs: [Graph], min_support: Int, max_
     expect_example_in(graphs[pattern.example.graph], pattern)
   }
 
-  expect reported == frequent_shapes(graphs, min_support, max_edges)
+  expect reported == wanted_shapes(graphs, options)
 }
 
 fn expect_example_in(graph: Graph, pattern: Pattern) {
@@ -28,6 +28,29 @@ fn expect_example_in(graph: Graph, pattern: Pattern) {
   expect example.vertices.map(vertex => graph.vertices[vertex]) == pattern.shape.vertices
   expect example.edges.map(at => edge_key(graph.edges[at], vertex => vertex))
     == pattern.shape.edges.map(edge => edge_key(edge, vertex => example.vertices[vertex]))
+}
+
+// Goes through all the smaller parts of each frequent shape, and drops those that it makes
+// needless.
+fn wanted_shapes(graphs: [Graph], options: Options) -> Map<ShapeKey, List<Int>> {
+  frequent = frequent_shapes(graphs, options.min_support, options.max_edges)
+  var wanted = copy frequent
+  wanted.retain(((_, edges), _) => edges.size >= options.min_edges)
+  if options.report is :all { return wanted }
+
+  for key, positions in frequent {
+    larger = shape_of(key)
+    for part, _ in frequent_shapes([larger], 1, larger.edges.size - 1) {
+      if options.report is :maximal or frequent.get(part) == positions { wanted.swap_remove(part) }
+    }
+  }
+
+  wanted
+}
+
+fn shape_of(key: ShapeKey) -> Graph {
+  edges = key.1.map(((from, to, label, is_directed)) => Edge { from, to, label, is_directed })
+  Graph { vertices: key.0, edges }
 }
 
 fn frequent_shapes(graphs: [Graph], min_support: Int, max_edges: Int) -> Map<ShapeKey, List<Int>> {

@@ -32,7 +32,7 @@ spec fn Search.has_no_overlap(self) -> Bool {
 spec fn has_opened(before: Search, after: Search, start: Walk) -> Bool {
   identical(after.graphs, before.graphs)
     and (after.min_support, after.max_edges) == (before.min_support, before.max_edges)
-    and after.min_edges == before.min_edges
+    and (after.min_edges, after.report) == (before.min_edges, before.report)
     and after.history == before.history
     and after.has_no_overlap()
     and every walk: Walk {

@@ -1,0 +1,109 @@
+// Worked cases of closed and maximal patterns.
+import gspan { Edge, Graph, Options, Pattern, Report }
+import ./sketch { sketch }
+
+const all = Options { min_support: 2, max_edges: 99 }
+const closed = Options { ..all, report: :closed }
+const maximal = Options { ..all, report: :maximal }
+
+fn patterns_in(graphs: List<Graph>, options: Options) -> List<Pattern> {
+  gspan.mine(graphs, options).list().flat_map(batch => batch)
+}
+
+// "ABC/2 in [0, 1]" is a pattern with those labels and two edges.
+fn summary(pattern: Pattern) -> Text {
+  "{pattern.shape.vertices.join("")}/{pattern.shape.edges.size} in {pattern.graphs}"
+}
+
+fn summaries(graphs: List<Graph>, options: Options) -> List<Text> {
+  patterns_in(graphs, options).map(summary)
+}
+
+fn chain(labels: Text) -> Graph {
+  edges = List.filled_by(labels.size - 1, from => Edge { from, to: from + 1 })
+  Graph { ..sketch(labels, ""), edges }
+}
+
+fn chains() -> List<Graph> { [chain("ABCD"), chain("ABCD"), chain("BC")] }
+
+test "a piece is closed if it's in more graphs than the whole, but is never maximal" {
+  max_edges = each(3, 99, Int.max_value())
+  expect summaries(chains(), Options { ..all, max_edges }).size == 6
+  expect summaries(chains(), Options { ..closed, max_edges })
+    == ["ABCD/3 in [0, 1]", "BC/1 in [0, 1, 2]"]
+  expect summaries(chains(), Options { ..maximal, max_edges }) == ["ABCD/3 in [0, 1]"]
+}
+
+test "batches are filled with the patterns that are kept" {
+  batches = gspan.mine(chains(), Options { ..closed, max_edges: 2, batch_size: 2 })
+  expect batches.map(batch => batch.size) == [2, 1]
+}
+
+test "a least size works with each choice" {
+  expect summaries(chains(), Options { ..all, min_edges: 2 })
+    == ["ABC/2 in [0, 1]", "ABCD/3 in [0, 1]", "BCD/2 in [0, 1]"]
+  expect summaries(chains(), Options { ..closed, min_edges: 2 }) == ["ABCD/3 in [0, 1]"]
+  expect gspan.mine(chains(), Options {
+    ..all,
+    min_edges: 4,
+    report: each(Report.all, :closed, :maximal),
+  }).count() == 0
+}
+
+test "a pattern that grows differently in each graph is kept" {
+  options = Options { ..each(closed, maximal), max_edges: each(1, 99) }
+  expect summaries([chain("ABC"), chain("ABD")], options) == ["AB/1 in [0, 1]"]
+}
+
+test "a pattern is left out even if one of its repeats can't grow" {
+  graphs: List<Graph> = [sketch("ABABC", "0-1 2-3 3-4"), chain("ABC")]
+  expect summaries(graphs, each(closed, maximal)) == ["ABC/2 in [0, 1]"]
+}
+
+test "a larger pattern needn't have more vertices" {
+  triangle = sketch("CCC", "0-1 1-2 2-0")
+  graphs: List<Graph> = [triangle, triangle, chain("CCC")]
+  expect summaries(graphs, closed) == ["CCC/2 in [0, 1, 2]", "CCC/3 in [0, 1]"]
+  expect summaries(graphs, maximal) == ["CCC/3 in [0, 1]"]
+}
+
+test "a loop or a parallel edge makes a pattern larger" {
+  retried = Graph { ..sketch("", "0>1 0>1 1>1"), vertices: ["build", "test"] }
+  graphs: List<Graph> = [retried, retried, Graph { ..retried, edges: sketch("", "0>1 1>0").edges }]
+  expect summaries(graphs, all).size == 5
+  expect summaries(graphs, closed) == ["buildtest/1 in [0, 1, 2]", "buildtest/3 in [0, 1]"]
+  expect summaries(graphs, maximal) == ["buildtest/3 in [0, 1]"]
+}
+
+fn workflow(lanes: Int) -> Graph {
+  var graph = Graph { vertices: ["split", "join"], edges: [] }
+  for step in 2..lanes + 2 {
+    graph.vertices.push("test")
+    graph.edges.push(Edge { from: 0, to: step, is_directed: true })
+    graph.edges.push(Edge { from: step, to: 1, is_directed: true })
+  }
+
+  graph
+}
+
+test "workflows with identical lanes come down to the whole ones" {
+  graphs: List<Graph> = [workflow(8), workflow(9), workflow(9)]
+  eight = "jointestsplit{"test".repeat(7)}/16 in [0, 1, 2]"
+  nine = "jointestsplit{"test".repeat(8)}/18 in [1, 2]"
+  expect summaries(graphs, all).size == 183
+  expect summaries(graphs, closed) == [eight, nine]
+  expect summaries(graphs, maximal) == [nine]
+}
+
+// There are 2^40 patterns, so this runs out of steps if anything searches ahead.
+test "the first batch doesn't wait for the patterns that are left out after it" {
+  hub = each(0, 17, 40)
+  star = Graph {
+    vertices: List.filled_by(41, vertex => vertex.zero_pad(2)),
+    edges: List.filled_by(40, spoke => Edge { from: hub, to: (hub + 1 + spoke) % 41 }),
+  }
+
+  options = Options { ..each(closed, maximal), min_support: 1, max_edges: 40, batch_size: 1 }
+  var miner = gspan.mine([star], options)
+  expect miner.next() is some([whole]) and whole.shape.edges.size == 40
+}
