@@ -44,6 +44,8 @@ pub data Pattern {
   graphs: List<Int>,
   // One place where the shape occurs, in the first of those graphs.
   example: Location,
+  // Whether the same search would leave this pattern out if the size limit were one higher.
+  is_cut_short: Bool = false,
 }
 
 // The number of graphs that contain the pattern.
@@ -191,7 +193,7 @@ fn Miner.next_pattern(edit self) -> Pattern? {
   proof shapes_differ(@reported, @alphabet, @search)
 
   example = locate(shape, @graphs, found.graphs[0], found.example)
-  Pattern { shape, graphs: found.graphs, example }
+  Pattern { shape, graphs: found.graphs, example, is_cut_short: found.is_cut_short }
 }
 
 spec fn Miner.options(self) -> Options {

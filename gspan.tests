@@ -49,6 +49,26 @@ test "a least size only hides the smaller patterns" (seed: u32) {
     == all.filter(pattern => pattern.shape.edges.size >= options.min_edges)
 }
 
+test "the patterns that are kept are as when all are reported, and in that order" (seed: u32) {
+  var rng = random.new(seed)
+  graphs = random_graphs(edit rng)
+  options = Options {
+    min_support: 1 + rng.below(2),
+    max_edges: 1 + rng.below(7),
+    batch_size: 1 + rng.below(4),
+    report: if rng.chance(0.5) { :closed } else { :maximal },
+  }
+
+  batches = mine(graphs, options).list()
+  kept = batches.flat_map(batch => batch)
+  expect batches.map(batch => batch.size)
+    == kept.chunks(options.batch_size).map(chunk => chunk.size)
+
+  all = patterns_in(graphs, options.min_support, options.max_edges)
+  expect kept.map(pattern => Pattern { ..pattern, is_cut_short: false })
+    == all.filter(pattern => kept.any(each => each.shape == pattern.shape))
+}
+
 test "patterns come depth first, in the same order whatever the batch size" (seed: u32) {
   var rng = random.new(seed)
   graphs = random_graphs(edit rng)

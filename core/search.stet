@@ -48,7 +48,7 @@ type Candidate { step: Step, positions: List<Int> }
   claim is_rising(@positions)
 
 // `example` is an embedding of the code in the first of its graphs.
-pub data Found { code: Code, graphs: List<Int>, example: List<Vertex> }
+pub data Found { code: Code, graphs: List<Int>, example: List<Vertex>, is_cut_short: Bool = false }
 
 pub fn Search.new(
   take graphs: List<Adjacency>,
@@ -156,12 +156,14 @@ pub fn Search.next(edit self) -> Found? {
 // What to report of a frequent code, or none if it's to be left out.
 fn Search.finding(self, code: Code, occurrences: [Occurrence]) -> Found? {
   if code.steps.size < @min_edges { return none }
-  if code.steps.size < @max_edges and @gives_way(code, occurrences) { return none }
+  gives_way = @gives_way(code, occurrences)
+  if gives_way and code.steps.size < @max_edges { return none }
 
   Found {
     code,
     graphs: occurrences.map(occurrence => occurrence.graph),
     example: occurrences[0].embeddings.first(code),
+    is_cut_short: gives_way,
   }
 }
 

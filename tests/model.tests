@@ -19,6 +19,10 @@ pub fn expect_right(patterns: [Pattern], graphs: [Graph], options: Options) {
   }
 
   expect reported == wanted_shapes(graphs, options)
+
+  one_higher = wanted_shapes(graphs, Options { ..options, max_edges: options.max_edges + 1 })
+  expect patterns.map(pattern => pattern.is_cut_short)
+    == reported.map((key, _) => not one_higher.has(key))
 }
 
 fn expect_example_in(graph: Graph, pattern: Pattern) {

@@ -12,7 +12,8 @@ fn patterns_in(graphs: List<Graph>, options: Options) -> List<Pattern> {
 
 // "ABC/2 in [0, 1]" is a pattern with those labels and two edges.
 fn summary(pattern: Pattern) -> Text {
-  "{pattern.shape.vertices.join("")}/{pattern.shape.edges.size} in {pattern.graphs}"
+  mark = if pattern.is_cut_short { ", cut short" } else { "" }
+  "{pattern.shape.vertices.join("")}/{pattern.shape.edges.size} in {pattern.graphs}{mark}"
 }
 
 fn summaries(graphs: List<Graph>, options: Options) -> List<Text> {
@@ -32,6 +33,22 @@ test "a piece is closed if it's in more graphs than the whole, but is never maxi
   expect summaries(chains(), Options { ..closed, max_edges })
     == ["ABCD/3 in [0, 1]", "BC/1 in [0, 1, 2]"]
   expect summaries(chains(), Options { ..maximal, max_edges }) == ["ABCD/3 in [0, 1]"]
+}
+
+test "a pattern at the size limit is kept, and marked if a higher limit would leave it out" {
+  expect summaries(chains(), Options { ..closed, max_edges: 2 })
+    == ["ABC/2 in [0, 1], cut short", "BC/1 in [0, 1, 2]", "BCD/2 in [0, 1], cut short"]
+  expect summaries(chains(), Options { ..maximal, max_edges: 2 })
+    == ["ABC/2 in [0, 1], cut short", "BCD/2 in [0, 1], cut short"]
+}
+
+test "each choice marks only what it would leave out" {
+  expect summaries(chains(), Options { ..all, max_edges: 1 })
+    == ["AB/1 in [0, 1]", "BC/1 in [0, 1, 2]", "CD/1 in [0, 1]"]
+  expect summaries(chains(), Options { ..closed, max_edges: 1 })
+    == ["AB/1 in [0, 1], cut short", "BC/1 in [0, 1, 2]", "CD/1 in [0, 1], cut short"]
+  expect summaries(chains(), Options { ..maximal, max_edges: 1 })
+    == ["AB/1 in [0, 1], cut short", "BC/1 in [0, 1, 2], cut short", "CD/1 in [0, 1], cut short"]
 }
 
 test "batches are filled with the patterns that are kept" {
