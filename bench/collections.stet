@@ -58,6 +58,25 @@ pub fn workflow(edit rng: Rng, max_lanes: Int) -> Graph {
   graph
 }
 
+// A split into identical lanes of two steps, and a join.
+pub fn rejoining_lanes(lanes: Int) -> Graph {
+  var graph = Graph { vertices: ["split", "join"], edges: [] }
+  for _ in 0..lanes {
+    first = add_vertex(edit graph, "build")
+    second = add_vertex(edit graph, "test")
+    for (from, to) in [(0, first), (first, second), (second, 1)] {
+      graph.edges.push(Edge { from, to, is_directed: true })
+    }
+  }
+
+  graph
+}
+
+pub fn ring(size: Int) -> Graph {
+  edges = List.filled_by(size, from => Edge { from, to: (from + 1) % size })
+  Graph { vertices: List.filled(size, "C"), edges }
+}
+
 // Twelve vertices with one label, and an edge between half of the pairs.
 pub fn dense(edit rng: Rng) -> Graph {
   var graph = Graph { vertices: List.filled(12, ""), edges: [] }

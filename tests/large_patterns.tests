@@ -3,6 +3,7 @@ import gspan { Edge, Graph, Options, Pattern }
 import random { Rng }
 import ./plain_miner { mistake_in }
 import ./sketch { sketch }
+import ../bench/collections { ring }
 
 fn all_patterns(graphs: List<Graph>, min_support: Int) -> List<Pattern> {
   options = Options { min_support, max_edges: Int.max_value() }
@@ -15,11 +16,6 @@ fn checked_patterns(graphs: List<Graph>, min_support: Int) -> List<Pattern> {
   patterns = gspan.mine(graphs, options).list().flat_map(batch => batch)
   expect mistake_in(patterns, graphs, options) is none
   patterns
-}
-
-fn ring(size: Int) -> Graph {
-  edges = List.filled_by(size, from => Edge { from, to: (from + 1) % size })
-  Graph { vertices: List.filled(size, "C"), edges }
 }
 
 fn is_ring(shape: Graph) -> Bool {
