@@ -1,20 +1,30 @@
 // Compares the patterns of 500 graphs, and the graphs that each lists, with the plain miner's.
-import gspan { Graph, Options }
+import gspan { Graph, Options, Report }
 import random { Rng }
 import ../bench/collections
-import ../tests/plain_miner { mistake_in }
+import ../tests/plain_miner { Frequent, frequent_shapes, mistake_given }
 
 fn compare(name: Str, max_edges: Int, sample: fn(edit Rng) -> Graph) {
   var rng = random.new(1)
   graphs = List.filled_by(500, _ => sample(edit rng))
   options = Options { min_support: 50, max_edges }
+  frequent = frequent_shapes(graphs, options)
+  compare_search(name, graphs, options, frequent)
+
+  // To check the marks, the plain miner needs the shapes that are one edge past the size limit.
+  for report in [Report.closed, :maximal] {
+    compare_search(name, graphs, Options { ..options, max_edges: max_edges - 1, report }, frequent)
+  }
+}
+
+fn compare_search(name: Str, graphs: List<Graph>, options: Options, frequent: [Frequent]) {
   patterns = gspan.mine(graphs, options).list().flat_map(batch => batch)
-  Console.print("{name}: {patterns.size} patterns")
-  if not patterns.any(pattern => pattern.shape.edges.size == max_edges) {
+  Console.print("{name}, {options.report.name}: {patterns.size} patterns")
+  if not patterns.any(pattern => pattern.shape.edges.size == options.max_edges) {
     panic("no pattern reached the size limit")
   }
 
-  if mistake_in(patterns, graphs, options) is some(mistake) {
+  if mistake_given(frequent, patterns, options) is some(mistake) {
     Console.print(mistake)
     panic("the plain miner disagrees")
   }

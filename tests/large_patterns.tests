@@ -103,6 +103,20 @@ test "random fused rings give the plain miner's patterns" (seed: u32) {
   _ = checked_patterns(List.filled_by(3, _ => bridged_ring(edit rng)), 2)
 }
 
+test "random fused rings give the plain miner's closed and maximal patterns" (seed: u32) {
+  set_time_limit(120s)
+  var rng = random.new(seed)
+  graphs = List.filled_by(3, _ => bridged_ring(edit rng))
+  options = Options {
+    min_support: 2,
+    max_edges: 5 + rng.below(7),
+    report: if rng.chance(0.5) { :closed } else { :maximal },
+  }
+
+  patterns = gspan.mine(graphs, options).list().flat_map(batch => batch)
+  expect mistake_in(patterns, graphs, options) is none
+}
+
 // This relies on the limit on steps too. Each embedding that's listed costs a look at every spoke.
 test "hubs with very many spokes are mined quickly" {
   spokes = 5000

@@ -1,10 +1,10 @@
 // A plain miner that's written from the spec, for inputs that are too large for model.tests. It
 // adds every possible edge to every frequent shape, and looks for the result by backtracking. It
 // knows nothing of DFS codes, and calls nothing of the package's.
-import gspan { Edge, Graph, Options, Pattern }
+import gspan { Edge, Graph, Options, Pattern, Report }
 
 // Each edge of the shape touches its first vertex, or an end of an earlier edge.
-data Frequent { shape: Graph, graphs: List<Int> }
+pub data Frequent { shape: Graph, graphs: List<Int> }
 
 data EdgeKind { from: Text, to: Text, label: Text, is_directed: Bool }
 
@@ -13,19 +13,47 @@ data Indexed { graph: Graph, edges_at: List<List<Int>> }
 
 // Says how the patterns differ from the right ones, or returns none if they don't.
 pub fn mistake_in(patterns: [Pattern], graphs: [Graph], options: Options) -> Text? {
-  var unreported = frequent_shapes(graphs, options)
+  // The marks depend on the shapes that a size limit one higher would let in.
+  limit = if options.report is :all { options.max_edges } else { options.max_edges + 1 }
+  frequent = frequent_shapes(graphs, Options { ..options, max_edges: limit })
+  mistake_given(frequent, patterns, options)
+}
+
+// The same, for a caller that has the frequent shapes already.
+pub fn mistake_given(frequent: [Frequent], patterns: [Pattern], options: Options) -> Text? {
+  within = frequent.filter(each => each.shape.edges.size <= options.max_edges)
+  var unreported = within.filter(
+    each => each.shape.edges.size >= options.min_edges
+      and not each.is_left_out(within, options.report)
+  )
+
   for pattern in patterns {
     reported = indexed(pattern.shape)
     at = unreported.find_where(each => reported.is_same_shape(each.shape))
       else return "{pattern.shape} is repeated, or shouldn't be there at all"
-    right = unreported.swap_remove(at).graphs
-    if pattern.graphs != right { return "{pattern.shape} lists {pattern.graphs}, not {right}" }
+    right = unreported.swap_remove(at)
+    if pattern.graphs != right.graphs {
+      return "{pattern.shape} lists {pattern.graphs}, not {right.graphs}"
+    }
+
+    if pattern.is_cut_short != right.is_left_out(frequent, options.report) {
+      return "{pattern.shape} is marked wrongly"
+    }
   }
 
   "{(try unreported.first()).shape} was missed"
 }
 
-fn frequent_shapes(graphs: [Graph], options: Options) -> List<Frequent> {
+fn Frequent.is_left_out(self, others: [Frequent], report: Report) -> Bool {
+  if report is :all { return false }
+  others.any(other => {
+    other.shape.edges.size > @shape.edges.size
+      and (report is :maximal or other.graphs == @graphs)
+      and indexed(other.shape).contains(@shape)
+  })
+}
+
+pub fn frequent_shapes(graphs: [Graph], options: Options) -> List<Frequent> {
   collection = graphs.map(indexed)
   kinds = edge_kinds(graphs)
   var all = List<Frequent>()

@@ -7,14 +7,14 @@ fn mined(graphs: List<Graph>, options: Options) -> List<Pattern> {
 }
 
 // The brute-force model judges the package on the same kind of input, so this ties the two models.
-test "the plain miner agrees with the package on small collections" (seed: u32) {
+test "the plain miner agrees with the package on small collections" (seed: u32, report: Report) {
   var rng = random.new(seed)
-  options = Options { min_support: 1 + rng.below(3), max_edges: 1 + rng.below(7) }
+  options = Options { min_support: 1 + rng.below(3), max_edges: 1 + rng.below(7), report }
   graphs = random_graphs(edit rng)
   expect mistake_in(mined(graphs, options), graphs, options) is none
 }
 
-test "the plain miner notices a missed pattern, a repeat and a wrong list of graphs" {
+test "the plain miner notices a missed pattern, a repeat, a wrong list of graphs and a wrong mark" {
   graphs: List<Graph> = [sketch("AB", "0-1"), sketch("BA", "0-1")]
   options = Options { min_support: 1, max_edges: 1 }
   right = mined(graphs, options)[0]
@@ -22,6 +22,7 @@ test "the plain miner notices a missed pattern, a repeat and a wrong list of gra
     ([], "was missed"),
     ([right, Pattern { ..right, shape: sketch("BA", "0-1") }], "is repeated"),
     ([Pattern { ..right, graphs: [0] }], "lists [0], not [0, 1]"),
+    ([Pattern { ..right, is_cut_short: true }], "is marked wrongly"),
   )
 
   expect mistake_in(patterns, graphs, options) is some(mistake) and mistake.contains(words)
