@@ -17,17 +17,46 @@ pub fn Embeddings.further_edges(
   graph: Adjacency,
   evidence: Evidence,
 ) -> Set<Step> {
+  proved require @are_of(code.walk().shape(), graph.outline())
+  claim every edge in result { code.walk().can_add(edge) }
+  claim every edge: Step {
+    if @is_settled_by(evidence) and code.walk().can_gain(edge, graph.outline()) { result.has(edge) }
+  }
+
+  proof walk.edges_have_room(code.walk(), graph.outline())
+  match evidence {
+    :seen => @seen_edges(code, graph)
+    :plausible => if @is_sample { plausible_edges(code, graph) } else { Set<Step>() }
+  }
+}
+
+// This kind of evidence leaves out no edge.
+pub spec fn Embeddings.is_settled_by(self, evidence: Evidence) -> Bool {
+  @is_sample == (evidence is :plausible)
+}
+
+fn Embeddings.seen_edges(self, code: Code, graph: Adjacency) -> Set<Step> {
+  proved require @are_of(code.walk().shape(), graph.outline())
+  claim every edge in result { code.walk().can_add(edge) }
+  claim @is_sample or every move: Move {
+    if move.adds_an_edge(code.walk(), graph.outline()) { result.has(move.step) }
+  }
+
+  proof chunks_are_rows(@rows, code.vertex_count())
   var edges = Set<Step>()
-  if evidence is :seen {
-    for row in @rows.chunks(code.vertex_count()) { add_edges_from(row, code, graph, edit edges) }
-  } else if @is_sample {
-    for from in 0..code.vertex_count() {
-      for vertex, label in graph.labels {
-        if label == code.shape.labels[from] {
-          add_plausible_edges(from, vertex, code, graph, edit edges)
-        }
+  for row in @rows.chunks(code.vertex_count()) {
+    invariant every edge in edges { code.walk().can_add(edge) }
+    invariant every vertices in _rest.remaining() {
+      Row { vertices }.embeds(code.walk().shape(), graph.outline())
+    }
+
+    invariant @is_sample or every move: Move {
+      if move.adds_an_edge(code.walk(), graph.outline()) {
+        edges.has(move.step) or _rest.remaining().has(move.row.vertices)
       }
     }
+
+    add_edges_from(row, code, graph, edit edges)
   }
 
   edges
@@ -35,14 +64,78 @@ pub fn Embeddings.further_edges(
 
 // Adds the edges that one embedding has room for.
 fn add_edges_from(row: [Vertex], code: Code, graph: Adjacency, edit edges: Set<Step>) {
+  proved require Row { vertices: row }.embeds(code.walk().shape(), graph.outline())
+  claim has_added_edges(old edges, edges, code)
+  claim every move: Move {
+    if move.adds_an_edge(code.walk(), graph.outline()) and move.row.vertices == row {
+      edges.has(move.step)
+    }
+  }
+
+  proof unfold Row { vertices: row }.embeds(code.walk().shape(), graph.outline())
   for from, vertex in row {
-    for arc in graph.arcs[vertex] {
+    invariant has_added_edges(old edges, edges, code)
+    invariant every move: Move {
+      if move.adds_an_edge(code.walk(), graph.outline())
+          and move.row.vertices == row
+          and move.step.from < from {
+        edges.has(move.step)
+      }
+    }
+
+    spec before = edges
+    for seen, arc in graph.arcs[vertex] {
+      invariant has_added_edges(before, edges, code)
+      invariant every move: Move {
+        if move.adds_an_edge(code.walk(), graph.outline())
+            and move.row.vertices == row
+            and move.step.from == from
+            and follows_any(move, graph.arcs[vertex][..seen]) {
+          edges.has(move.step)
+        }
+      }
+
       to = row.find(arc.to) else row.size
       if to == row.size or (to <= from and code.shape.edge_count(from, to, arc.link) < arc.count) {
         edges.add(Step { from, to, link: arc.link, to_label: graph.labels[arc.to] })
       }
     }
   }
+}
+
+fn plausible_edges(code: Code, graph: Adjacency) -> Set<Step> {
+  claim every edge in result { code.walk().can_add(edge) }
+  claim every move: Move {
+    if move.adds_an_edge(code.walk(), graph.outline()) { result.has(move.step) }
+  }
+
+  var edges = Set<Step>()
+  for from in 0..code.vertex_count() {
+    invariant every edge in edges { code.walk().can_add(edge) }
+    invariant every move: Move {
+      if move.adds_an_edge(code.walk(), graph.outline()) and move.step.from < from {
+        edges.has(move.step)
+      }
+    }
+
+    spec before = edges
+    for vertex, label in graph.labels {
+      invariant has_added_edges(before, edges, code)
+      invariant every move: Move {
+        if move.adds_an_edge(code.walk(), graph.outline())
+            and move.step.from == from
+            and move.start() < vertex {
+          edges.has(move.step)
+        }
+      }
+
+      if label == code.shape.labels[from] {
+        add_plausible_edges(from, vertex, code, graph, edit edges)
+      }
+    }
+  }
+
+  edges
 }
 
 // Adds the edges that might leave the code's vertex `from`, if it were at the graph's `vertex`.
@@ -53,10 +146,39 @@ fn add_plausible_edges(
   graph: Adjacency,
   edit edges: Set<Step>,
 ) {
-  for arc in graph.arcs[vertex] {
+  proved require 0 <= from < code.vertex_count()
+  claim has_added_edges(old edges, edges, code)
+  claim every move: Move {
+    if move.adds_an_edge(code.walk(), graph.outline())
+        and move.step.from == from
+        and move.start() == vertex {
+      edges.has(move.step)
+    }
+  }
+
+  for seen, arc in graph.arcs[vertex] {
+    invariant has_added_edges(old edges, edges, code)
+    invariant every move: Move {
+      if move.adds_an_edge(code.walk(), graph.outline())
+          and move.step.from == from
+          and move.start() == vertex
+          and follows_any(move, graph.arcs[vertex][..seen]) {
+        edges.has(move.step)
+      }
+    }
+
     forward = Step { from, to: code.vertex_count(), link: arc.link, to_label: graph.labels[arc.to] }
     edges.add(forward)
+    spec before = edges
     for to in 0..from + 1 {
+      invariant has_added_edges(before, edges, code)
+      invariant every each in 0..to {
+        if code.walk().can_add(Step { ..forward, to: each })
+            and code.walk().shape().edge_count(from, each, arc.link) < arc.count {
+          edges.has(Step { ..forward, to: each })
+        }
+      }
+
       if code.shape.labels[to] == forward.to_label
           and code.shape.edge_count(from, to, arc.link) < arc.count {
         edges.add(Step { ..forward, to })
@@ -67,9 +189,32 @@ fn add_plausible_edges(
 
 // Whether the graph contains the code with this edge added.
 pub fn Embeddings.can_gain(self, edge: Step, code: Code, graph: Adjacency) -> Bool {
-  used = if edge.is_forward() { 0 } else { code.shape.edge_count(edge.from, edge.to, edge.link) }
+  spec shape = code.walk().shape()
+
+  proved require @are_of(shape, graph.outline()) and code.walk().can_add(edge)
+  claim result == graph.outline().contains(grown(shape, edge))
+
+  proof chunks_are_rows(@rows, code.vertex_count())
+  proof embeddings_shrink(code.walk(), edge, graph.outline())
+  used = code.shape.edge_count(edge.from, edge.to, edge.link)
   for row in @rows.chunks(code.vertex_count()) {
-    for arc in graph.arcs[row[edge.from]] {
+    invariant every vertices in _rest.remaining() {
+      Row { vertices }.embeds(shape, graph.outline())
+    }
+
+    invariant @is_sample or every each: Row {
+      if each.embeds(grown(shape, edge), graph.outline()) {
+        _rest.remaining().has(row_before(each, edge).vertices)
+      }
+    }
+
+    for done, arc in graph.arcs[row[edge.from]] {
+      invariant every each in graph.arcs[row[edge.from]][..done] {
+        each.link != edge.link
+          or not has_room(Row { vertices: row }, shape, graph.outline(), edge, each.to)
+      }
+
+      proof embedding_grows(code.walk(), edge, graph.outline(), Row { vertices: row }, arc.to)
       if arc.link != edge.link or arc.count <= used { continue }
       if graph.labels[arc.to] != edge.to_label { continue }
       if edge.is_forward() and not row.has(arc.to) { return true }
@@ -82,5 +227,6 @@ pub fn Embeddings.can_gain(self, edge: Step, code: Code, graph: Adjacency) -> Bo
   var larger = copy code.shape
   if edge.is_forward() { larger.add_vertex(edge.to_label) }
   larger.add_edge(edge.from, edge.to, edge.link)
+  prove larger.outline() == grown(shape, edge)
   find_embedding(larger, graph) is not none
 }

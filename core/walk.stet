@@ -53,6 +53,16 @@ pub spec fn Walk.allows(self, step: Step) -> Bool {
     }
 }
 
+// The step describes one more edge of the shape, though it needn't keep to the rightmost path.
+pub spec fn Walk.can_add(self, step: Step) -> Bool {
+  0 <= step.from < @vertex_count()
+    and if step.is_forward() {
+      step.to == @vertex_count()
+    } else {
+      @shape().labels.get(step.to) == step.to_label
+    }
+}
+
 pub spec fn Walk.is_valid(self) -> Bool {
   decreases @steps.size
   claim if result { @shape().is_closed() }
@@ -96,7 +106,7 @@ pub spec fn grew_by(row: Row, shape: Outline, graph: Outline, step: Step) -> Boo
 
 // An embedding that has room for a step gives an embedding of the longer walk.
 pub proof fn embedding_grows(walk: Walk, step: Step, graph: Outline, row: Row, end: Vertex) {
-  require walk.is_valid(), walk.allows(step)
+  require walk.is_valid(), walk.can_add(step)
   claim if row.embeds(walk.shape(), graph) and has_room(row, walk.shape(), graph, step, end) {
     row_after(row, step, end).embeds(grown(walk.shape(), step), graph)
   }
@@ -110,7 +120,7 @@ pub proof fn embedding_grows(walk: Walk, step: Step, graph: Outline, row: Row, e
 
 // Every embedding of the longer walk comes about in that way.
 pub proof fn embedding_shrinks(walk: Walk, step: Step, graph: Outline, row: Row) {
-  require walk.is_valid(), walk.allows(step), row.embeds(grown(walk.shape(), step), graph)
+  require walk.is_valid(), walk.can_add(step), row.embeds(grown(walk.shape(), step), graph)
   claim grew_by(row, walk.shape(), graph, step)
 
   counts_after_step(walk.shape(), step)
@@ -136,7 +146,7 @@ pub proof fn one_more_step(walk: Walk, step: Step) {
 }
 
 pub proof fn embeddings_shrink(walk: Walk, step: Step, graph: Outline) {
-  require walk.is_valid(), walk.allows(step)
+  require walk.is_valid(), walk.can_add(step)
   claim every row: Row {
     if row.embeds(grown(walk.shape(), step), graph) { grew_by(row, walk.shape(), graph, step) }
   } by {
@@ -147,6 +157,11 @@ pub proof fn embeddings_shrink(walk: Walk, step: Step, graph: Outline) {
 // The graph contains the walk with one more step.
 pub spec fn Walk.can_take(self, step: Step, graph: Outline) -> Bool {
   @allows(step) and graph.contains(grown(@shape(), step))
+}
+
+// The graph contains the walk's shape with one more edge.
+pub spec fn Walk.can_gain(self, edge: Step, graph: Outline) -> Bool {
+  @can_add(edge) and graph.contains(grown(@shape(), edge))
 }
 
 // A step that one embedding takes, to the graph's vertex `end`.
@@ -172,6 +187,33 @@ pub proof fn steps_have_room(walk: Walk, graph: Outline) {
     every row: Row {
       if walk.allows(step) and row.embeds(grown(walk.shape(), step), graph) {
         Move { row: row_before(row, step), step, end: row.vertices[step.to] }.is_open(walk, graph)
+      }
+    }
+  } by {
+    embedding_shrinks(walk, step, graph, row)
+  }
+}
+
+pub spec fn Move.adds_an_edge(self, walk: Walk, graph: Outline) -> Bool {
+  walk.can_add(@step)
+    and @row.embeds(walk.shape(), graph)
+    and has_room(@row, walk.shape(), graph, @step, @end)
+}
+
+pub proof fn edges_have_room(walk: Walk, graph: Outline) {
+  require walk.is_valid()
+  claim every edge: Step {
+    if walk.can_gain(edge, graph) {
+      any move: Move { move.step == edge and move.adds_an_edge(walk, graph) }
+    }
+  }
+
+  prove every step: Step {
+    every row: Row {
+      if walk.can_add(step) and row.embeds(grown(walk.shape(), step), graph) {
+        Move { row: row_before(row, step), step, end: row.vertices[step.to] }.adds_an_edge(
+          walk, graph,
+        )
       }
     }
   } by {

@@ -51,3 +51,9 @@ spec fn has_added(before: Set<Step>, after: Set<Step>, code: Code) -> Bool {
 spec fn follows_any(move: Move, arcs: [Arc]) -> Bool {
   any arc in arcs { arc.to == move.end and arc.link == move.step.link }
 }
+
+// No edge has been lost, and each new one is an edge that could be added to the code.
+spec fn has_added_edges(before: Set<Step>, after: Set<Step>, code: Code) -> Bool {
+  (every edge in before { after.has(edge) })
+    and every edge in after { before.has(edge) or code.walk().can_add(edge) }
+}
