@@ -8,16 +8,19 @@
 
 pub module
 
-part proofs/gspan
+part proofs/gspan, proofs/left_out
 
 import ./core/adjacency { Adjacency }
-import ./core/alphabet { Alphabet, numbering_keeps_containment }
+import ./core/alphabet {
+  Alphabet, numbering_keeps_containment, part_can_be_written, parts_are_known,
+}
+import ./core/dfs_code { Step }
 import ./core/labeled
 import ./core/location { contains, locate }
 import ./core/outline { Outline }
-import ./core/search { Found, Search, are_graphs_with, is_rising, support_of }
+import ./core/search { Found, Search, are_graphs_with, is_outgrown, is_rising, support_of }
 import ./core/smallest
-import ./core/walk { Walk }
+import ./core/walk { Walk, grown }
 
 pub type Graph = labeled.Graph
 pub type Edge = labeled.Edge
@@ -189,6 +192,14 @@ fn Miner.next_pattern(edit self) -> Pattern? {
   found = try @search.next()
   shape = @alphabet.decode(found.code)
   proof decoding_keeps_support(shape, found, @graphs, @alphabet, @search.graphs)
+  proof left_out_means_outgrown(
+    shape,
+    found.code.walk(),
+    @graphs,
+    @alphabet,
+    @search.graphs,
+    @options(),
+  )
   @reported = proof_only(@reported + [shape])
   proof shapes_differ(@reported, @alphabet, @search)
 
@@ -217,6 +228,8 @@ spec fn is_right(pattern: Pattern, graphs: [Graph], options: Options) -> Bool {
     and pattern.shape.is_connected_in_order()
     and has_true_example(pattern, graphs)
     and has_exact_support(pattern, graphs)
+    and not is_left_out(pattern.shape, graphs, options, options.max_edges)
+    and pattern.is_cut_short == is_left_out(pattern.shape, graphs, options, options.max_edges + 1)
 }
 
 // The pattern lists enough different graphs, and is within the sizes.
@@ -241,7 +254,7 @@ spec fn has_exact_support(pattern: Pattern, graphs: [Graph]) -> Bool {
 // Each is the other with its vertices and edges in some order.
 spec fn is_same_shape(a: Graph, b: Graph) -> Bool { contains(a, b) and contains(b, a) }
 
-// Any connected shape that's within the sizes, and in enough graphs, has been reported.
+// Any connected shape that's within the sizes, in enough graphs and not left out has been reported.
 spec fn misses_nothing(reported: [Graph], graphs: [Graph], options: Options) -> Bool {
   every shape: Graph {
     if is_wanted(shape, graphs, options) {
@@ -251,11 +264,38 @@ spec fn misses_nothing(reported: [Graph], graphs: [Graph], options: Options) -> 
 }
 
 spec fn is_wanted(shape: Graph, graphs: [Graph], options: Options) -> Bool {
-  qualifies(shape, graphs, options) and shape.edges.size >= options.min_edges
+  qualifies(shape, graphs, options)
+    and shape.edges.size >= options.min_edges
+    and not is_left_out(shape, graphs, options, options.max_edges)
 }
 
 spec fn qualifies(shape: Graph, graphs: [Graph], options: Options) -> Bool {
   shape.is_connected()
     and 1 <= shape.edges.size <= options.max_edges
     and graphs.count(graph => contains(graph, shape)) >= options.min_support
+}
+
+// With this size limit, the choice of what to report leaves the shape out.
+spec fn is_left_out(shape: Graph, graphs: [Graph], options: Options, size_limit: Int) -> Bool {
+  opaque
+
+  any larger: Graph {
+    larger.edges.size <= size_limit and replaces(larger, shape, graphs, options)
+  }
+}
+
+spec fn replaces(larger: Graph, shape: Graph, graphs: [Graph], options: Options) -> Bool {
+  larger.edges.size > shape.edges.size
+    and larger.is_connected()
+    and graphs.count(graph => contains(graph, larger)) >= options.min_support
+    and contains(larger, shape)
+    and match options.report {
+      :all => false
+      :closed => are_in_same_graphs(larger, shape, graphs)
+      :maximal => true
+    }
+}
+
+spec fn are_in_same_graphs(a: Graph, b: Graph, graphs: [Graph]) -> Bool {
+  every graph in graphs { contains(graph, a) == contains(graph, b) }
 }

@@ -14,8 +14,31 @@ pub type Report =
   // Leaves a pattern out if any larger one contains it.
   | maximal
 
+// The shape is to be left out for one that has one more edge, if the size limit allows that one.
+pub spec fn is_outgrown(walk: Walk, graphs: [Adjacency], min_support: Int, report: Report) -> Bool {
+  opaque
+
+  match report {
+    :all => false
+    :closed => grows_in(walk, graphs, support_of(walk.shape(), graphs))
+    :maximal => grows_in(walk, graphs, min_support)
+  }
+}
+
+pub spec fn grows_in(walk: Walk, graphs: [Adjacency], needed: Int) -> Bool {
+  any edge: Step {
+    walk.can_add(edge) and support_of(grown(walk.shape(), edge), graphs) >= needed
+  }
+}
+
 // Whether the code would be left out for a larger one, if the size limit allowed that.
 fn Search.gives_way(self, code: Code, occurrences: [Occurrence]) -> Bool {
+  proved require are_occurrences(occurrences, code.walk().shape(), @graphs)
+  proved require occurrences.size >= @min_support and has_rising_graphs(occurrences)
+  claim result == is_outgrown(code.walk(), @graphs, @min_support, @report)
+
+  proof counting_occurrences(code.walk().shape(), @graphs, occurrences, @graphs.size)
+  prove occurrences.size == support_of(code.walk().shape(), @graphs)
   match @report {
     :all => false
     :closed => can_grow(code, occurrences, @graphs, occurrences.size)
@@ -25,18 +48,50 @@ fn Search.gives_way(self, code: Code, occurrences: [Occurrence]) -> Bool {
 
 // Whether the code can gain an edge, and still be in `needed` graphs.
 fn can_grow(code: Code, occurrences: [Occurrence], graphs: [Adjacency], needed: Int) -> Bool {
+  proved require are_occurrences(occurrences, code.walk().shape(), graphs)
+  proved require 1 <= needed <= occurrences.size and has_rising_graphs(occurrences)
+  claim result == grows_in(code.walk(), graphs, needed)
+
+  // An edge that's in none of these graphs is in too few.
+  sources = occurrences[..occurrences.size - needed + 1]
   var tried = Set<Step>()
 
   // The edges that have been seen come first, since most of the others cost a hopeless match.
-  for evidence in Evidence.all {
-    // An edge that's in none of these graphs is in too few.
-    for occurrence in occurrences[..occurrences.size - needed + 1] {
-      for edge in occurrence.embeddings.further_edges(code, graphs[occurrence.graph], evidence) {
+  for round, evidence in Evidence.all {
+    invariant are_rare(tried, code.walk(), graphs, needed)
+    invariant every each in Evidence.all[..round] {
+      has_tried(tried, each, code.walk(), sources, graphs)
+    }
+
+    spec earlier = tried
+    for done, source in sources {
+      invariant are_rare(tried, code.walk(), graphs, needed)
+      invariant every each in earlier { tried.has(each) }
+      invariant has_tried(tried, evidence, code.walk(), sources[..done], graphs)
+
+      spec before = tried
+      edges = source.embeddings.further_edges(code, graphs[source.graph], evidence)
+      for edge in edges {
+        invariant are_rare(tried, code.walk(), graphs, needed)
+        invariant every each in before { tried.has(each) }
+        invariant every each in edges { _rest.has(each) or tried.has(each) }
+
         if tried.add(edge) and enough_can_gain(edge, code, occurrences, graphs, needed) {
           return true
         }
       }
     }
+  }
+
+  prove has_tried(tried, :seen, code.walk(), sources, graphs)
+  prove has_tried(tried, :plausible, code.walk(), sources, graphs)
+  prove every edge: Step {
+    if code.walk().can_add(edge) and not tried.has(edge) {
+      support_of(grown(code.walk().shape(), edge), graphs) < needed
+    }
+  } by {
+    support_with_edge(code.walk(), edge, graphs, occurrences)
+    prove count_with(grown(code.walk().shape(), edge), sources, graphs) == 0
   }
 
   false
@@ -50,8 +105,17 @@ fn enough_can_gain(
   graphs: [Adjacency],
   needed: Int,
 ) -> Bool {
+  spec larger = grown(code.walk().shape(), edge)
+
+  proved require are_occurrences(occurrences, code.walk().shape(), graphs)
+  proved require code.walk().can_add(edge) and has_rising_graphs(occurrences)
+  claim result == (support_of(larger, graphs) >= needed)
+
+  proof support_with_edge(code.walk(), edge, graphs, occurrences)
   var count = 0
   for tried, occurrence in occurrences {
+    invariant count == count_with(larger, occurrences[..tried], graphs)
+
     if count >= needed or count + occurrences.size - tried < needed { break }
     if occurrence.embeddings.can_gain(edge, code, graphs[occurrence.graph]) { count += 1 }
   }

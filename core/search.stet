@@ -1,6 +1,6 @@
 // gSpan's depth-first search of the tree of codes. It keeps its own stack, so that it can stop
 // after any pattern and go on later.
-part growth, proofs/search, proofs/frontier
+part growth, proofs/search, proofs/frontier, proofs/growth
 
 import ./adjacency { Adjacency, Label, Vertex }
 import ./dfs_code { Code, Step }
@@ -114,6 +114,7 @@ pub fn Search.next(edit self) -> Found? {
   claim identical(@graphs, old @graphs)
   claim if result is some(found) {
     are_graphs_with(found.graphs, found.code.walk().shape(), @graphs)
+      and found.graphs.size == support_of(found.code.walk().shape(), @graphs)
   }
 
   claim if result is some(found) {
@@ -121,6 +122,11 @@ pub fn Search.next(edit self) -> Found? {
   }
 
   claim if result is some(found) { max(1, @min_edges) <= found.code.steps.size <= @max_edges }
+  claim if result is some(found) {
+    found.is_cut_short == is_outgrown(found.code.walk(), @graphs, @min_support, @report)
+      and (found.code.steps.size == @max_edges or not found.is_cut_short)
+  }
+
   claim @history
     == if result is some(found) { old @history + [found.code.walk()] } else { old @history }
   claim if result is none { @is_over() } else { not (old self).is_over() }
@@ -155,6 +161,20 @@ pub fn Search.next(edit self) -> Found? {
 
 // What to report of a frequent code, or none if it's to be left out.
 fn Search.finding(self, code: Code, occurrences: [Occurrence]) -> Found? {
+  spec outgrown = is_outgrown(code.walk(), @graphs, @min_support, @report)
+
+  proved require are_occurrences(occurrences, code.walk().shape(), @graphs)
+  proved require occurrences.size >= @min_support and has_rising_graphs(occurrences)
+  claim (result is none)
+    == (code.steps.size < @min_edges or (outgrown and code.steps.size < @max_edges))
+  claim if result is some(found) {
+    identical(found.code, code)
+      and found.graphs == occurrences.map(occurrence => occurrence.graph)
+      and found.graphs.size == support_of(code.walk().shape(), @graphs)
+      and found.is_cut_short == outgrown
+  }
+
+  proof counting_occurrences(code.walk().shape(), @graphs, occurrences, @graphs.size)
   if code.steps.size < @min_edges { return none }
   gives_way = @gives_way(code, occurrences)
   if gives_way and code.steps.size < @max_edges { return none }
@@ -186,6 +206,7 @@ pub spec fn Search.wants(self, walk: Walk) -> Bool {
   is_canonical(walk)
     and max(1, @min_edges) <= walk.steps.size <= @max_edges
     and support_of(walk.shape(), @graphs) >= @min_support
+    and (walk.steps.size == @max_edges or not is_outgrown(walk, @graphs, @min_support, @report))
 }
 
 pub spec fn support_of(shape: Outline, graphs: [Adjacency]) -> Int {

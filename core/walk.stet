@@ -1,6 +1,7 @@
 // What the proofs mean by a DFS code. A Walk can be one that the search never builds.
 import ./adjacency { Label, Vertex }
 import ./dfs_code { Step }
+import ./labeled { Group }
 import ./outline { Join, Outline, Row }
 
 pub spec data Walk { root: Label, steps: List<Step> }
@@ -246,4 +247,28 @@ pub proof fn edges_are_steps(walk: Walk) {
   }
 
   if walk.steps.size > 0 { edges_are_steps(walk.parent()) }
+}
+
+pub proof fn grown_shape_contains(walk: Walk, edge: Step) {
+  require walk.is_valid(), walk.can_add(edge)
+  claim grown(walk.shape(), edge).contains(walk.shape())
+
+  larger = grown(walk.shape(), edge)
+  outline.contains_its_like(larger, larger)
+  embeddings_shrink(walk, edge, larger)
+}
+
+pub proof fn grown_shape_is_connected(walk: Walk, edge: Step) {
+  require walk.is_valid(), walk.can_add(edge)
+  decreases walk.steps.size
+  claim grown(walk.shape(), edge).is_connected()
+
+  if walk.steps.last() is some(step) { grown_shape_is_connected(walk.parent(), step) }
+  prove walk.shape().is_connected()
+  prove every group: Group {
+    if grown(walk.shape(), edge).is_cut_off(group) {
+      walk.shape().is_cut_off(group)
+        and group.vertices.has(edge.from) == group.vertices.has(edge.to)
+    }
+  }
 }

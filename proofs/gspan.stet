@@ -123,6 +123,9 @@ proof fn code_was_reported(miner: Miner, shape: Graph, code: Walk) {
   prove support_of(code.shape(), search.graphs)
     == miner.graphs.count(graph => contains(graph, shape))
 
+  frequent_shapes_are_known(shape, miner.graphs, alphabet)
+  left_out_means_outgrown(shape, code, miner.graphs, alphabet, search.graphs, miner.options())
+
   // A search that's over has nothing ahead of it, so each code that it wants is in its history.
   prove search.wants(code)
   prove search.history.has(code)

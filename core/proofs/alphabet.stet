@@ -103,3 +103,59 @@ proof fn embedding_locates(alphabet: Alphabet, graph: Graph, shape: Graph, row: 
     embedding_locates(alphabet, graph, shape, row, edges + [at])
   }
 }
+
+pub proof fn parts_are_known(alphabet: Alphabet, graph: Graph, shape: Graph) {
+  require alphabet.knows(graph), contains(graph, shape)
+  claim alphabet.knows(shape) by { unfold contains(graph, shape) }
+}
+
+// Any numbered part of a graph is one that a caller could write.
+pub proof fn part_can_be_written(alphabet: Alphabet, graph: Graph, part: Outline) {
+  require alphabet.knows(graph), alphabet.outline_of(graph).contains(part), part.is_closed()
+  claim any shape: Graph {
+    alphabet.knows(shape) and alphabet.outline_of(shape).is_like(part)
+  }
+
+  whole = alphabet.outline_of(graph)
+  outline.parts_are_no_larger(whole, part)
+  outline.parts_have_no_inward_loop(whole, part)
+  parts_have_texts(alphabet, graph, part)
+  shape = Graph {
+    vertices: part.labels.map(label => alphabet.texts.get(label) else ""),
+    edges: part.edges.map(join => alphabet.written(join)),
+  }
+
+  prove alphabet.knows(shape)
+  prove alphabet.outline_of(shape).labels == part.labels
+  prove alphabet.outline_of(shape).is_like(part)
+}
+
+proof fn parts_have_texts(alphabet: Alphabet, graph: Graph, part: Outline) {
+  require alphabet.knows(graph), alphabet.outline_of(graph).contains(part), part.is_closed()
+  claim every label in part.labels { 0 <= label < alphabet.texts.size }
+  claim every edge in part.edges { 0 <= edge.link.label < alphabet.texts.size }
+
+  whole = alphabet.outline_of(graph)
+  prove every row: Row {
+    every edge in part.edges {
+      if row.embeds(part, whole) { 0 <= edge.link.label < alphabet.texts.size }
+    }
+  } by {
+    prove part.edge_count(edge.from, edge.to, edge.link) > 0
+    prove whole.edge_count(row.vertices[edge.from], row.vertices[edge.to], edge.link) > 0
+  }
+}
+
+// The edge that `join_of` would turn into this one. Its fallbacks are for joins that no graph has.
+spec fn Alphabet.written(self, join: Join) -> Edge {
+  if not (0 <= join.from <= Size.max_items() and 0 <= join.to <= Size.max_items()) {
+    return Edge { from: 0, to: 0 }
+  }
+
+  label = @texts.get(join.link.label) else ""
+  match join.link.heading {
+    :undirected => Edge { from: join.from, to: join.to, label }
+    :outward => Edge { from: join.from, to: join.to, label, is_directed: true }
+    :inward => Edge { from: join.to, to: join.from, label, is_directed: true }
+  }
+}

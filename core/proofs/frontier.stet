@@ -68,7 +68,7 @@ proof fn wanted_codes_grow_from(start: Walk, search: Search) {
   }
 }
 
-proof fn parts_are_as_frequent(whole: Outline, part: Outline, graphs: [Adjacency]) {
+pub proof fn parts_are_as_frequent(whole: Outline, part: Outline, graphs: [Adjacency]) {
   require whole.contains(part)
   claim support_of(part, graphs) >= support_of(whole, graphs)
 

@@ -154,6 +154,33 @@ proof fn stuck_walk_covers(walk: Walk, shape: Outline) {
     unused_edge_can_be_taken(walk, shape, move)
   }
 
+  full_walk_covers(walk, shape)
+}
+
+// This is why it's enough to try one more edge, to find out if any larger shape contains a code's.
+pub proof fn larger_shape_has_an_edge_to_gain(walk: Walk, larger: Outline) {
+  require is_coverable(larger), walk.is_valid(), larger.contains(walk.shape())
+  require larger.edges.size > walk.steps.size
+  claim any edge: Step { walk.can_gain(edge, larger) }
+
+  prove every move: Move {
+    if is_unused_edge(move, walk, larger) { walk.can_gain(move.step, larger) }
+  } by {
+    embedding_grows(walk, move.step, larger, move.row, move.end)
+  }
+
+  if every move: Move { not is_unused_edge(move, walk, larger) } {
+    full_walk_covers(walk, larger)
+    outline.parts_are_no_larger(walk.shape(), larger)
+  }
+}
+
+proof fn full_walk_covers(walk: Walk, shape: Outline) {
+  require is_coverable(shape), walk.is_valid(), shape.contains(walk.shape())
+  require every move: Move { not is_unused_edge(move, walk, shape) }
+  claim walk.shape().contains(shape)
+
+  outline.parts_are_no_larger(shape, walk.shape())
   prove every row: Row {
     if row.embeds(walk.shape(), shape) { walk.shape().contains(shape) }
   } by {

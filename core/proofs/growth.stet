@@ -1,0 +1,79 @@
+// Why a code's own occurrences are enough to tell how many graphs have it with one more edge.
+part of search
+
+spec fn Occurrence.also_has(self, shape: Outline, graphs: [Adjacency]) -> Bool {
+  0 <= @graph < graphs.size and graphs[@graph].outline().contains(shape)
+}
+
+spec fn count_with(shape: Outline, occurrences: [Occurrence], graphs: [Adjacency]) -> Int {
+  occurrences.count(occurrence => occurrence.also_has(shape, graphs))
+}
+
+spec fn are_rare(edges: Set<Step>, walk: Walk, graphs: [Adjacency], needed: Int) -> Bool {
+  every edge in edges { support_of(grown(walk.shape(), edge), graphs) < needed }
+}
+
+// `tried` has each edge that can be gained in a graph that this kind of evidence settles.
+spec fn has_tried(
+  tried: Set<Step>,
+  evidence: Evidence,
+  walk: Walk,
+  sources: [Occurrence],
+  graphs: [Adjacency],
+) -> Bool {
+  every source in sources {
+    every edge: Step {
+      if source.embeddings.is_settled_by(evidence)
+          and walk.can_add(edge)
+          and source.also_has(grown(walk.shape(), edge), graphs) {
+        tried.has(edge)
+      }
+    }
+  }
+}
+
+proof fn counting_occurrences(
+  shape: Outline,
+  graphs: [Adjacency],
+  occurrences: [Occurrence],
+  size: Int,
+) {
+  require 0 <= size <= graphs.size, has_rising_graphs(occurrences)
+  require every occurrence in occurrences { 0 <= occurrence.graph < size }
+  require every position in 0..size {
+    if graphs[position].outline().contains(shape) {
+      any occurrence in occurrences { occurrence.graph == position }
+    }
+  }
+
+  decreases size
+  claim count_with(shape, occurrences, graphs) == support_of(shape, graphs[..size])
+
+  if occurrences.last() is some(last) and last.graph == size - 1 {
+    counting_occurrences(shape, graphs, occurrences[..occurrences.size - 1], size - 1)
+  } else if size > 0 {
+    counting_occurrences(shape, graphs, occurrences, size - 1)
+  }
+}
+
+proof fn support_with_edge(
+  start: Walk,
+  edge: Step,
+  graphs: [Adjacency],
+  occurrences: [Occurrence],
+) {
+  spec larger = grown(start.shape(), edge)
+
+  require start.is_valid(), start.can_add(edge)
+  require are_occurrences(occurrences, start.shape(), graphs), has_rising_graphs(occurrences)
+
+  claim support_of(larger, graphs) == count_with(larger, occurrences, graphs)
+
+  prove every graph in graphs {
+    if graph.outline().contains(larger) { graph.outline().contains(start.shape()) }
+  } by {
+    walk.embeddings_shrink(start, edge, graph.outline())
+  }
+
+  counting_occurrences(larger, graphs, occurrences, graphs.size)
+}

@@ -1,0 +1,181 @@
+// Why the search, which only tries one more edge, leaves out just the shapes that it should.
+part of gspan
+
+proof fn left_out_means_outgrown(
+  shape: Graph,
+  code: Walk,
+  graphs: [Graph],
+  alphabet: Alphabet,
+  numbered: [Adjacency],
+  options: Options,
+) {
+  spec outgrown = is_outgrown(code, numbered, options.min_support, options.report)
+
+  require are_numbered(graphs, alphabet, numbered),
+    is_decoded(shape, alphabet, code),
+    code.is_valid()
+  require 1 <= options.min_support <= support_of(code.shape(), numbered)
+
+  claim shape.edges.size == code.steps.size
+  claim every size_limit: Int {
+    is_left_out(shape, graphs, options, size_limit) == (outgrown and shape.edges.size < size_limit)
+  }
+
+  outline.parts_are_no_larger(alphabet.outline_of(shape), code.shape())
+  outline.parts_are_no_larger(code.shape(), alphabet.outline_of(shape))
+  prove every larger: Graph {
+    if replaces(larger, shape, graphs, options) { outgrown }
+  } by {
+    replaced_means_outgrown(larger, shape, code, graphs, alphabet, numbered, options)
+  }
+
+  if outgrown {
+    outgrown_means_replaced(shape, code, graphs, alphabet, numbered, options)
+  }
+}
+
+proof fn frequent_shapes_are_known(shape: Graph, graphs: [Graph], alphabet: Alphabet) {
+  require every graph in graphs { alphabet.knows(graph) }
+  require graphs.count(graph => contains(graph, shape)) >= 1
+  claim alphabet.knows(shape) and shape.has_all_ends()
+
+  prove every graph in graphs {
+    if contains(graph, shape) { alphabet.knows(shape) }
+  } by {
+    parts_are_known(alphabet, graph, shape)
+  }
+}
+
+proof fn replaced_means_outgrown(
+  larger: Graph,
+  shape: Graph,
+  code: Walk,
+  graphs: [Graph],
+  alphabet: Alphabet,
+  numbered: [Adjacency],
+  options: Options,
+) {
+  require are_numbered(graphs, alphabet, numbered),
+    is_decoded(shape, alphabet, code),
+    code.is_valid()
+  require 1 <= options.min_support <= support_of(code.shape(), numbered)
+  require replaces(larger, shape, graphs, options), shape.edges.size == code.steps.size
+  claim is_outgrown(code, numbered, options.min_support, options.report)
+
+  whole = alphabet.outline_of(larger)
+  frequent_shapes_are_known(larger, graphs, alphabet)
+  numbering_keeps_containment(alphabet, larger, shape)
+  outline.containment_is_transitive(whole, alphabet.outline_of(shape), code.shape())
+  smallest.larger_shape_has_an_edge_to_gain(code, whole)
+
+  outline.contains_its_like(whole, whole)
+  same_graphs_contain(larger, whole, graphs, alphabet, numbered)
+  same_graphs_contain(shape, code.shape(), graphs, alphabet, numbered)
+  prove support_of(whole, numbered) == graphs.count(graph => contains(graph, larger))
+  prove if options.report is :closed {
+    support_of(whole, numbered) == support_of(code.shape(), numbered)
+  }
+
+  prove every edge: Step {
+    if code.can_gain(edge, whole) {
+      support_of(grown(code.shape(), edge), numbered) >= support_of(whole, numbered)
+    }
+  } by {
+    search.parts_are_as_frequent(whole, grown(code.shape(), edge), numbered)
+  }
+}
+
+proof fn outgrown_means_replaced(
+  shape: Graph,
+  code: Walk,
+  graphs: [Graph],
+  alphabet: Alphabet,
+  numbered: [Adjacency],
+  options: Options,
+) {
+  require are_numbered(graphs, alphabet, numbered),
+    is_decoded(shape, alphabet, code),
+    code.is_valid()
+  require 1 <= options.min_support <= support_of(code.shape(), numbered)
+  require is_outgrown(code, numbered, options.min_support, options.report)
+  require shape.edges.size == code.steps.size
+  claim is_left_out(shape, graphs, options, shape.edges.size + 1)
+
+  needed = if options.report is :closed {
+    support_of(code.shape(), numbered)
+  } else {
+    options.min_support
+  }
+
+  prove options.report is not :all and search.grows_in(code, numbered, needed)
+  prove every edge: Step {
+    if code.can_add(edge) and support_of(grown(code.shape(), edge), numbered) >= needed {
+      is_left_out(shape, graphs, options, shape.edges.size + 1)
+    }
+  } by {
+    whole = grown(code.shape(), edge)
+    walk.grown_shape_contains(code, edge)
+    walk.grown_shape_is_connected(code, edge)
+    if options.report is :closed {
+      same_support_means_same_graphs(whole, code.shape(), numbered)
+    }
+
+    frequent_part_can_be_written(whole, graphs, alphabet, numbered)
+    prove every larger: Graph {
+      if alphabet.knows(larger) and alphabet.outline_of(larger).is_like(whole) {
+        larger.edges.size == shape.edges.size + 1 and replaces(larger, shape, graphs, options)
+      }
+    } by {
+      written = alphabet.outline_of(larger)
+      writing_keeps_connection(larger, whole, alphabet)
+      outline.contains_its_like(written, whole)
+      outline.containment_is_transitive(written, whole, code.shape())
+      outline.containment_is_transitive(written, code.shape(), alphabet.outline_of(shape))
+      numbering_keeps_containment(alphabet, larger, shape)
+      same_graphs_contain(larger, whole, graphs, alphabet, numbered)
+      same_graphs_contain(shape, code.shape(), graphs, alphabet, numbered)
+      prove support_of(whole, numbered) == graphs.count(graph => contains(graph, larger))
+    }
+  }
+}
+
+proof fn frequent_part_can_be_written(
+  part: Outline,
+  graphs: [Graph],
+  alphabet: Alphabet,
+  numbered: [Adjacency],
+) {
+  require are_numbered(graphs, alphabet, numbered),
+    part.is_closed(),
+    support_of(part, numbered) >= 1
+  claim any shape: Graph {
+    alphabet.knows(shape) and alphabet.outline_of(shape).is_like(part)
+  }
+
+  position = numbered.find_where(graph => graph.outline().contains(part)) else -1
+  part_can_be_written(alphabet, graphs[position], part)
+}
+
+proof fn writing_keeps_connection(shape: Graph, part: Outline, alphabet: Alphabet) {
+  require alphabet.outline_of(shape).is_like(part), part.is_closed(), part.is_connected()
+  claim shape.has_all_ends() and shape.is_connected()
+
+  prove every group: labeled.Group {
+    if group.is_cut_off_in(shape) { part.is_cut_off(group) }
+  }
+}
+
+proof fn same_support_means_same_graphs(whole: Outline, part: Outline, graphs: [Adjacency]) {
+  require whole.contains(part), support_of(whole, graphs) >= support_of(part, graphs)
+  decreases graphs.size
+  claim every graph in graphs {
+    graph.outline().contains(whole) == graph.outline().contains(part)
+  }
+
+  if graphs.last() is some(last) {
+    rest = graphs[..graphs.size - 1]
+    outline.containment_is_transitive(last.outline(), whole, part)
+    search.parts_are_as_frequent(whole, part, rest)
+    same_support_means_same_graphs(whole, part, rest)
+  }
+}
