@@ -163,6 +163,7 @@ pub Miner is Iterator {
     }
 
     claim if result is none { misses_nothing(@reported, @graphs, @options()) }
+    claim if result is none { loses_nothing(@reported, @graphs, @options()) }
 
     // Only the end of the search cuts a batch short, and nothing comes after that.
     claim result?.size == @batch_size or @search.is_over()
@@ -175,6 +176,7 @@ pub Miner is Iterator {
     while batch.size < @batch_size { batch.push(@next_pattern() else break) }
 
     proof if @search.is_over() { nothing_is_missed(self) }
+    proof if @search.is_over() { nothing_is_lost(self) }
     if batch.is_empty() { none } else { batch }
   }
 }
@@ -263,15 +265,26 @@ spec fn misses_nothing(reported: [Graph], graphs: [Graph], options: Options) -> 
   }
 }
 
+// Even if it was left out, a frequent shape that's within the sizes is inside a reported one.
+spec fn loses_nothing(reported: [Graph], graphs: [Graph], options: Options) -> Bool {
+  every shape: Graph {
+    if qualifies(shape, graphs, options) { is_covered(shape, reported, graphs, options.report) }
+  }
+}
+
+spec fn is_covered(shape: Graph, reported: [Graph], graphs: [Graph], report: Report) -> Bool {
+  any each in reported {
+    contains(each, shape) and (report is :maximal or are_in_same_graphs(each, shape, graphs))
+  }
+}
+
 spec fn is_wanted(shape: Graph, graphs: [Graph], options: Options) -> Bool {
-  qualifies(shape, graphs, options)
-    and shape.edges.size >= options.min_edges
-    and not is_left_out(shape, graphs, options, options.max_edges)
+  qualifies(shape, graphs, options) and not is_left_out(shape, graphs, options, options.max_edges)
 }
 
 spec fn qualifies(shape: Graph, graphs: [Graph], options: Options) -> Bool {
   shape.is_connected()
-    and 1 <= shape.edges.size <= options.max_edges
+    and max(1, options.min_edges) <= shape.edges.size <= options.max_edges
     and graphs.count(graph => contains(graph, shape)) >= options.min_support
 }
 

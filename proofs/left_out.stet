@@ -179,3 +179,76 @@ proof fn same_support_means_same_graphs(whole: Outline, part: Outline, graphs: [
     same_support_means_same_graphs(whole, part, rest)
   }
 }
+
+proof fn nothing_is_lost(miner: Miner) {
+  require misses_nothing(miner.reported, miner.graphs, miner.options())
+  claim loses_nothing(miner.reported, miner.graphs, miner.options())
+
+  prove every shape: Graph {
+    if qualifies(shape, miner.graphs, miner.options()) {
+      is_covered(shape, miner.reported, miner.graphs, miner.options().report)
+    }
+  } by {
+    shape_is_covered(shape, miner.reported, miner.graphs, miner.alphabet, miner.options())
+  }
+}
+
+// Follows the shapes that replace one another. Each is larger than the last, so one of them is
+// kept.
+proof fn shape_is_covered(
+  shape: Graph,
+  reported: [Graph],
+  graphs: [Graph],
+  alphabet: Alphabet,
+  options: Options,
+) {
+  require misses_nothing(reported, graphs, options), qualifies(shape, graphs, options)
+  require options.min_support >= 1, every graph in graphs { alphabet.knows(graph) }
+  require every each in reported { alphabet.knows(each) }
+  decreases options.max_edges - shape.edges.size
+  claim is_covered(shape, reported, graphs, options.report)
+
+  frequent_shapes_are_known(shape, graphs, alphabet)
+  if is_wanted(shape, graphs, options) {
+    prove every each in reported {
+      every graph in graphs {
+        if is_same_shape(each, shape) { contains(graph, each) == contains(graph, shape) }
+      }
+    } by {
+      contains_parts_of_parts(graph, each, shape, alphabet)
+      contains_parts_of_parts(graph, shape, each, alphabet)
+    }
+
+    return
+  }
+
+  prove every larger: Graph {
+    if larger.edges.size <= options.max_edges and replaces(larger, shape, graphs, options) {
+      is_covered(shape, reported, graphs, options.report)
+    }
+  } by {
+    shape_is_covered(larger, reported, graphs, alphabet, options)
+    prove every each in reported {
+      if contains(each, larger) { contains(each, shape) }
+    } by {
+      contains_parts_of_parts(each, larger, shape, alphabet)
+    }
+  }
+}
+
+proof fn contains_parts_of_parts(whole: Graph, middle: Graph, part: Graph, alphabet: Alphabet) {
+  require alphabet.knows(whole)
+  claim if contains(whole, middle) and contains(middle, part) { contains(whole, part) }
+
+  if contains(whole, middle) and contains(middle, part) {
+    parts_are_known(alphabet, whole, middle)
+    numbering_keeps_containment(alphabet, whole, middle)
+    numbering_keeps_containment(alphabet, middle, part)
+    numbering_keeps_containment(alphabet, whole, part)
+    outline.containment_is_transitive(
+      alphabet.outline_of(whole),
+      alphabet.outline_of(middle),
+      alphabet.outline_of(part),
+    )
+  }
+}
