@@ -74,7 +74,6 @@ fn add_edges_from(row: [Vertex], code: Code, graph: Adjacency, edit edges: Set<S
 
   proof unfold Row { vertices: row }.embeds(code.walk().shape(), graph.outline())
   for from, vertex in row {
-    invariant has_added_edges(old edges, edges, code)
     invariant every move: Move {
       if move.adds_an_edge(code.walk(), graph.outline())
           and move.row.vertices == row
@@ -118,9 +117,7 @@ fn plausible_edges(code: Code, graph: Adjacency) -> Set<Step> {
       }
     }
 
-    spec before = edges
     for vertex, label in graph.labels {
-      invariant has_added_edges(before, edges, code)
       invariant every move: Move {
         if move.adds_an_edge(code.walk(), graph.outline())
             and move.step.from == from
@@ -227,6 +224,5 @@ pub fn Embeddings.can_gain(self, edge: Step, code: Code, graph: Adjacency) -> Bo
   var larger = copy code.shape
   if edge.is_forward() { larger.add_vertex(edge.to_label) }
   larger.add_edge(edge.from, edge.to, edge.link)
-  prove larger.outline() == grown(shape, edge)
   find_embedding(larger, graph) is not none
 }

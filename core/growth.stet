@@ -38,7 +38,6 @@ fn Search.gives_way(self, code: Code, occurrences: [Occurrence]) -> Bool {
   claim result == is_outgrown(code.walk(), @graphs, @min_support, @report)
 
   proof counting_occurrences(code.walk().shape(), @graphs, occurrences, @graphs.size)
-  prove occurrences.size == support_of(code.walk().shape(), @graphs)
   match @report {
     :all => false
     :closed => can_grow(code, occurrences, @graphs, occurrences.size)

@@ -114,7 +114,6 @@ pub proof fn embedding_grows(walk: Walk, step: Step, graph: Outline, row: Row, e
 
   counts_after_step(walk.shape(), step)
   if row.embeds(walk.shape(), graph) and has_room(row, walk.shape(), graph, step, end) {
-    outline.counts_from_either_end(graph, row.vertices[step.from], end, step.link)
     outline.counts_from_either_end(walk.shape(), step.from, step.to, step.link)
   }
 }
@@ -264,11 +263,4 @@ pub proof fn grown_shape_is_connected(walk: Walk, edge: Step) {
   claim grown(walk.shape(), edge).is_connected()
 
   if walk.steps.last() is some(step) { grown_shape_is_connected(walk.parent(), step) }
-  prove walk.shape().is_connected()
-  prove every group: Group {
-    if grown(walk.shape(), edge).is_cut_off(group) {
-      walk.shape().is_cut_off(group)
-        and group.vertices.has(edge.from) == group.vertices.has(edge.to)
-    }
-  }
 }

@@ -117,11 +117,7 @@ proof fn code_was_reported(miner: Miner, shape: Graph, code: Walk) {
 
   (alphabet, search) = (miner.alphabet, miner.search)
   numbered = alphabet.outline_of(shape)
-  outline.parts_are_no_larger(numbered, code.shape())
-  outline.parts_are_no_larger(code.shape(), numbered)
   same_graphs_contain(shape, code.shape(), miner.graphs, alphabet, search.graphs)
-  prove support_of(code.shape(), search.graphs)
-    == miner.graphs.count(graph => contains(graph, shape))
 
   frequent_shapes_are_known(shape, miner.graphs, alphabet)
   left_out_means_outgrown(shape, code, miner.graphs, alphabet, search.graphs, miner.options())
@@ -134,6 +130,5 @@ proof fn code_was_reported(miner: Miner, shape: Graph, code: Walk) {
   } by {
     sameness_is_transitive(alphabet.outline_of(each), code.shape(), numbered)
     numbering_keeps_containment(alphabet, each, shape)
-    prove alphabet.knows(shape) by { unfold contains(each, shape) }
   }
 }

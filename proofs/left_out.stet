@@ -38,12 +38,6 @@ proof fn frequent_shapes_are_known(shape: Graph, graphs: [Graph], alphabet: Alph
   require every graph in graphs { alphabet.knows(graph) }
   require graphs.count(graph => contains(graph, shape)) >= 1
   claim alphabet.knows(shape) and shape.has_all_ends()
-
-  prove every graph in graphs {
-    if contains(graph, shape) { alphabet.knows(shape) }
-  } by {
-    parts_are_known(alphabet, graph, shape)
-  }
 }
 
 proof fn replaced_means_outgrown(
@@ -63,7 +57,6 @@ proof fn replaced_means_outgrown(
   claim is_outgrown(code, numbered, options.min_support, options.report)
 
   whole = alphabet.outline_of(larger)
-  frequent_shapes_are_known(larger, graphs, alphabet)
   numbering_keeps_containment(alphabet, larger, shape)
   outline.containment_is_transitive(whole, alphabet.outline_of(shape), code.shape())
   smallest.larger_shape_has_an_edge_to_gain(code, whole)
@@ -159,10 +152,6 @@ proof fn frequent_part_can_be_written(
 proof fn writing_keeps_connection(shape: Graph, part: Outline, alphabet: Alphabet) {
   require alphabet.outline_of(shape).is_like(part), part.is_closed(), part.is_connected()
   claim shape.has_all_ends() and shape.is_connected()
-
-  prove every group: labeled.Group {
-    if group.is_cut_off_in(shape) { part.is_cut_off(group) }
-  }
 }
 
 proof fn same_support_means_same_graphs(whole: Outline, part: Outline, graphs: [Adjacency]) {
@@ -175,7 +164,6 @@ proof fn same_support_means_same_graphs(whole: Outline, part: Outline, graphs: [
   if graphs.last() is some(last) {
     rest = graphs[..graphs.size - 1]
     outline.containment_is_transitive(last.outline(), whole, part)
-    search.parts_are_as_frequent(whole, part, rest)
     same_support_means_same_graphs(whole, part, rest)
   }
 }
@@ -208,7 +196,6 @@ proof fn shape_is_covered(
   decreases options.max_edges - shape.edges.size
   claim is_covered(shape, reported, graphs, options.report)
 
-  frequent_shapes_are_known(shape, graphs, alphabet)
   if is_wanted(shape, graphs, options) {
     prove every each in reported {
       every graph in graphs {
@@ -216,7 +203,6 @@ proof fn shape_is_covered(
       }
     } by {
       contains_parts_of_parts(graph, each, shape, alphabet)
-      contains_parts_of_parts(graph, shape, each, alphabet)
     }
 
     return
@@ -228,6 +214,8 @@ proof fn shape_is_covered(
     }
   } by {
     shape_is_covered(larger, reported, graphs, alphabet, options)
+
+    // Whatever covers the larger shape covers this one too.
     prove every each in reported {
       if contains(each, larger) { contains(each, shape) }
     } by {
@@ -243,8 +231,6 @@ proof fn contains_parts_of_parts(whole: Graph, middle: Graph, part: Graph, alpha
   if contains(whole, middle) and contains(middle, part) {
     parts_are_known(alphabet, whole, middle)
     numbering_keeps_containment(alphabet, whole, middle)
-    numbering_keeps_containment(alphabet, middle, part)
-    numbering_keeps_containment(alphabet, whole, part)
     outline.containment_is_transitive(
       alphabet.outline_of(whole),
       alphabet.outline_of(middle),

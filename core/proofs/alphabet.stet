@@ -106,7 +106,7 @@ proof fn embedding_locates(alphabet: Alphabet, graph: Graph, shape: Graph, row: 
 
 pub proof fn parts_are_known(alphabet: Alphabet, graph: Graph, shape: Graph) {
   require alphabet.knows(graph), contains(graph, shape)
-  claim alphabet.knows(shape) by { unfold contains(graph, shape) }
+  claim alphabet.knows(shape)
 }
 
 // Any numbered part of a graph is one that a caller could write.

@@ -149,7 +149,6 @@ proof fn stuck_walk_covers(walk: Walk, shape: Outline) {
   require leaves_nothing_behind(walk, shape), every step: Step { not walk.can_take(step, shape) }
   claim walk.shape().contains(shape)
 
-  outline.parts_are_no_larger(shape, walk.shape())
   prove every move: Move { not is_unused_edge(move, walk, shape) } by {
     unused_edge_can_be_taken(walk, shape, move)
   }
