@@ -36,6 +36,8 @@ positions, and may have a `label` and a direction. Loops and parallel edges are 
 | `min_support` | How many graphs have to contain a pattern |
 | `max_edges` | The most edges that a pattern may have |
 | `batch_size` | How many patterns come in each batch but the last. It's 100 if you leave it out |
+| `min_edges` | The fewest edges that a reported pattern may have. It only hides the smaller ones, and is 1 if you leave it out |
+| `report` | Which patterns to report: `:all`, `:closed` or `:maximal`. It's `:all` if you leave it out |
 
 | A `Pattern` has | Meaning |
 |-|-|
@@ -43,30 +45,76 @@ positions, and may have a `label` and a direction. Loops and parallel edges are 
 | `graphs` | The positions of the graphs that contain it, in rising order |
 | `support()` | How many those are |
 | `example` | Where it is in the first of them: that `graph`, and the positions there of the shape's `vertices` and `edges` |
+| `is_cut_short` | Whether the same search would leave it out if `max_edges` were one higher |
 
-`mine` fails with a `Problem` if an option is below 1, or an edge names a vertex that isn't there.
-Otherwise it returns a `Miner`, which you loop over or call `next()` on. It only searches when you
-ask for a batch, so you can stop at any point.
+`mine` fails with a `Problem` if a number in the options is below 1, `min_edges` is above
+`max_edges`, or an edge names a vertex that isn't there. Otherwise it returns a `Miner`, which you
+loop over or call `next()` on. It only searches when you ask for a batch, so you can stop at any point.
 
 demo/main.stet mines four molecules. Build it with `stet build demo/main.stet -o tmp/demo`.
+
+## Reporting only the patterns worth reading
+
+Most patterns are pieces of a larger one. A larger pattern is one with more edges that's connected,
+meets the minimum and is within `max_edges`.
+
+- `:closed` leaves a pattern out if a larger one contains it and is in exactly the same graphs.
+- `:maximal` leaves a pattern out if any larger one contains it.
+
+So a pattern with `max_edges` edges is always kept, and `is_cut_short` tells the pieces among those
+from the whole fragments. With `:all`, no pattern is marked.
+
+```stet
+import local/gspan { Edge, Graph, Options }
+
+fn chain(vertices: List<Text>) -> Graph {
+  Graph { vertices, edges: List.filled_by(vertices.size - 1, from => Edge { from, to: from + 1 }) }
+}
+
+fn main() {
+  long = chain(["A", "B", "C", "D"])
+  short = chain(["X", "Y", "Z"])
+  options = Options { min_support: 2, min_edges: 2, max_edges: 2, report: :closed }
+
+  for batch in gspan.mine([long, long, short, short, chain(["B", "C"])], options) {
+    names = batch.map(pattern => {
+      mark = if pattern.is_cut_short { " (cut short)" } else { "" }
+      "{pattern.shape.vertices.join("-")}{mark}"
+    })
+
+    // Prints "A-B-C (cut short), B-C-D (cut short), X-Y-Z". B-C is closed too, but is too small.
+    Console.print(names.join(", "))
+  }
+}
+```
 
 ## Speed
 
 The number of patterns can grow exponentially with `max_edges`, and in the worst case so can the time
-to match one, so start small. These are bench/main.stet's times on one core, for 500 made-up graphs
-and a minimum of 25.
+to match one, so start small. These are bench/main.stet's numbers of patterns and times on one core,
+for 500 made-up graphs and a minimum of 25.
 
-| Graphs | `max_edges` | Patterns | Time | Memory |
-|-|-:|-:|-:|-:|
-| Molecules of 16 to 35 atoms | 99 | 1,323 | 0.1 s | 6 MB |
-| The same, with their hydrogens | 10 | 96,136 | 9 s | 26 MB |
-| Workflows with up to 30 identical lanes | 12 | 3,174 | 3 s | 30 MB |
-| Unlabeled, with 12 vertices and about 33 edges | 8 | 358 | 1 s | 26 MB |
-| The same | 11 | 11,460 | 52 s | 40 MB |
+| Graphs | `max_edges` | `:all` | `:closed` | `:maximal` | Memory |
+|-|-:|-:|-:|-:|-:|
+| Molecules of 16 to 35 atoms | 99 | 1,323 in 0.1 s | 487 in 0.1 s | 209 in 0.1 s | 6 MB |
+| The same, with their hydrogens | 10 | 96,136 in 7 s | 57,679 in 8 s | 44,623 in 8 s | 27 MB |
+| Workflows with up to 30 identical lanes | 12 | 3,174 in 2.0 s | 971 in 2.3 s | 591 in 2.5 s | 30 MB |
+| Unlabeled, with 12 vertices and about 33 edges | 8 | 358 in 1.0 s | 227 in 1.2 s | 227 in 1.1 s | 26 MB |
+| The same | 11 | 11,460 in 45 s | 8,070 in 91 s | 8,070 in 51 s | 40 MB |
 
-Each pattern also takes longer the larger it is. With no size limit, a ring of 100 identical atoms
-takes 0.4 s, and one of 200 takes 7 s. Two workflows that split into 12 and 13 identical lanes of two
-steps, and join them again, take 22 s for their 7,552 patterns. A call of `next()` has no time limit.
+Each pattern also takes longer the larger it is. These have no size limit.
+
+| Graphs | `:all` | `:closed` | `:maximal` |
+|-|-:|-:|-:|
+| A ring of 100 identical atoms | 100 in 0.3 s | 1 in 0.4 s | 1 in 0.3 s |
+| A ring of 200 | 200 in 5 s | 1 in 6 s | 1 in 5 s |
+| Two workflows that split into 12 and 13 identical lanes of two steps, and join them again | 7,552 in 6 s | 1 in 6 s | 1 in 6 s |
+
+**The patterns that are left out still cost time,** and so do those below `min_edges`. The search
+visits each of them, since a pattern that's kept may grow from one that isn't. So `:closed` and
+`:maximal` give you less to read, and don't make a search shorter. A call of `next()` returns as soon
+as its batch is full, but has no time limit. If few patterns are kept, use a small `batch_size` to
+see them sooner.
 
 ## What's proved
 
@@ -75,15 +123,21 @@ gspan.stet, and they're about the graphs that you pass in and the patterns that 
 
 - No two patterns are the same shape with the same labels, in one batch or across batches.
 - A pattern lists exactly the graphs that contain it, each once, in rising order.
-- Once `next()` returns none, every connected shape that meets your minimum and has from 1 to
-  `max_edges` edges has been reported.
+- Once `next()` returns none, every connected shape that meets your minimum and has from `min_edges`
+  to `max_edges` edges has been reported, unless `:closed` or `:maximal` leaves it out.
+- By then, each of those shapes that was left out lies inside a reported pattern, and with `:closed`,
+  inside one that's in the same graphs.
+- With `:closed` or `:maximal`, no pattern that should be left out is reported.
+- A pattern is marked as cut short exactly when a `max_edges` one higher would leave it out.
 - A pattern that's in fewer graphs than the minimum is never reported, and never extended
   (core/search.stet).
-- Every pattern is connected, and has from 1 to `max_edges` edges.
+- Every pattern is connected, and has from `min_edges` to `max_edges` edges.
 - Every batch but the last has `batch_size` patterns, and the last has from 1 to that many.
-- `mine` never asks the search for a pattern, and `next()` asks for at most `batch_size`.
-- `mine` fails exactly when an option is below 1, or an edge names a vertex that isn't there. Its
-  `Problem` names an option or an edge that's really at fault.
+- `mine` never asks the search for a pattern, and `next()` asks for at most `batch_size`. The search
+  may pass any number that are left out or too small on its way to each.
+- `mine` fails exactly when a number in the options is below 1, `min_edges` is above `max_edges`, or
+  an edge names a vertex that isn't there. Its `Problem` names an option or an edge that's really at
+  fault.
 
 A graph contains a shape if it has a different vertex for each of the shape's vertices, and a
 different edge for each of its edges, with the same ends, directions and labels, byte for byte. Two
@@ -105,11 +159,12 @@ Indexes and arithmetic are checked at run time too.
 ## What's only tested
 
 - The search ends, and doesn't panic.
-- The first batches of an enormous search come at once.
+- A batch of an enormous search comes as soon as its own patterns have been found.
 - Long rings, identical lanes, large hubs and very many labels don't stall the search.
 - Patterns come depth first, and the batch size changes neither their order nor their examples.
 - A shape is written the same way, whatever else is in the collection.
-- The wording of a refusal's message.
+- The patterns that are kept are written the same way, and come in the same order, as with `:all`.
+- The wording of a refusal's message, and that `min_edges` is blamed only if nothing else is at fault.
 
 The tests also compare whole answers with two miners that share no code with the package. A
 brute-force one (tests/model.tests) takes small graphs. A plain one (tests/plain_miner.stet) takes

@@ -17,8 +17,13 @@ expect_line() {
   grep -x "$1" printed
 }
 
-sed -n '/^```stet/,/^```$/{/^```/!p;}' "$package/README.md" |
-  expect_line 'build, test: in graphs \[0, 1\]'
+# Prints the README's example with this number.
+readme_example() {
+  awk -v wanted="$1" '/^```/ { inside = /stet/ && ++seen == wanted; next } inside' "$package/README.md"
+}
+
+readme_example 1 | expect_line 'build, test: in graphs \[0, 1\]'
+readme_example 2 | expect_line 'A-B-C (cut short), B-C-D (cut short), X-Y-Z'
 
 sed 's|^import gspan|import local/gspan|' "$package/demo/main.stet" | expect_line 'A batch of 4:'
 
