@@ -38,6 +38,8 @@ pub data Options {
   min_edges: Int = 1,
   // With :closed or :maximal, the patterns that are left out are still searched, and cost time.
   report: Report = :all,
+  // The vertex limit. The search never visits a pattern with more. By default there's no limit.
+  max_vertices: Int = Int.max_value(),
 }
 
 pub data Pattern {
@@ -65,6 +67,7 @@ pub type Problem =
   | no_such_vertex(BadEdge)
   | min_edges_below_one
   | min_edges_above_max_edges
+  | max_vertices_below_one
 
 // A graph's position in the collection, and an edge's position in that graph.
 pub data BadEdge { graph: Int, edge: Int }
@@ -78,6 +81,7 @@ Problem is Shown {
       :no_such_vertex(bad) => "edge {bad.edge} of graph {bad.graph} names a vertex that isn't there"
       :min_edges_below_one => "min_edges has to be at least 1"
       :min_edges_above_max_edges => "min_edges can't be more than max_edges"
+      :max_vertices_below_one => "max_vertices has to be at least 1"
     }
   }
 }
@@ -106,6 +110,7 @@ pub fn mine(take graphs: List<Graph>, options: Options) -> Miner fails Problem {
     == (options.min_support >= 1
       and options.max_edges >= 1
       and options.batch_size >= 1
+      and options.max_vertices >= 1
       and 1 <= options.min_edges <= options.max_edges
       and every graph in old graphs {
         every edge in graph.edges {
@@ -121,6 +126,7 @@ pub fn mine(take graphs: List<Graph>, options: Options) -> Miner fails Problem {
   claim if fails :min_support_below_one { options.min_support < 1 }
   claim if fails :max_edges_below_one { options.max_edges < 1 }
   claim if fails :batch_size_below_one { options.batch_size < 1 }
+  claim if fails :max_vertices_below_one { options.max_vertices < 1 }
   claim if fails :no_such_vertex(bad) { lacks_an_end(bad, old graphs) }
   claim if fails :min_edges_below_one { options.min_edges < 1 }
   claim if fails :min_edges_above_max_edges { options.min_edges > options.max_edges }
@@ -130,6 +136,7 @@ pub fn mine(take graphs: List<Graph>, options: Options) -> Miner fails Problem {
   if options.min_support < 1 { fail :min_support_below_one }
   if options.max_edges < 1 { fail :max_edges_below_one }
   if options.batch_size < 1 { fail :batch_size_below_one }
+  if options.max_vertices < 1 { fail :max_vertices_below_one }
   for position, graph in graphs {
     if graph.edges.find_where(each => not graph.has_ends_of(each)) is some(edge) {
       fail :no_such_vertex(BadEdge { graph: position, edge })
@@ -148,6 +155,7 @@ pub fn mine(take graphs: List<Graph>, options: Options) -> Miner fails Problem {
     options.max_edges,
     min_edges: options.min_edges,
     report: options.report,
+    max_vertices: options.max_vertices,
   )
   Miner { graphs, alphabet, search, batch_size: options.batch_size }
 }
@@ -216,6 +224,7 @@ spec fn Miner.options(self) -> Options {
     batch_size: @batch_size,
     min_edges: @search.min_edges,
     report: @search.report,
+    max_vertices: @search.max_vertices,
   }
 }
 

@@ -49,6 +49,15 @@ test "a least size only hides the smaller patterns" (seed: u32) {
     == all.filter(pattern => pattern.shape.edges.size >= options.min_edges)
 }
 
+test "a vertex limit only removes the patterns that have more vertices" (seed: u32) {
+  var rng = random.new(seed)
+  graphs = random_graphs(edit rng)
+  options = Options { min_support: 1 + rng.below(2), max_edges: 7, max_vertices: 1 + rng.below(5) }
+  all = patterns_in(graphs, options.min_support, 7)
+  expect mine(graphs, options).list().flat_map(batch => batch)
+    == all.filter(pattern => pattern.shape.vertices.size <= options.max_vertices)
+}
+
 test "the patterns that are kept are as when all are reported, and in that order" (seed: u32) {
   var rng = random.new(seed)
   graphs = random_graphs(edit rng)
@@ -142,6 +151,7 @@ test "an option below 1 is refused" {
   expect mine([], Options { ..good, max_edges: low }) fails :max_edges_below_one
   expect mine([], Options { ..good, batch_size: low }) fails :batch_size_below_one
   expect mine([], Options { ..good, min_edges: low }) fails :min_edges_below_one
+  expect mine([], Options { ..good, max_vertices: low }) fails :max_vertices_below_one
 }
 
 test "a least size above the size limit is refused" {
@@ -154,6 +164,7 @@ test "the least size is blamed only if nothing else is at fault" {
   expect mine([], Options { ..options, min_support: 0 }) fails :min_support_below_one
   expect mine([], Options { ..options, max_edges: 0 }) fails :max_edges_below_one
   expect mine([], Options { ..options, batch_size: 0 }) fails :batch_size_below_one
+  expect mine([], Options { ..options, max_vertices: 0 }) fails :max_vertices_below_one
   expect mine([sketch("A", "0-1")], options) fails :no_such_vertex(BadEdge { graph: 0, edge: 0 })
 }
 
@@ -163,6 +174,7 @@ test "a refusal's message says which option is at fault" {
   expect "{Problem.batch_size_below_one}" == "batch_size has to be at least 1"
   expect "{Problem.min_edges_below_one}" == "min_edges has to be at least 1"
   expect "{Problem.min_edges_above_max_edges}" == "min_edges can't be more than max_edges"
+  expect "{Problem.max_vertices_below_one}" == "max_vertices has to be at least 1"
 }
 
 test "an edge to a vertex that isn't there is refused, and named" {

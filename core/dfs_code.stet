@@ -9,6 +9,9 @@ pub data Step { from: Vertex, to: Vertex, link: Link, to_label: Label }
 
 pub fn Step.is_forward(self) -> Bool { @from < @to }
 
+// Whether a code that's within this many vertices still is, once it has taken the step.
+pub fn Step.stays_within(self, max_vertices: Int) -> Bool { @to < max_vertices }
+
 // Orders the steps that could follow one code, as gSpan does. Backward steps come first, starting
 // with those to the oldest vertex, and then forward steps, starting with those from the newest.
 pub fn Step.rank(self) -> (Int, Int, Int, Int, Int) {

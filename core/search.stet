@@ -16,6 +16,8 @@ pub type Search {
   // Shorter codes are extended, but not returned.
   pub readonly min_edges: Int,
   pub readonly report: Report,
+  // A code that has this many vertices is only extended by steps between them.
+  pub readonly max_vertices: Int,
   // How many embeddings a sample has, and how many are listed for a short code in a small graph.
   max_rows: Int,
   // The positions of the graphs that have a vertex with each label.
@@ -57,8 +59,9 @@ pub fn Search.new(
   max_rows: Int = default_max_rows,
   min_edges: Int = 1,
   report: Report = :all,
+  max_vertices: Int = Int.max_value(),
 ) -> Search {
-  require min_support >= 1 and max_edges >= 1
+  require min_support >= 1 and max_edges >= 1 and max_vertices >= 1
   claim result.min_support == min_support and result.max_edges == max_edges
   claim result.min_edges == min_edges and result.report == report
   claim identical(result.graphs, graphs) and result.history.size == 0
@@ -78,6 +81,7 @@ pub fn Search.new(
     max_edges,
     min_edges,
     report,
+    max_vertices,
     max_rows,
     graphs_by_label,
     roots,
@@ -275,6 +279,7 @@ fn Search.candidates_after(self, code: Code, occurrences: [Occurrence]) -> List<
         _rest.has(each) or (positions_by_step.get(each) is some(seen) and seen.has(position))
       }
 
+      if not step.stays_within(@max_vertices) { continue }
       edit positions = positions_by_step.get_or_insert(step, [])
       if positions.last() != position { positions.push(position) }
     }

@@ -1,4 +1,4 @@
-// Worked cases of closed and maximal patterns.
+// Worked cases of closed and maximal patterns, and of the vertex limit.
 import gspan { Edge, Graph, Options, Pattern, Report }
 import ./sketch { sketch }
 
@@ -112,15 +112,75 @@ test "workflows with identical lanes come down to the whole ones" {
   expect summaries(graphs, maximal) == [nine]
 }
 
-// There are 2^40 patterns, so this runs out of steps if anything searches ahead.
-test "the first batch doesn't wait for the patterns that are left out after it" {
-  hub = each(0, 17, 40)
-  star = Graph {
+// A hub with 40 spokes, whose labels all differ. Each set of the spokes is a pattern.
+fn star(hub: Int) -> Graph {
+  Graph {
     vertices: List.filled_by(41, vertex => vertex.zero_pad(2)),
     edges: List.filled_by(40, spoke => Edge { from: hub, to: (hub + 1 + spoke) % 41 }),
   }
+}
 
+// There are 2^40 patterns, so this runs out of steps if anything searches ahead.
+test "the first batch doesn't wait for the patterns that are left out after it" {
   options = Options { ..each(closed, maximal), min_support: 1, max_edges: 40, batch_size: 1 }
-  var miner = gspan.mine([star], options)
+  var miner = gspan.mine([star(each(0, 17, 40))], options)
   expect miner.next() is some([whole]) and whole.shape.edges.size == 40
+}
+
+test "a vertex limit leaves out the patterns that have more vertices" {
+  expect gspan.mine(chains(), Options { ..all, max_vertices: 1 }).count() == 0
+  expect summaries(chains(), Options { ..all, max_vertices: 2 })
+    == ["AB/1 in [0, 1]", "BC/1 in [0, 1, 2]", "CD/1 in [0, 1]"]
+  expect summaries(chains(), Options { ..all, max_vertices: 3 }) == [
+    "AB/1 in [0, 1]", "ABC/2 in [0, 1]", "BC/1 in [0, 1, 2]", "BCD/2 in [0, 1]", "CD/1 in [0, 1]",
+  ]
+  expect summaries(chains(), Options { ..all, max_vertices: 4 }) == summaries(chains(), all)
+}
+
+test "batches are filled with the patterns that are within the vertex limit" {
+  batches = gspan.mine(chains(), Options { ..all, max_vertices: 3, batch_size: 2 })
+  expect batches.map(batch => batch.size) == [2, 2, 1]
+}
+
+fn phenols() -> List<Graph> {
+  List.filled(2, sketch("CCCCCCO", "0-1 1-2 2-3 3-4 4-5 5-0 0-6"))
+}
+
+test "a pattern at the vertex limit can still close a ring" {
+  (max_vertices, count, rings): (Int, Int, List<Text>) = each(
+    (5, 10, []),
+    (6, 15, ["CCCCCC/6 in [0, 1]"]),
+    (7, 19, ["CCCCCC/6 in [0, 1]", "CCCCCCO/7 in [0, 1]"]),
+  )
+
+  patterns = patterns_in(phenols(), Options { ..all, max_vertices })
+  expect patterns.size == count
+  expect patterns
+      .filter(pattern => pattern.shape.edges.size >= pattern.shape.vertices.size)
+      .map(summary)
+    == rings
+}
+
+fn tetrahedra() -> List<Graph> { List.filled(2, sketch("CCCC", "0-1 0-2 0-3 1-2 1-3 2-3")) }
+
+test "a pattern has to meet the vertex limit, the size limit and the least size" {
+  three = Options { ..all, max_vertices: 3 }
+  expect summaries(tetrahedra(), three) == ["CC/1 in [0, 1]", "CCC/2 in [0, 1]", "CCC/3 in [0, 1]"]
+  expect summaries(tetrahedra(), Options { ..three, min_edges: 3 }) == ["CCC/3 in [0, 1]"]
+  expect gspan.mine(tetrahedra(), Options { ..three, min_edges: 4 }).count() == 0
+  expect summaries(tetrahedra(), Options { ..all, max_vertices: 4 }).size == 9
+  expect summaries(tetrahedra(), Options { ..all, max_vertices: 4, max_edges: 3 }).size == 5
+}
+
+test "a loop or a parallel edge adds no vertex" {
+  graphs = List.filled(2, Graph { ..sketch("", "0>1 0>1 1>1"), vertices: ["build", "test"] })
+  expect summaries(graphs, Options { ..all, max_vertices: 1 }) == ["test/1 in [0, 1]"]
+  two = summaries(graphs, Options { ..all, max_vertices: 2 })
+  expect two.size == 5 and two.has("buildtest/3 in [0, 1]")
+}
+
+// This runs out of steps if the search visits the 2^40 patterns, and only hides them.
+test "the search doesn't wait for the patterns that have too many vertices" {
+  options = Options { min_support: 1, max_edges: each(40, Int.max_value()), max_vertices: 3 }
+  expect patterns_in([star(each(0, 17, 40))], options).size == 820
 }
