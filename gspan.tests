@@ -1,5 +1,5 @@
 import random
-import ./tests/samples { random_graphs }
+import ./tests/samples { random_graphs, random_vertex_limit }
 import ./tests/sketch { sketch }
 
 fn patterns_in(graphs: List<Graph>, min_support: Int, max_edges: Int) -> List<Pattern> {
@@ -66,6 +66,7 @@ test "the patterns that are kept are as when all are reported, and in that order
     max_edges: 1 + rng.below(7),
     batch_size: 1 + rng.below(4),
     report: if rng.chance(0.5) { :closed } else { :maximal },
+    max_vertices: random_vertex_limit(edit rng),
   }
 
   batches = mine(graphs, options).list()

@@ -2,11 +2,11 @@
 // needn't remember any pattern, or wait for a later one.
 //
 // Only patterns with one more edge are tried. Any that's larger still contains one of those, which
-// is then in all of its graphs.
+// is then in all of its graphs, and has no more vertices.
 part of search
 
 // Which patterns to report. A larger pattern is one with more edges that's connected, meets the
-// minimum and is within the size limit.
+// minimum and is within the size limit and the vertex limit.
 pub type Report =
   | all
   // Leaves a pattern out if a larger one contains it, and is in exactly the same graphs.
@@ -40,13 +40,19 @@ fn Search.gives_way(self, code: Code, occurrences: [Occurrence]) -> Bool {
   proof counting_occurrences(code.walk().shape(), @graphs, occurrences, @graphs.size)
   match @report {
     :all => false
-    :closed => can_grow(code, occurrences, @graphs, occurrences.size)
-    :maximal => can_grow(code, occurrences, @graphs, @min_support)
+    :closed => can_grow(code, occurrences, @graphs, occurrences.size, @max_vertices)
+    :maximal => can_grow(code, occurrences, @graphs, @min_support, @max_vertices)
   }
 }
 
-// Whether the code can gain an edge, and still be in `needed` graphs.
-fn can_grow(code: Code, occurrences: [Occurrence], graphs: [Adjacency], needed: Int) -> Bool {
+// Whether the code can gain an edge, and still be in `needed` graphs and within the vertex limit.
+fn can_grow(
+  code: Code,
+  occurrences: [Occurrence],
+  graphs: [Adjacency],
+  needed: Int,
+  max_vertices: Int,
+) -> Bool {
   proved require are_occurrences(occurrences, code.walk().shape(), graphs)
   proved require 1 <= needed <= occurrences.size and has_rising_graphs(occurrences)
   claim result == grows_in(code.walk(), graphs, needed)
@@ -75,6 +81,7 @@ fn can_grow(code: Code, occurrences: [Occurrence], graphs: [Adjacency], needed: 
         invariant every each in before { tried.has(each) }
         invariant every each in edges { _rest.has(each) or tried.has(each) }
 
+        if not edge.stays_within(max_vertices) { continue }
         if tried.add(edge) and enough_can_gain(edge, code, occurrences, graphs, needed) {
           return true
         }

@@ -179,8 +179,32 @@ test "a loop or a parallel edge adds no vertex" {
   expect two.size == 5 and two.has("buildtest/3 in [0, 1]")
 }
 
+test "a larger pattern that's at the vertex limit still leaves a smaller one out" {
+  triangle = sketch("CCC", "0-1 1-2 2-0")
+  graphs: List<Graph> = [triangle, triangle, chain("CCC")]
+  expect summaries(graphs, Options { ..closed, max_vertices: 3 })
+    == ["CCC/2 in [0, 1, 2]", "CCC/3 in [0, 1]"]
+  expect summaries(graphs, Options { ..maximal, max_vertices: 3 }) == ["CCC/3 in [0, 1]"]
+}
+
+test "a pattern isn't left out, or marked, for one that has too many vertices" {
+  max_edges = each(2, 99)
+  expect summaries(chains(), Options { ..closed, max_edges, max_vertices: 3 })
+    == ["ABC/2 in [0, 1]", "BC/1 in [0, 1, 2]", "BCD/2 in [0, 1]"]
+  expect summaries(chains(), Options { ..maximal, max_edges, max_vertices: 3 })
+    == ["ABC/2 in [0, 1]", "BCD/2 in [0, 1]"]
+}
+
+test "a pattern at both limits is marked if it can gain an edge between its own vertices" {
+  options = Options { ..each(closed, maximal), max_vertices: 3 }
+  expect summaries(tetrahedra(), Options { ..options, max_edges: 2 })
+    == ["CCC/2 in [0, 1], cut short"]
+  expect summaries(tetrahedra(), Options { ..options, max_edges: 3 }) == ["CCC/3 in [0, 1]"]
+}
+
 // This runs out of steps if the search visits the 2^40 patterns, and only hides them.
 test "the search doesn't wait for the patterns that have too many vertices" {
   options = Options { min_support: 1, max_edges: each(40, Int.max_value()), max_vertices: 3 }
-  expect patterns_in([star(each(0, 17, 40))], options).size == 820
+  (report, count): (Report, Int) = each((:all, 820), (:closed, 780), (:maximal, 780))
+  expect patterns_in([star(each(0, 17, 40))], Options { ..options, report }).size == count
 }

@@ -21,3 +21,8 @@ pub fn random_graphs(edit rng: Rng) -> List<Graph> {
     Graph { vertices, edges }
   })
 }
+
+// No limit half of the time, and otherwise one that those graphs often exceed.
+pub fn random_vertex_limit(edit rng: Rng) -> Int {
+  if rng.chance(0.5) { Int.max_value() } else { 1 + rng.below(4) }
+}
