@@ -11,8 +11,10 @@ fn all_found(
   max_edges: Int,
   max_rows: Int = default_max_rows,
   report: Report = :all,
+  max_vertices: Int = Int.max_value(),
 ) -> List<Found> {
-  var search = Search.new(graphs, min_support, max_edges, max_rows, report: report)
+  var search =
+    Search.new(graphs, min_support, max_edges, max_rows, report: report, max_vertices: max_vertices)
   var all = List<Found>()
   while search.next() is some(found) { all.push(found) }
   all
@@ -53,11 +55,12 @@ fn expect_sampling_changes_nothing(
   max_edges: Int,
   max_rows: Int,
   report: Report = :all,
+  max_vertices: Int = Int.max_value(),
 ) {
   alphabet = Alphabet.of(graphs)
   numbered = graphs.map(graph => alphabet.encode(graph))
-  sampled = all_found(numbered, min_support, max_edges, max_rows, report)
-  listed = all_found(numbered, min_support, max_edges, 1_000_000_000, report)
+  sampled = all_found(numbered, min_support, max_edges, max_rows, report, max_vertices)
+  listed = all_found(numbered, min_support, max_edges, 1_000_000_000, report, max_vertices)
   expect sampled.map(found => (found.code.steps, found.graphs))
     == listed.map(found => (found.code.steps, found.graphs))
 }
@@ -74,6 +77,13 @@ test "sampling changes nothing about which patterns are closed or maximal" (seed
   report: Report = if rng.chance(0.5) { :closed } else { :maximal }
   (min_support, max_edges) = (1 + rng.below(2), 1 + rng.below(5))
   expect_sampling_changes_nothing(graphs, min_support, max_edges, 1 + rng.below(3), report)
+}
+
+test "sampling changes no answer within a vertex limit" (seed: u32, report: Report) {
+  var rng = random.new(seed)
+  graphs = random_graphs(edit rng) + List.filled_by(2, _ => collections.workflow(edit rng, 3))
+  (min_support, max_vertices) = (1 + rng.below(2), 1 + rng.below(4))
+  expect_sampling_changes_nothing(graphs, min_support, 99, 1 + rng.below(3), report, max_vertices)
 }
 
 test "sampling changes no answer for molecules and workflows" (seed: u32) {

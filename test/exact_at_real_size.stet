@@ -15,19 +15,31 @@ fn compare(name: Str, max_edges: Int, sample: fn(edit Rng) -> Graph) {
   for report in [Report.closed, :maximal] {
     compare_search(name, graphs, Options { ..options, max_edges: max_edges - 1, report }, frequent)
   }
+
+  // One vertex limit stops a tree just at the size limit, and the other stops it sooner.
+  for max_vertices in [max_edges, max_edges - 1] {
+    for report in [Report.all, :closed, :maximal] {
+      limited = Options { ..options, max_edges: max_edges - 1, max_vertices, report }
+      compare_search("{name} of up to {max_vertices} vertices", graphs, limited, frequent)
+    }
+  }
 }
 
 fn compare_search(name: Str, graphs: List<Graph>, options: Options, frequent: [Frequent]) {
   patterns = gspan.mine(graphs, options).list().flat_map(batch => batch)
   Console.print("{name}, {options.report.name}: {patterns.size} patterns")
-  if not patterns.any(pattern => pattern.shape.edges.size == options.max_edges) {
-    panic("no pattern reached the size limit")
+  if not patterns.any(pattern => is_at_a_limit(pattern.shape, options)) {
+    panic("no pattern reached a limit")
   }
 
   if mistake_given(frequent, patterns, options) is some(mistake) {
     Console.print(mistake)
     panic("the plain miner disagrees")
   }
+}
+
+fn is_at_a_limit(shape: Graph, options: Options) -> Bool {
+  shape.edges.size == options.max_edges or shape.vertices.size == options.max_vertices
 }
 
 // The plain miner tries identical lanes in every order, so it takes either many lanes or large

@@ -34,6 +34,24 @@ test "random collections give the model's closed and maximal patterns" (seed: u3
   expect_same_as_model(random_graphs(edit rng), options)
 }
 
+test "random collections give the model's patterns within a vertex limit" (
+  seed: u32,
+  report: Report,
+) {
+  var rng = random.new(seed)
+  max_edges = 1 + rng.below(6)
+  options = Options {
+    min_support: 1 + rng.below(3),
+    max_edges,
+    batch_size: 1 + rng.below(9),
+    min_edges: if rng.chance(0.5) { 1 } else { 1 + rng.below(max_edges) },
+    report,
+    max_vertices: 1 + rng.below(4),
+  }
+
+  expect_same_as_model(random_graphs(edit rng), options)
+}
+
 // One graph for each set of the edges.
 fn parts_of(whole: Graph) -> List<Graph> {
   var parts: List<Graph> = [Graph { ..whole, edges: [] }]
@@ -56,6 +74,7 @@ test "the parts of a small dense graph give the model's patterns" {
     min_support: each(1, 16, 17),
     max_edges: 7,
     report: each(Report.all, :closed, :maximal),
+    max_vertices: each(whole.vertices.size - 1, Int.max_value()),
   }
 
   expect_same_as_model(parts_of(whole), options)

@@ -37,7 +37,8 @@ fn expect_example_in(graph: Graph, pattern: Pattern) {
 // Goes through all the smaller parts of each frequent shape, and drops those that it makes
 // needless.
 fn wanted_shapes(graphs: [Graph], options: Options) -> Map<ShapeKey, List<Int>> {
-  frequent = frequent_shapes(graphs, options.min_support, options.max_edges)
+  var frequent = frequent_shapes(graphs, options.min_support, options.max_edges)
+  frequent.retain(((vertices, _), _) => vertices.size <= options.max_vertices)
   var wanted = copy frequent
   wanted.retain(((_, edges), _) => edges.size >= options.min_edges)
   if options.report is :all { return wanted }

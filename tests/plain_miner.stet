@@ -21,7 +21,8 @@ pub fn mistake_in(patterns: [Pattern], graphs: [Graph], options: Options) -> Tex
 
 // The same, for a caller that has the frequent shapes already.
 pub fn mistake_given(frequent: [Frequent], patterns: [Pattern], options: Options) -> Text? {
-  within = frequent.filter(each => each.shape.edges.size <= options.max_edges)
+  allowed = frequent.filter(each => each.shape.vertices.size <= options.max_vertices)
+  within = allowed.filter(each => each.shape.edges.size <= options.max_edges)
   var unreported = within.filter(
     each => each.shape.edges.size >= options.min_edges
       and not each.is_left_out(within, options.report)
@@ -36,7 +37,7 @@ pub fn mistake_given(frequent: [Frequent], patterns: [Pattern], options: Options
       return "{pattern.shape} lists {pattern.graphs}, not {right.graphs}"
     }
 
-    if pattern.is_cut_short != right.is_left_out(frequent, options.report) {
+    if pattern.is_cut_short != right.is_left_out(allowed, options.report) {
       return "{pattern.shape} is marked wrongly"
     }
   }

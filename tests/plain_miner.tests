@@ -1,5 +1,5 @@
 import random
-import ./samples { random_graphs }
+import ./samples { random_graphs, random_vertex_limit }
 import ./sketch { sketch }
 
 fn mined(graphs: List<Graph>, options: Options) -> List<Pattern> {
@@ -9,7 +9,13 @@ fn mined(graphs: List<Graph>, options: Options) -> List<Pattern> {
 // The brute-force model judges the package on the same kind of input, so this ties the two models.
 test "the plain miner agrees with the package on small collections" (seed: u32, report: Report) {
   var rng = random.new(seed)
-  options = Options { min_support: 1 + rng.below(3), max_edges: 1 + rng.below(7), report }
+  options = Options {
+    min_support: 1 + rng.below(3),
+    max_edges: 1 + rng.below(7),
+    report,
+    max_vertices: random_vertex_limit(edit rng),
+  }
+
   graphs = random_graphs(edit rng)
   expect mistake_in(mined(graphs, options), graphs, options) is none
 }
