@@ -27,22 +27,24 @@ fn made_up(sample: fn(edit Rng) -> Graph) -> (List<Graph>, Int) {
 
 fn usage() -> u8 {
   kinds = Kind.all.map(kind => kind.name).join("|")
-  Console.print("usage: bench {kinds} MAX_EDGES [all|closed|maximal]")
+  Console.print("usage: bench {kinds} MAX_EDGES [all|closed|maximal [MAX_VERTICES]]")
   2
 }
 
 fn main() -> u8 {
   var args = Env.args().map(arg => "{arg}")
   if args.size == 2 { args.push("all") }
-  [name, limit, choice] = args else return usage()
+  if args.size == 3 { args.push("{Int.max_value()}") }
+  [name, limit, choice, vertex_limit] = args else return usage()
   kind = Kind.from_name(name) else return usage()
   max_edges = limit.to_int() else return usage()
   report = Report.from_name(choice) else return usage()
+  max_vertices = vertex_limit.to_int() else return usage()
 
   (graphs, min_support) = kind.collection()
   var patterns = 0, cut_short = 0, supports = 0
   start = Clock.monotonic()
-  for batch in gspan.mine(graphs, Options { min_support, max_edges, report }) {
+  for batch in gspan.mine(graphs, Options { min_support, max_edges, report, max_vertices }) {
     patterns += batch.size
     cut_short += batch.count(pattern => pattern.is_cut_short)
     supports += batch.sum(pattern => pattern.support())
