@@ -62,9 +62,15 @@ pub fn Embeddings.of_root(root: Code, graph: Adjacency) -> Embeddings? {
 
 pub fn Embeddings.first(self, code: Code) -> List<Vertex> { @rows[..code.vertex_count()] }
 
-// Sets `steps` to those that can follow the code in this graph. A sample also gives some that
-// can't, so it's `extended` that decides.
-pub fn Embeddings.find_steps(self, code: Code, graph: Adjacency, edit steps: Set<Step>) {
+// Sets `steps` to those that can follow the code in this graph, from its vertex `oldest` or a newer
+// one. A sample also gives some that can't, so it's `extended` that decides.
+pub fn Embeddings.find_steps(
+  self,
+  code: Code,
+  graph: Adjacency,
+  edit steps: Set<Step>,
+  oldest: Vertex = 0,
+) {
   proved require @are_of(code.walk().shape(), graph.outline())
   claim all_allowed(steps, code)
   claim every step: Step {
@@ -72,7 +78,7 @@ pub fn Embeddings.find_steps(self, code: Code, graph: Adjacency, edit steps: Set
   }
 
   proof walk.steps_have_room(code.walk(), graph.outline())
-  if @is_sample { return find_plausible_steps(code, graph, edit steps) }
+  if @is_sample { return find_plausible_steps(code, graph, edit steps, oldest) }
 
   proof chunks_are_rows(@rows, code.vertex_count())
   steps.clear()
@@ -88,12 +94,18 @@ pub fn Embeddings.find_steps(self, code: Code, graph: Adjacency, edit steps: Set
       }
     }
 
-    add_steps_from(row, code, graph, edit steps)
+    add_steps_from(row, code, graph, edit steps, oldest)
   }
 }
 
 // Adds the steps that one embedding has room for.
-fn add_steps_from(row: [Vertex], code: Code, graph: Adjacency, edit steps: Set<Step>) {
+fn add_steps_from(
+  row: [Vertex],
+  code: Code,
+  graph: Adjacency,
+  edit steps: Set<Step>,
+  oldest: Vertex,
+) {
   proved require Row { vertices: row }.embeds(code.walk().shape(), graph.outline())
   claim has_added(old steps, steps, code)
   claim every move: Move {
@@ -113,6 +125,7 @@ fn add_steps_from(row: [Vertex], code: Code, graph: Adjacency, edit steps: Set<S
       }
     }
 
+    if from < oldest { continue }
     spec before = steps
     for seen, arc in graph.arcs[row[from]] {
       invariant has_added(before, steps, code)
@@ -133,7 +146,7 @@ fn add_steps_from(row: [Vertex], code: Code, graph: Adjacency, edit steps: Set<S
 }
 
 // Sets `steps` to those whose labels match an edge anywhere in the graph.
-fn find_plausible_steps(code: Code, graph: Adjacency, edit steps: Set<Step>) {
+fn find_plausible_steps(code: Code, graph: Adjacency, edit steps: Set<Step>, oldest: Vertex) {
   claim all_allowed(steps, code)
   claim every move: Move {
     if move.is_open(code.walk(), graph.outline()) { steps.has(move.step) }
@@ -148,6 +161,7 @@ fn find_plausible_steps(code: Code, graph: Adjacency, edit steps: Set<Step>) {
       }
     }
 
+    if from < oldest { continue }
     spec before = steps
     for vertex, label in graph.labels {
       invariant has_added(before, steps, code)

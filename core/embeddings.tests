@@ -11,10 +11,10 @@ fn embeddings_of(code: Code, graph: Adjacency, max_rows: Int = default_max_rows)
   found
 }
 
-fn ends_of_steps(code: Code, graph: Adjacency) -> List<(Int, Int)> {
+fn ends_of_steps(code: Code, graph: Adjacency, oldest: Vertex = 0) -> List<(Int, Int)> {
   found = embeddings_of(code, graph) else panic("the graph contains the code")
   var steps = Set<Step>()
-  found.find_steps(code, graph, edit steps)
+  found.find_steps(code, graph, edit steps, oldest)
   Set.of(steps.map(step => (step.from, step.to))).keys().sorted()
 }
 
@@ -33,6 +33,11 @@ test "a code grows from its rightmost path, and steps back only from its newest 
   graph = encoded("ABCD", "0-1 0-2 0-3 1-2 1-3 2-3 0-0 2-2")
   expect ends_of_steps(code_of("ABC", "0-1 1-2"), graph) == [(0, 3), (1, 3), (2, 0), (2, 2), (2, 3)]
   expect ends_of_steps(code_of("ABC", "0-1 0-2"), graph) == [(0, 3), (2, 2), (2, 3)]
+}
+
+test "the steps from a code's older vertices can be passed over" {
+  graph = encoded("ABCD", "0-1 0-2 0-3 1-2 1-3 2-3 0-0 2-2")
+  expect ends_of_steps(code_of("ABC", "0-1 1-2"), graph, oldest: 2) == [(2, 0), (2, 2), (2, 3)]
 }
 
 test "an embedding that a sample left out is still found" {

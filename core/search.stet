@@ -260,6 +260,8 @@ fn Search.candidates_after(self, code: Code, occurrences: [Occurrence]) -> List<
     }
   }
 
+  // At the vertex limit a code can only step back, and only its newest vertex can do that.
+  oldest = if code.vertex_count() < @max_vertices { 0 } else { code.vertex_count() - 1 }
   var positions_by_step = Map<Step, List<Int>>(), steps = Set<Step>()
   for position, occurrence in occurrences {
     invariant every step, seen in positions_by_step {
@@ -268,7 +270,7 @@ fn Search.candidates_after(self, code: Code, occurrences: [Occurrence]) -> List<
 
     invariant has_noted(positions_by_step, code.walk(), occurrences[..position], @graphs)
 
-    occurrence.embeddings.find_steps(code, @graphs[occurrence.graph], edit steps)
+    occurrence.embeddings.find_steps(code, @graphs[occurrence.graph], edit steps, oldest)
     for step in steps {
       invariant every each, seen in positions_by_step {
         code.walk().allows(each) and rises_below(seen, position + 1)
