@@ -243,11 +243,12 @@ spec fn is_right(pattern: Pattern, graphs: [Graph], options: Options) -> Bool {
     and pattern.is_cut_short == is_left_out(pattern.shape, graphs, options, options.max_edges + 1)
 }
 
-// The pattern lists enough different graphs, and is within the sizes.
+// The pattern lists enough different graphs, and is within the sizes and the vertex limit.
 spec fn meets(pattern: Pattern, options: Options) -> Bool {
   pattern.graphs.size >= options.min_support
     and is_rising(pattern.graphs)
     and max(1, options.min_edges) <= pattern.shape.edges.size <= options.max_edges
+    and pattern.shape.vertices.size <= options.max_vertices
 }
 
 spec fn has_true_example(pattern: Pattern, graphs: [Graph]) -> Bool {
@@ -265,7 +266,8 @@ spec fn has_exact_support(pattern: Pattern, graphs: [Graph]) -> Bool {
 // Each is the other with its vertices and edges in some order.
 spec fn is_same_shape(a: Graph, b: Graph) -> Bool { contains(a, b) and contains(b, a) }
 
-// Any connected shape that's within the sizes, in enough graphs and not left out has been reported.
+// Any connected shape that's within the limits, in enough graphs and not left out has been
+// reported.
 spec fn misses_nothing(reported: [Graph], graphs: [Graph], options: Options) -> Bool {
   every shape: Graph {
     if is_wanted(shape, graphs, options) {
@@ -274,7 +276,7 @@ spec fn misses_nothing(reported: [Graph], graphs: [Graph], options: Options) -> 
   }
 }
 
-// Even if it was left out, a frequent shape that's within the sizes is inside a reported one.
+// Even if it was left out, a frequent shape that's within the limits is inside a reported one.
 spec fn loses_nothing(reported: [Graph], graphs: [Graph], options: Options) -> Bool {
   every shape: Graph {
     if qualifies(shape, graphs, options) { is_covered(shape, reported, graphs, options.report) }
@@ -294,6 +296,7 @@ spec fn is_wanted(shape: Graph, graphs: [Graph], options: Options) -> Bool {
 spec fn qualifies(shape: Graph, graphs: [Graph], options: Options) -> Bool {
   shape.is_connected()
     and max(1, options.min_edges) <= shape.edges.size <= options.max_edges
+    and shape.vertices.size <= options.max_vertices
     and graphs.count(graph => contains(graph, shape)) >= options.min_support
 }
 
@@ -308,6 +311,7 @@ spec fn is_left_out(shape: Graph, graphs: [Graph], options: Options, size_limit:
 
 spec fn replaces(larger: Graph, shape: Graph, graphs: [Graph], options: Options) -> Bool {
   larger.edges.size > shape.edges.size
+    and larger.vertices.size <= options.max_vertices
     and larger.is_connected()
     and graphs.count(graph => contains(graph, larger)) >= options.min_support
     and contains(larger, shape)

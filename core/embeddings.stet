@@ -74,7 +74,7 @@ pub fn Embeddings.find_steps(
   proved require @are_of(code.walk().shape(), graph.outline())
   claim all_allowed(steps, code)
   claim every step: Step {
-    if code.walk().can_take(step, graph.outline()) { steps.has(step) }
+    if code.walk().can_take(step, graph.outline()) and step.from >= oldest { steps.has(step) }
   }
 
   proof walk.steps_have_room(code.walk(), graph.outline())
@@ -89,7 +89,7 @@ pub fn Embeddings.find_steps(
     }
 
     invariant every move: Move {
-      if move.is_open(code.walk(), graph.outline()) {
+      if move.is_open(code.walk(), graph.outline()) and move.step.from >= oldest {
         steps.has(move.step) or _rest.remaining().has(move.row.vertices)
       }
     }
@@ -109,7 +109,9 @@ fn add_steps_from(
   proved require Row { vertices: row }.embeds(code.walk().shape(), graph.outline())
   claim has_added(old steps, steps, code)
   claim every move: Move {
-    if move.is_open(code.walk(), graph.outline()) and move.row.vertices == row {
+    if move.is_open(code.walk(), graph.outline())
+        and move.step.from >= oldest
+        and move.row.vertices == row {
       steps.has(move.step)
     }
   }
@@ -119,6 +121,7 @@ fn add_steps_from(
     invariant has_added(old steps, steps, code)
     invariant every move: Move {
       if move.is_open(code.walk(), graph.outline())
+          and move.step.from >= oldest
           and move.row.vertices == row
           and code.rightmost_path[..done].has(move.step.from) {
         steps.has(move.step)
@@ -149,13 +152,16 @@ fn add_steps_from(
 fn find_plausible_steps(code: Code, graph: Adjacency, edit steps: Set<Step>, oldest: Vertex) {
   claim all_allowed(steps, code)
   claim every move: Move {
-    if move.is_open(code.walk(), graph.outline()) { steps.has(move.step) }
+    if move.is_open(code.walk(), graph.outline()) and move.step.from >= oldest {
+      steps.has(move.step)
+    }
   }
 
   steps.clear()
   for done, from in code.rightmost_path {
     invariant every move: Move {
       if move.is_open(code.walk(), graph.outline())
+          and move.step.from >= oldest
           and code.rightmost_path[..done].has(move.step.from) {
         steps.has(move.step)
       }

@@ -15,19 +15,27 @@ pub type Report =
   | maximal
 
 // The shape is to be left out for one that has one more edge, if the size limit allows that one.
-pub spec fn is_outgrown(walk: Walk, graphs: [Adjacency], min_support: Int, report: Report) -> Bool {
+pub spec fn is_outgrown(
+  walk: Walk,
+  graphs: [Adjacency],
+  min_support: Int,
+  report: Report,
+  max_vertices: Int,
+) -> Bool {
   opaque
 
   match report {
     :all => false
-    :closed => grows_in(walk, graphs, support_of(walk.shape(), graphs))
-    :maximal => grows_in(walk, graphs, min_support)
+    :closed => grows_in(walk, graphs, support_of(walk.shape(), graphs), max_vertices)
+    :maximal => grows_in(walk, graphs, min_support, max_vertices)
   }
 }
 
-pub spec fn grows_in(walk: Walk, graphs: [Adjacency], needed: Int) -> Bool {
+pub spec fn grows_in(walk: Walk, graphs: [Adjacency], needed: Int, max_vertices: Int) -> Bool {
   any edge: Step {
-    walk.can_add(edge) and support_of(grown(walk.shape(), edge), graphs) >= needed
+    walk.can_add(edge)
+      and edge.stays_within(max_vertices)
+      and support_of(grown(walk.shape(), edge), graphs) >= needed
   }
 }
 
@@ -35,7 +43,7 @@ pub spec fn grows_in(walk: Walk, graphs: [Adjacency], needed: Int) -> Bool {
 fn Search.gives_way(self, code: Code, occurrences: [Occurrence]) -> Bool {
   proved require are_occurrences(occurrences, code.walk().shape(), @graphs)
   proved require occurrences.size >= @min_support and has_rising_graphs(occurrences)
-  claim result == is_outgrown(code.walk(), @graphs, @min_support, @report)
+  claim result == is_outgrown(code.walk(), @graphs, @min_support, @report, @max_vertices)
 
   proof counting_occurrences(code.walk().shape(), @graphs, occurrences, @graphs.size)
   match @report {
@@ -55,7 +63,7 @@ fn can_grow(
 ) -> Bool {
   proved require are_occurrences(occurrences, code.walk().shape(), graphs)
   proved require 1 <= needed <= occurrences.size and has_rising_graphs(occurrences)
-  claim result == grows_in(code.walk(), graphs, needed)
+  claim result == grows_in(code.walk(), graphs, needed, max_vertices)
 
   // An edge that's in none of these graphs is in too few.
   sources = occurrences[..occurrences.size - needed + 1]
@@ -65,21 +73,23 @@ fn can_grow(
   for round, evidence in Evidence.all {
     invariant are_rare(tried, code.walk(), graphs, needed)
     invariant every each in Evidence.all[..round] {
-      has_tried(tried, each, code.walk(), sources, graphs)
+      has_tried(tried, each, code.walk(), sources, graphs, max_vertices)
     }
 
     spec earlier = tried
     for done, source in sources {
       invariant are_rare(tried, code.walk(), graphs, needed)
       invariant every each in earlier { tried.has(each) }
-      invariant has_tried(tried, evidence, code.walk(), sources[..done], graphs)
+      invariant has_tried(tried, evidence, code.walk(), sources[..done], graphs, max_vertices)
 
       spec before = tried
       edges = source.embeddings.further_edges(code, graphs[source.graph], evidence)
       for edge in edges {
         invariant are_rare(tried, code.walk(), graphs, needed)
         invariant every each in before { tried.has(each) }
-        invariant every each in edges { _rest.has(each) or tried.has(each) }
+        invariant every each in edges {
+          _rest.has(each) or tried.has(each) or not each.stays_within(max_vertices)
+        }
 
         if not edge.stays_within(max_vertices) { continue }
         if tried.add(edge) and enough_can_gain(edge, code, occurrences, graphs, needed) {
@@ -89,10 +99,10 @@ fn can_grow(
     }
   }
 
-  prove has_tried(tried, :seen, code.walk(), sources, graphs)
-  prove has_tried(tried, :plausible, code.walk(), sources, graphs)
+  prove has_tried(tried, :seen, code.walk(), sources, graphs, max_vertices)
+  prove has_tried(tried, :plausible, code.walk(), sources, graphs, max_vertices)
   prove every edge: Step {
-    if code.walk().can_add(edge) and not tried.has(edge) {
+    if code.walk().can_add(edge) and edge.stays_within(max_vertices) and not tried.has(edge) {
       support_of(grown(code.walk().shape(), edge), graphs) < needed
     }
   } by {

@@ -33,7 +33,9 @@ pub type Search {
   claim every branch in @branches {
     branch.occurrences.size >= @min_support and branch.code.steps.size < @max_edges
   }
-  claim @min_support >= 1 and @max_edges >= 1
+  // No code that's past the vertex limit is extended, or even tried.
+  claim every branch in @branches { branch.stays_within(@max_vertices) }
+  claim @min_support >= 1 and @max_edges >= 1 and @max_vertices >= 1
   claim every branch in @branches { branch.is_true_to(@graphs) }
   claim is_index_of(@graphs_by_label, @graphs)
 
@@ -63,7 +65,9 @@ pub fn Search.new(
 ) -> Search {
   require min_support >= 1 and max_edges >= 1 and max_vertices >= 1
   claim result.min_support == min_support and result.max_edges == max_edges
-  claim result.min_edges == min_edges and result.report == report
+  claim result.min_edges == min_edges
+    and result.report == report
+    and result.max_vertices == max_vertices
   claim identical(result.graphs, graphs) and result.history.size == 0
   claim result.is_on_track()
 
@@ -114,7 +118,9 @@ pub fn Search.next(edit self) -> Found? {
   proved require @is_on_track()
   claim @is_on_track()
   claim @min_support == old @min_support and @max_edges == old @max_edges
-  claim @min_edges == old @min_edges and @report == old @report
+  claim @min_edges == old @min_edges
+    and @report == old @report
+    and @max_vertices == old @max_vertices
   claim identical(@graphs, old @graphs)
   claim if result is some(found) {
     are_graphs_with(found.graphs, found.code.walk().shape(), @graphs)
@@ -126,8 +132,10 @@ pub fn Search.next(edit self) -> Found? {
   }
 
   claim if result is some(found) { max(1, @min_edges) <= found.code.steps.size <= @max_edges }
+  claim if result is some(found) { found.code.vertex_count() <= @max_vertices }
   claim if result is some(found) {
-    found.is_cut_short == is_outgrown(found.code.walk(), @graphs, @min_support, @report)
+    found.is_cut_short
+        == is_outgrown(found.code.walk(), @graphs, @min_support, @report, @max_vertices)
       and (found.code.steps.size == @max_edges or not found.is_cut_short)
   }
 
@@ -165,7 +173,7 @@ pub fn Search.next(edit self) -> Found? {
 
 // What to report of a frequent code, or none if it's to be left out.
 fn Search.finding(self, code: Code, occurrences: [Occurrence]) -> Found? {
-  spec outgrown = is_outgrown(code.walk(), @graphs, @min_support, @report)
+  spec outgrown = is_outgrown(code.walk(), @graphs, @min_support, @report, @max_vertices)
 
   proved require are_occurrences(occurrences, code.walk().shape(), @graphs)
   proved require occurrences.size >= @min_support and has_rising_graphs(occurrences)
@@ -209,8 +217,10 @@ pub spec fn Search.is_on_track(self) -> Bool {
 pub spec fn Search.wants(self, walk: Walk) -> Bool {
   is_canonical(walk)
     and max(1, @min_edges) <= walk.steps.size <= @max_edges
+    and walk.vertex_count() <= @max_vertices
     and support_of(walk.shape(), @graphs) >= @min_support
-    and (walk.steps.size == @max_edges or not is_outgrown(walk, @graphs, @min_support, @report))
+    and (walk.steps.size == @max_edges
+      or not is_outgrown(walk, @graphs, @min_support, @report, @max_vertices))
 }
 
 pub spec fn support_of(shape: Outline, graphs: [Adjacency]) -> Int {
@@ -239,7 +249,7 @@ fn Search.start_from(edit self, label: Label) {
 
 fn Search.extend(edit self, take code: Code, take occurrences: List<Occurrence>) {
   proved require occurrences.size >= @min_support and has_rising_graphs(occurrences)
-  proved require code.steps.size < @max_edges
+  proved require code.steps.size < @max_edges and code.vertex_count() <= @max_vertices
   proved require are_occurrences(occurrences, code.walk().shape(), @graphs)
   proved require @can_open(code.walk())
   claim has_opened(old self, self, code.walk())
@@ -252,9 +262,11 @@ fn Search.extend(edit self, take code: Code, take occurrences: List<Occurrence>)
 fn Search.candidates_after(self, code: Code, occurrences: [Occurrence]) -> List<Candidate> {
   proved require are_occurrences(occurrences, code.walk().shape(), @graphs)
   claim every candidate in result { candidate.follows(code.walk(), occurrences, @graphs) }
+  claim every candidate in result { candidate.step.stays_within(@max_vertices) }
   claim result.all_distinct(candidate => candidate.step)
   claim every step: Step {
     if code.walk().allows(step)
+        and step.stays_within(@max_vertices)
         and support_of(grown(code.walk().shape(), step), @graphs) >= @min_support {
       any candidate in result { candidate.step == step }
     }
@@ -265,20 +277,36 @@ fn Search.candidates_after(self, code: Code, occurrences: [Occurrence]) -> List<
   var positions_by_step = Map<Step, List<Int>>(), steps = Set<Step>()
   for position, occurrence in occurrences {
     invariant every step, seen in positions_by_step {
-      code.walk().allows(step) and rises_below(seen, position)
+      code.walk().allows(step) and step.stays_within(@max_vertices) and rises_below(seen, position)
     }
 
-    invariant has_noted(positions_by_step, code.walk(), occurrences[..position], @graphs)
+    invariant has_noted(
+      positions_by_step,
+      code.walk(),
+      occurrences[..position],
+      @graphs,
+      @max_vertices,
+    )
 
     occurrence.embeddings.find_steps(code, @graphs[occurrence.graph], edit steps, oldest)
     for step in steps {
       invariant every each, seen in positions_by_step {
-        code.walk().allows(each) and rises_below(seen, position + 1)
+        code.walk().allows(each)
+          and each.stays_within(@max_vertices)
+          and rises_below(seen, position + 1)
       }
 
-      invariant has_noted(positions_by_step, code.walk(), occurrences[..position], @graphs)
+      invariant has_noted(
+        positions_by_step,
+        code.walk(),
+        occurrences[..position],
+        @graphs,
+        @max_vertices,
+      )
       invariant every each in steps {
-        _rest.has(each) or (positions_by_step.get(each) is some(seen) and seen.has(position))
+        _rest.has(each)
+          or not each.stays_within(@max_vertices)
+          or (positions_by_step.get(each) is some(seen) and seen.has(position))
       }
 
       if not step.stays_within(@max_vertices) { continue }
@@ -288,7 +316,7 @@ fn Search.candidates_after(self, code: Code, occurrences: [Occurrence]) -> List<
   }
 
   prove every step: Step {
-    if code.walk().allows(step) {
+    if code.walk().allows(step) and step.stays_within(@max_vertices) {
       support_of(grown(code.walk().shape(), step), @graphs)
         <= (positions_by_step.get(step) else []).size
     }

@@ -9,12 +9,14 @@ proof fn left_out_means_outgrown(
   numbered: [Adjacency],
   options: Options,
 ) {
-  spec outgrown = is_outgrown(code, numbered, options.min_support, options.report)
+  spec outgrown =
+    is_outgrown(code, numbered, options.min_support, options.report, options.max_vertices)
 
   require are_numbered(graphs, alphabet, numbered),
     is_decoded(shape, alphabet, code),
     code.is_valid()
   require 1 <= options.min_support <= support_of(code.shape(), numbered)
+  require code.vertex_count() <= options.max_vertices
 
   claim shape.edges.size == code.steps.size
   claim every size_limit: Int {
@@ -54,7 +56,7 @@ proof fn replaced_means_outgrown(
     code.is_valid()
   require 1 <= options.min_support <= support_of(code.shape(), numbered)
   require replaces(larger, shape, graphs, options), shape.edges.size == code.steps.size
-  claim is_outgrown(code, numbered, options.min_support, options.report)
+  claim is_outgrown(code, numbered, options.min_support, options.report, options.max_vertices)
 
   whole = alphabet.outline_of(larger)
   numbering_keeps_containment(alphabet, larger, shape)
@@ -71,9 +73,11 @@ proof fn replaced_means_outgrown(
 
   prove every edge: Step {
     if code.can_gain(edge, whole) {
-      support_of(grown(code.shape(), edge), numbered) >= support_of(whole, numbered)
+      edge.stays_within(options.max_vertices)
+        and support_of(grown(code.shape(), edge), numbered) >= support_of(whole, numbered)
     }
   } by {
+    outline.parts_are_no_larger(whole, grown(code.shape(), edge))
     search.parts_are_as_frequent(whole, grown(code.shape(), edge), numbered)
   }
 }
@@ -90,8 +94,8 @@ proof fn outgrown_means_replaced(
     is_decoded(shape, alphabet, code),
     code.is_valid()
   require 1 <= options.min_support <= support_of(code.shape(), numbered)
-  require is_outgrown(code, numbered, options.min_support, options.report)
-  require shape.edges.size == code.steps.size
+  require is_outgrown(code, numbered, options.min_support, options.report, options.max_vertices)
+  require shape.edges.size == code.steps.size, code.vertex_count() <= options.max_vertices
   claim is_left_out(shape, graphs, options, shape.edges.size + 1)
 
   needed = if options.report is :closed {
@@ -100,9 +104,11 @@ proof fn outgrown_means_replaced(
     options.min_support
   }
 
-  prove options.report is not :all and search.grows_in(code, numbered, needed)
+  prove options.report is not :all and search.grows_in(code, numbered, needed, options.max_vertices)
   prove every edge: Step {
-    if code.can_add(edge) and support_of(grown(code.shape(), edge), numbered) >= needed {
+    if code.can_add(edge)
+        and edge.stays_within(options.max_vertices)
+        and support_of(grown(code.shape(), edge), numbered) >= needed {
       is_left_out(shape, graphs, options, shape.edges.size + 1)
     }
   } by {

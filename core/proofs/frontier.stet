@@ -33,6 +33,7 @@ spec fn has_opened(before: Search, after: Search, start: Walk) -> Bool {
   identical(after.graphs, before.graphs)
     and (after.min_support, after.max_edges) == (before.min_support, before.max_edges)
     and (after.min_edges, after.report) == (before.min_edges, before.report)
+    and after.max_vertices == before.max_vertices
     and after.history == before.history
     and after.has_no_overlap()
     and every walk: Walk {
@@ -50,13 +51,15 @@ spec fn Search.can_open(self, start: Walk) -> Bool {
   }
 }
 
-// This is why nothing is lost by pruning a code that's too rare, or isn't the smallest.
+// This is why nothing is lost by pruning a code that's too rare, has too many vertices or isn't the
+// smallest.
 proof fn wanted_codes_grow_from(start: Walk, search: Search) {
   claim every walk: Walk {
     if search.wants(walk) and extends(walk, start) {
       is_canonical(start)
         and support_of(start.shape(), search.graphs) >= search.min_support
         and start.allows(walk.steps[start.steps.size])
+        and walk.steps[start.steps.size].stays_within(search.max_vertices)
         and support_of(grown(start.shape(), walk.steps[start.steps.size]), search.graphs)
           >= search.min_support
     }
@@ -64,6 +67,7 @@ proof fn wanted_codes_grow_from(start: Walk, search: Search) {
     smallest.prefix_is_canonical(walk, start.steps.size)
     smallest.takes_its_own_step(walk, start.steps.size)
     smallest.contains_its_prefix(walk, start.steps.size)
+    outline.parts_are_no_larger(walk.shape(), walk.prefix(start.steps.size + 1).shape())
     parts_are_as_frequent(walk.shape(), start.shape(), search.graphs)
   }
 }

@@ -13,18 +13,20 @@ spec fn are_rare(edges: Set<Step>, walk: Walk, graphs: [Adjacency], needed: Int)
   every edge in edges { support_of(grown(walk.shape(), edge), graphs) < needed }
 }
 
-// `tried` has each edge that can be gained in a graph that this kind of evidence settles.
+// `tried` has each edge within the limit that can be gained in a graph that this evidence settles.
 spec fn has_tried(
   tried: Set<Step>,
   evidence: Evidence,
   walk: Walk,
   sources: [Occurrence],
   graphs: [Adjacency],
+  max_vertices: Int,
 ) -> Bool {
   every source in sources {
     every edge: Step {
       if source.embeddings.is_settled_by(evidence)
           and walk.can_add(edge)
+          and edge.stays_within(max_vertices)
           and source.also_has(grown(walk.shape(), edge), graphs) {
         tried.has(edge)
       }

@@ -66,16 +66,23 @@ spec fn Branch.is_true_to(self, graphs: [Adjacency]) -> Bool {
     and every candidate in @candidates { candidate.follows(@code.walk(), @occurrences, graphs) }
 }
 
-// Each of these occurrences is listed under every step that it has room for.
+spec fn Branch.stays_within(self, max_vertices: Int) -> Bool {
+  @code.vertex_count() <= max_vertices
+    and every candidate in @candidates { candidate.step.stays_within(max_vertices) }
+}
+
+// Each of these occurrences is listed under every step within the limit that it has room for.
 spec fn has_noted(
   positions_by_step: Map<Step, List<Int>>,
   walk: Walk,
   occurrences: [Occurrence],
   graphs: [Adjacency],
+  max_vertices: Int,
 ) -> Bool {
   every step: Step {
     every position, occurrence in occurrences {
       if 0 <= occurrence.graph < graphs.size
+          and step.stays_within(max_vertices)
           and walk.can_take(step, graphs[occurrence.graph].outline()) {
         positions_by_step.get(step) is some(positions) and positions.has(position)
       }
