@@ -173,6 +173,8 @@ proof fn embedding_needs_edges(row: Row, part: Outline, whole: Outline) {
     at = whole.edges.find_where(each => each.leads(from, to, edge.link)) else -1
     removing_an_edge(part, 0)
     removing_an_edge(whole, at)
+
+    // The two edges that were taken out stand for each other, so the row still embeds the rest.
     prove every a, start in row.vertices {
       every b, end in row.vertices {
         every link: Link {

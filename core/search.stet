@@ -381,8 +381,6 @@ fn Search.frequent_occurrences(
       every occurrence in occurrences { occurrence.graph < parents[positions[tried]].graph }
     }
 
-    invariant every occurrence in occurrences { occurrence.is_of(shape, @graphs) }
-
     proof support_is_limited(shape, @graphs, occurrences, parents, positions[tried..])
 
     // The rest are too few to reach the minimum.

@@ -117,9 +117,11 @@ proof fn code_was_reported(miner: Miner, shape: Graph, code: Walk) {
 
   (alphabet, search) = (miner.alphabet, miner.search)
   numbered = alphabet.outline_of(shape)
-  same_graphs_contain(shape, code.shape(), miner.graphs, alphabet, search.graphs)
 
+  // The code is in the same graphs as the shape, and has no more vertices.
+  same_graphs_contain(shape, code.shape(), miner.graphs, alphabet, search.graphs)
   outline.parts_are_no_larger(numbered, code.shape())
+
   frequent_shapes_are_known(shape, miner.graphs, alphabet)
   left_out_means_outgrown(shape, code, miner.graphs, alphabet, search.graphs, miner.options())
 

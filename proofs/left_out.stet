@@ -128,12 +128,10 @@ proof fn outgrown_means_replaced(
       written = alphabet.outline_of(larger)
       writing_keeps_connection(larger, whole, alphabet)
       outline.contains_its_like(written, whole)
-      outline.containment_is_transitive(written, whole, code.shape())
       outline.containment_is_transitive(written, code.shape(), alphabet.outline_of(shape))
       numbering_keeps_containment(alphabet, larger, shape)
       same_graphs_contain(larger, whole, graphs, alphabet, numbered)
       same_graphs_contain(shape, code.shape(), graphs, alphabet, numbered)
-      prove support_of(whole, numbered) == graphs.count(graph => contains(graph, larger))
     }
   }
 }
