@@ -38,6 +38,7 @@ positions, and may have a `label` and a direction. Loops and parallel edges are 
 | `batch_size` | How many patterns come in each batch but the last. It's 100 if you leave it out |
 | `min_edges` | The fewest edges that a reported pattern may have. It only hides the smaller ones, and is 1 if you leave it out |
 | `report` | Which patterns to report: `:all`, `:closed` or `:maximal`. It's `:all` if you leave it out |
+| `max_vertices` | The most vertices that a pattern may have. There's no limit if you leave it out |
 
 | A `Pattern` has | Meaning |
 |-|-|
@@ -56,13 +57,14 @@ demo/main.stet mines four molecules. Build it with `stet build demo/main.stet -o
 ## Reporting only the patterns worth reading
 
 Most patterns are pieces of a larger one. A larger pattern is one with more edges that's connected,
-meets the minimum and is within `max_edges`.
+meets the minimum and is within `max_edges` and `max_vertices`.
 
 - `:closed` leaves a pattern out if a larger one contains it and is in exactly the same graphs.
 - `:maximal` leaves a pattern out if any larger one contains it.
 
 So a pattern with `max_edges` edges is always kept, and `is_cut_short` tells the pieces among those
-from the whole fragments. With `:all`, no pattern is marked.
+from the whole fragments. With `:all`, no pattern is marked. Nor is one that could only grow by going
+past `max_vertices`, so an unmarked pattern with that many vertices may still be a piece.
 
 ```stet
 import local/gspan { Edge, Graph, Options }
@@ -102,6 +104,14 @@ for 500 made-up graphs and a minimum of 25.
 | Unlabeled, with 12 vertices and about 33 edges | 8 | 358 in 1.0 s | 227 in 1.2 s | 227 in 1.1 s | 26 MB |
 | The same | 11 | 11,460 in 45 s | 8,070 in 91 s | 8,070 in 51 s | 40 MB |
 
+To size patterns by their vertices, set `max_vertices`, and `max_edges` as high as you like. The
+search never visits a pattern that has too many vertices. These have no size limit.
+
+| Graphs | `max_vertices` | `:all` | `:closed` | `:maximal` |
+|-|-:|-:|-:|-:|
+| The molecules with their hydrogens | 10 | 53,434 in 3.2 s | 30,801 in 3.5 s | 22,844 in 6 s |
+| The unlabeled graphs | 7 | 985 in 4.0 s | 572 in 5.4 s | 2 in 4.5 s |
+
 Each pattern also takes longer the larger it is. These have no size limit.
 
 | Graphs | `:all` | `:closed` | `:maximal` |
@@ -110,11 +120,11 @@ Each pattern also takes longer the larger it is. These have no size limit.
 | A ring of 200 | 200 in 5 s | 1 in 6 s | 1 in 5 s |
 | Two workflows that split into 12 and 13 identical lanes of two steps, and join them again | 7,552 in 6 s | 1 in 6 s | 1 in 6 s |
 
-**The patterns that are left out still cost time,** and so do those below `min_edges`. The search
-visits each of them, since a pattern that's kept may grow from one that isn't. So `:closed` and
-`:maximal` give you less to read, and don't make a search shorter. A call of `next()` returns as soon
-as its batch is full, but has no time limit. If few patterns are kept, use a small `batch_size` to
-see them sooner.
+**The patterns that `:closed` and `:maximal` leave out still cost time,** and so do those below
+`min_edges`. The search visits each of them, since a pattern that's kept may grow from one that isn't.
+So those choices give you less to read, and don't make a search shorter. A call of `next()` returns as
+soon as its batch is full, but has no time limit. If few patterns are kept, use a small `batch_size`
+to see them sooner.
 
 ## What's proved
 
@@ -123,15 +133,17 @@ gspan.stet, and they're about the graphs that you pass in and the patterns that 
 
 - No two patterns are the same shape with the same labels, in one batch or across batches.
 - A pattern lists exactly the graphs that contain it, each once, in rising order.
-- Once `next()` returns none, every connected shape that meets your minimum and has from `min_edges`
-  to `max_edges` edges has been reported, unless `:closed` or `:maximal` leaves it out.
+- Once `next()` returns none, every connected shape that meets your minimum, and has from `min_edges`
+  to `max_edges` edges and at most `max_vertices` vertices, has been reported, unless `:closed` or
+  `:maximal` leaves it out.
 - By then, each of those shapes that was left out lies inside a reported pattern, and with `:closed`,
   inside one that's in the same graphs.
 - With `:closed` or `:maximal`, no pattern that should be left out is reported.
 - A pattern is marked as cut short exactly when a `max_edges` one higher would leave it out.
 - A pattern that's in fewer graphs than the minimum is never reported, and never extended
   (core/search.stet).
-- Every pattern is connected, and has from `min_edges` to `max_edges` edges.
+- Every pattern is connected, and has from `min_edges` to `max_edges` edges and at most
+  `max_vertices` vertices.
 - Every batch but the last has `batch_size` patterns, and the last has from 1 to that many.
 - `mine` never asks the search for a pattern, and `next()` asks for at most `batch_size`. The search
   may pass any number that are left out or too small on its way to each.
@@ -160,10 +172,12 @@ Indexes and arithmetic are checked at run time too.
 
 - The search ends, and doesn't panic.
 - A batch of an enormous search comes as soon as its own patterns have been found.
+- A search with a small `max_vertices` doesn't wait for the patterns that have more vertices.
 - Long rings, identical lanes, large hubs and very many labels don't stall the search.
 - Patterns come depth first, and the batch size changes neither their order nor their examples.
 - A shape is written the same way, whatever else is in the collection.
-- The patterns that are kept are written the same way, and come in the same order, as with `:all`.
+- The patterns that are kept are written the same way, and come in the same order, as with `:all`
+  and no `max_vertices`.
 - The wording of a refusal's message, and that `min_edges` is blamed only if nothing else is at fault.
 
 The tests also compare whole answers with two miners that share no code with the package. A
