@@ -131,30 +131,32 @@ to see them sooner.
 These hold for every collection and all options, whenever a call returns. The claims are in
 gspan.stet, and they're about the graphs that you pass in and the patterns that you get back.
 
+A shape *qualifies* if it's connected, is in at least `min_support` graphs, has from `min_edges` to
+`max_edges` edges, and has at most `max_vertices` vertices.
+
+- Every reported pattern qualifies.
 - No two patterns are the same shape with the same labels, in one batch or across batches.
 - A pattern lists exactly the graphs that contain it, each once, in rising order.
-- Once `next()` returns none, every connected shape that meets your minimum, and has from `min_edges`
-  to `max_edges` edges and at most `max_vertices` vertices, has been reported, unless `:closed` or
+- Once `next()` returns none, every shape that qualifies has been reported, unless `:closed` or
   `:maximal` leaves it out.
-- By then, each of those shapes that was left out lies inside a reported pattern, and with `:closed`,
-  inside one that's in the same graphs.
+- By then, a shape that qualifies but was left out lies inside a reported pattern, and with `:closed`,
+  inside one that's in the same graphs. A shape that `min_edges` hides may be inside none.
 - With `:closed` or `:maximal`, no pattern that should be left out is reported.
-- A pattern is marked as cut short exactly when a `max_edges` one higher would leave it out.
-- A pattern that's in fewer graphs than the minimum is never reported, and never extended
-  (core/search.stet).
-- Every pattern is connected, and has from `min_edges` to `max_edges` edges and at most
-  `max_vertices` vertices.
+- A pattern is marked as cut short exactly when a `max_edges` one higher would leave it out. So one
+  that could only grow by going past `max_vertices` isn't marked, even if it has `max_edges` edges.
+- A pattern that's in fewer than `min_support` graphs is never extended (core/search.stet).
 - Every batch but the last has `batch_size` patterns, and the last has from 1 to that many.
-- `mine` never asks the search for a pattern, and `next()` asks for at most `batch_size`. The search
-  may pass any number that are left out or too small on its way to each.
+- `mine` takes no patterns from the search, and `next()` takes at most `batch_size`. That doesn't limit
+  the work that each one takes to find. It's only tested that a batch doesn't wait for later ones.
 - `mine` fails exactly when a number in the options is below 1, `min_edges` is above `max_edges`, or
   an edge names a vertex that isn't there. Its `Problem` names an option or an edge that's really at
   fault.
 
 A graph contains a shape if it has a different vertex for each of the shape's vertices, and a
-different edge for each of its edges, with the same ends, directions and labels, byte for byte. Two
-shapes are the same if each contains the other. That's `contains` in core/location.stet, which shares
-no code with the search.
+different edge for each of its edges, with the same ends, directions and labels, byte for byte. It may
+have further edges between those vertices, so a triangle contains a path of two edges. That's
+`contains` in core/location.stet, which shares no code with the search. Two shapes are the same if
+each contains the other.
 
 The proofs assume the claims of Stet's std and bitset. They don't show that a call ends, that it
 doesn't panic, or how much time or memory it takes.
@@ -173,7 +175,8 @@ Indexes and arithmetic are checked at run time too.
 - The search ends, and doesn't panic.
 - A batch of an enormous search comes as soon as its own patterns have been found.
 - A search with a small `max_vertices` doesn't wait for the patterns that have more vertices.
-- Long rings, identical lanes, large hubs and very many labels don't stall the search.
+- With `:all`, long rings, identical lanes, large hubs and very many labels don't stall the search.
+  REVIEWS.md has some small graphs that do, mostly with `:closed` or `:maximal`.
 - Patterns come depth first, and the batch size changes neither their order nor their examples.
 - A shape is written the same way, whatever else is in the collection.
 - The patterns that are kept are written the same way, and come in the same order, as with `:all`
