@@ -72,6 +72,21 @@ pub fn rejoining_lanes(lanes: Int) -> Graph {
   graph
 }
 
+// A checkout that starts some identical tasks, and a chain of steps.
+pub fn pipeline(task: Text, task_count: Int, steps: List<Text>) -> Graph {
+  var graph = Graph { vertices: ["checkout"] + List.filled(task_count, task), edges: [] }
+  for to in 1..=task_count { graph.edges.push(Edge { from: 0, to, is_directed: true }) }
+
+  var from = 0
+  for step in steps {
+    to = add_vertex(edit graph, step)
+    graph.edges.push(Edge { from, to, is_directed: true })
+    from = to
+  }
+
+  graph
+}
+
 pub fn ring(size: Int) -> Graph {
   edges = List.filled_by(size, from => Edge { from, to: (from + 1) % size })
   Graph { vertices: List.filled(size, "C"), edges }
