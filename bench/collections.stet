@@ -87,6 +87,19 @@ pub fn pipeline(task: Text, task_count: Int, steps: List<Text>) -> Graph {
   graph
 }
 
+// Gives each vertex with this label a log of its own, which is named by its number among them.
+pub fn with_logs(take graph: Graph, label: Str, name: fn(Int) -> Text) -> Graph {
+  var logs = 0
+  for from in 0..graph.vertices.size {
+    if graph.vertices[from] != label { continue }
+    to = add_vertex(edit graph, name(logs))
+    graph.edges.push(Edge { from, to, is_directed: true })
+    logs += 1
+  }
+
+  graph
+}
+
 pub fn ring(size: Int) -> Graph {
   edges = List.filled_by(size, from => Edge { from, to: (from + 1) % size })
   Graph { vertices: List.filled(size, "C"), edges }

@@ -2,7 +2,8 @@
 // graphs, or on labels that are in no pattern. These tests rely on stet's limit on a test's steps,
 // so don't give them a time limit instead.
 import gspan { Graph, Options, Pattern }
-import ../bench/collections { pipeline }
+import random { Rng }
+import ../bench/collections { pipeline, renumbered, with_logs }
 
 const all = Options { min_support: 2, max_edges: 99 }
 const closed = Options { ..all, report: :closed }
@@ -25,4 +26,39 @@ test "a long pipeline beside identical tasks is mined quickly, whatever they're 
   expect patterns.size == count and patterns.all(pattern => pattern.graphs == [0, 1])
   expect patterns.count(pattern => pattern.shape.vertices.has("checkout")) == with_checkout
   expect summaries(graphs, closed) == [(task_count + step_count, [0, 1], false)]
+}
+
+// These sort before, between and after "checkout" and the steps.
+const task_names: List<Text> = ["build", "lint", "scan", "test"]
+const step_names: List<Text> = ["step", "parse", "run", "score"]
+
+fn random_steps(edit rng: Rng) -> List<Text> {
+  variety = 1 + rng.below(step_names.size)
+  List.filled_by(30 + rng.below(16), _ => step_names[rng.below(variety)])
+}
+
+test "any pipeline beside identical tasks is mined quickly" {
+  seed = each(0..12)
+  var rng = random.new(u32(seed))
+  (task, task_count) = (task_names[seed % task_names.size], 5 + rng.below(4))
+  steps = random_steps(edit rng)
+  graphs = List.filled_by(2, position => {
+    var graph = pipeline(task, task_count + position, steps)
+
+    // With logs the tasks are no longer interchangeable, though no log is in a pattern.
+    if rng.chance(0.5) {
+      graph = with_logs(graph, task, log => "log-{position}-{log}")
+    }
+
+    renumbered(graph, edit rng)
+  })
+
+  // A pattern is a run of steps, or the checkout with some tasks and the first few steps.
+  var runs = Set<List<Text>>()
+  for end in 2..=steps.size {
+    for start in 0..end - 1 { runs.add(steps[start..end]) }
+  }
+
+  expect patterns_in(graphs, all).size == runs.size + (task_count + 1) * (steps.size + 1) - 1
+  expect summaries(graphs, closed) == [(task_count + steps.size, [0, 1], false)]
 }
