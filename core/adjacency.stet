@@ -15,6 +15,9 @@ pub fn Link.reversed(self) -> Link { Link { ..self, heading: opposite(@heading) 
 // the search only counts them, and never has to try each in turn.
 pub data Arc { to: Vertex, link: Link, count: Int }
 
+// What an arc looks like, whichever neighbor it leads to.
+pub data ArcKind { link: Link, to_label: Label }
+
 // An edge has an arc at each end, apart from a loop, which has just one.
 pub type Adjacency {
   pub readonly labels: List<Label>,
@@ -43,6 +46,10 @@ pub fn Adjacency.edge_count(self, from: Vertex, to: Vertex, link: Link) -> Int {
   claim result == @outline().edge_count(from, to, link)
 
   @arcs[from].first_where(arc => arc.to == to and arc.link == link)?.count else 0
+}
+
+pub fn Adjacency.kind_of(self, arc: Arc) -> ArcKind {
+  ArcKind { link: arc.link, to_label: @labels[arc.to] }
 }
 
 pub fn Adjacency.add_vertex(edit self, label: Label) {

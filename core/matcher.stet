@@ -6,7 +6,7 @@
 part proofs/matcher
 
 import bitset { BitSet }
-import ./adjacency { Adjacency, Arc, Label, Link, Vertex }
+import ./adjacency { Adjacency, Arc, ArcKind, Label, Link, Vertex }
 import ./outline { Outline, Row }
 import ./symmetry { find_swap }
 
@@ -36,6 +36,7 @@ fn choices_for(vertex: Vertex, shape: Adjacency, graph: Adjacency) -> BitSet {
     }
   }
 
+  needs = neighbors_needed(vertex, shape)
   var choices = BitSet.new()
   for choice, label in graph.labels {
     invariant every row: Row {
@@ -47,27 +48,39 @@ fn choices_for(vertex: Vertex, shape: Adjacency, graph: Adjacency) -> BitSet {
     }
 
     if label != shape.labels[vertex] { continue }
-    has_enough = shape.arcs[vertex].all(arc => {
-      far_label = shape.labels[arc.to]
-      needed = neighbor_count(shape, vertex, arc.link, far_label)
-      neighbor_count(graph, choice, arc.link, far_label) >= needed
+    has_enough = needs.all(((kind, needed)) => {
+      neighbor_count(graph, choice, kind.link, kind.to_label) >= needed
     })
 
     prove every row: Row {
-      every arc in shape.arcs[vertex] {
+      every need in needs {
         if row.embeds(shape.outline(), graph.outline()) and row.vertices[vertex] == choice {
-          neighbors(shape, vertex, arc.link, shape.labels[arc.to]).size
-            <= neighbors(graph, choice, arc.link, shape.labels[arc.to]).size
+          need.1 <= neighbors(graph, choice, need.0.link, need.0.to_label).size
         }
       }
     } by {
-      keeps_neighbors(row, shape, graph, vertex, arc.link, shape.labels[arc.to])
+      keeps_neighbors(row, shape, graph, vertex, need.0.link, need.0.to_label)
     }
 
     if has_enough { choices.add(choice) }
   }
 
   choices
+}
+
+// How many neighbors of each kind the vertex has.
+fn neighbors_needed(vertex: Vertex, shape: Adjacency) -> List<(ArcKind, Int)> {
+  claim every need in result {
+    need.1 == neighbors(shape, vertex, need.0.link, need.0.to_label).size
+  }
+
+  var needs = List<(ArcKind, Int)>()
+  for arc in shape.arcs[vertex] {
+    kind = shape.kind_of(arc)
+    needs.push_unique((kind, neighbor_count(shape, vertex, kind.link, kind.to_label)))
+  }
+
+  needs
 }
 
 fn neighbor_count(graph: Adjacency, vertex: Vertex, link: Link, label: Label) -> Int {
