@@ -3,14 +3,17 @@
 // Listing them all is quickest while they're few. But a code with 8 identical branches fits a graph
 // with 30 in 236 billion ways, so past some number only a sample is kept, and the matcher answers
 // whatever the sample can't. That number affects time and memory, and never an answer.
-part further_edges, proofs/embeddings
+part further_edges, plausible, proofs/embeddings
 
-import ./adjacency { Adjacency, Arc, Vertex }
+import bitset { BitSet }
+import ./adjacency { Adjacency, Arc, ArcKind, Vertex }
 import ./dfs_code { Code, Step }
-import ./matcher { find_embedding }
+import ./matcher {
+  allow_every_embedding, find_embedding, has_spare_neighbor, is_spare, narrowed_choices,
+}
 import ./outline { Outline, Row }
 import ./walk {
-  Move, embedding_grows, embeddings_shrink, grown, grew_by, has_room, row_after, row_before,
+  Move, Walk, embedding_grows, embeddings_shrink, grown, grew_by, has_room, row_after, row_before,
 }
 
 pub const default_max_rows = 100  // Chosen by timing bench/.
@@ -144,94 +147,6 @@ fn add_steps_from(
       to = row.find(arc.to) else row.size
       step = Step { from, to, link: arc.link, to_label: graph.labels[arc.to] }
       if to == row.size or can_step_back(code, step, arc.count) { steps.add(step) }
-    }
-  }
-}
-
-// Sets `steps` to those whose labels match an edge anywhere in the graph.
-fn find_plausible_steps(code: Code, graph: Adjacency, edit steps: Set<Step>, oldest: Vertex) {
-  claim all_allowed(steps, code)
-  claim every move: Move {
-    if move.is_open(code.walk(), graph.outline()) and move.step.from >= oldest {
-      steps.has(move.step)
-    }
-  }
-
-  steps.clear()
-  for done, from in code.rightmost_path {
-    invariant every move: Move {
-      if move.is_open(code.walk(), graph.outline())
-          and move.step.from >= oldest
-          and code.rightmost_path[..done].has(move.step.from) {
-        steps.has(move.step)
-      }
-    }
-
-    if from < oldest { continue }
-    spec before = steps
-    for vertex, label in graph.labels {
-      invariant has_added(before, steps, code)
-      invariant every move: Move {
-        if move.is_open(code.walk(), graph.outline())
-            and move.step.from == from
-            and move.start() < vertex {
-          steps.has(move.step)
-        }
-      }
-
-      if label == code.shape.labels[from] {
-        add_plausible_steps(from, vertex, code, graph, edit steps)
-      }
-    }
-  }
-}
-
-// Adds the steps that might leave the code's vertex `from`, if it were at the graph's `vertex`.
-fn add_plausible_steps(
-  from: Vertex,
-  vertex: Vertex,
-  code: Code,
-  graph: Adjacency,
-  edit steps: Set<Step>,
-) {
-  proved require code.rightmost_path.has(from)
-  claim has_added(old steps, steps, code)
-  claim every move: Move {
-    if move.is_open(code.walk(), graph.outline())
-        and move.step.from == from
-        and move.start() == vertex {
-      steps.has(move.step)
-    }
-  }
-
-  for seen, arc in graph.arcs[vertex] {
-    invariant has_added(old steps, steps, code)
-    invariant every move: Move {
-      if move.is_open(code.walk(), graph.outline())
-          and move.step.from == from
-          and move.start() == vertex
-          and follows_any(move, graph.arcs[vertex][..seen]) {
-        steps.has(move.step)
-      }
-    }
-
-    to_label = graph.labels[arc.to]
-    forward = Step { from, to: code.vertex_count(), link: arc.link, to_label }
-    steps.add(forward)
-    spec before = steps
-    for done, to in code.rightmost_path {
-      invariant has_added(before, steps, code)
-      invariant every each in code.rightmost_path[..done] {
-        if code.walk().allows(Step { ..forward, to: each })
-            and code.walk().shape().edge_count(from, each, arc.link) < arc.count {
-          steps.has(Step { ..forward, to: each })
-        }
-      }
-
-      back = Step { ..forward, to }
-      if code.shape.labels[to] == to_label and can_step_back(code, back, arc.count) {
-        steps.add(back)
-      }
     }
   }
 }

@@ -64,3 +64,28 @@ test "a code can gain an edge that its sample has no room for, but not one that'
   expect ends_of_further_edges(code_of("AB", "0-1"), graph, each(1, 100))
     == [(0, 2), (1, 0), (1, 1)]
 }
+
+// Two like leaves, and a directed chain of this many vertices, all from one root.
+fn broom(length: Int) -> List<Step> {
+  link = adjacency.Link { label: 0, heading: :outward }
+  List.filled_by(2 + length, at => Step {
+    from: if at <= 2 { 0 } else { at },
+    to: at + 1,
+    link,
+    to_label: if at < 2 { 1 } else { 2 },
+  })
+}
+
+fn code_from(steps: [Step]) -> Code {
+  var code = Code.of_vertex(0)
+  for step in steps { code = code.then(step) }
+  code
+}
+
+test "a sample of a long code offers no step that its place in the graph rules out" {
+  (code, graph) = (code_from(broom(15)), code_from(broom(20)).shape)
+  sample = embeddings_of(code, graph, 1) else panic("the graph contains the code")
+  var steps = Set<Step>()
+  sample.find_steps(code, graph, edit steps)
+  expect sample.is_sample and steps.keys() == [broom(16)[17]]
+}

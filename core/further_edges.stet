@@ -8,7 +8,7 @@ part of embeddings
 pub type Evidence =
   // A row has room for it.
   | seen
-  // The rows are a sample, and its labels match an edge somewhere in the graph.
+  // The rows are a sample, and it isn't easily ruled out.
   | plausible
 
 pub fn Embeddings.further_edges(
@@ -97,88 +97,6 @@ fn add_edges_from(row: [Vertex], code: Code, graph: Adjacency, edit edges: Set<S
       to = row.find(arc.to) else row.size
       if to == row.size or (to <= from and code.shape.edge_count(from, to, arc.link) < arc.count) {
         edges.add(Step { from, to, link: arc.link, to_label: graph.labels[arc.to] })
-      }
-    }
-  }
-}
-
-fn plausible_edges(code: Code, graph: Adjacency) -> Set<Step> {
-  claim every edge in result { code.walk().can_add(edge) }
-  claim every move: Move {
-    if move.adds_an_edge(code.walk(), graph.outline()) { result.has(move.step) }
-  }
-
-  var edges = Set<Step>()
-  for from in 0..code.vertex_count() {
-    invariant every edge in edges { code.walk().can_add(edge) }
-    invariant every move: Move {
-      if move.adds_an_edge(code.walk(), graph.outline()) and move.step.from < from {
-        edges.has(move.step)
-      }
-    }
-
-    for vertex, label in graph.labels {
-      invariant every move: Move {
-        if move.adds_an_edge(code.walk(), graph.outline())
-            and move.step.from == from
-            and move.start() < vertex {
-          edges.has(move.step)
-        }
-      }
-
-      if label == code.shape.labels[from] {
-        add_plausible_edges(from, vertex, code, graph, edit edges)
-      }
-    }
-  }
-
-  edges
-}
-
-// Adds the edges that might leave the code's vertex `from`, if it were at the graph's `vertex`.
-fn add_plausible_edges(
-  from: Vertex,
-  vertex: Vertex,
-  code: Code,
-  graph: Adjacency,
-  edit edges: Set<Step>,
-) {
-  proved require 0 <= from < code.vertex_count()
-  claim has_added_edges(old edges, edges, code)
-  claim every move: Move {
-    if move.adds_an_edge(code.walk(), graph.outline())
-        and move.step.from == from
-        and move.start() == vertex {
-      edges.has(move.step)
-    }
-  }
-
-  for seen, arc in graph.arcs[vertex] {
-    invariant has_added_edges(old edges, edges, code)
-    invariant every move: Move {
-      if move.adds_an_edge(code.walk(), graph.outline())
-          and move.step.from == from
-          and move.start() == vertex
-          and follows_any(move, graph.arcs[vertex][..seen]) {
-        edges.has(move.step)
-      }
-    }
-
-    forward = Step { from, to: code.vertex_count(), link: arc.link, to_label: graph.labels[arc.to] }
-    edges.add(forward)
-    spec before = edges
-    for to in 0..from + 1 {
-      invariant has_added_edges(before, edges, code)
-      invariant every each in 0..to {
-        if code.walk().can_add(Step { ..forward, to: each })
-            and code.walk().shape().edge_count(from, each, arc.link) < arc.count {
-          edges.has(Step { ..forward, to: each })
-        }
-      }
-
-      if code.shape.labels[to] == forward.to_label
-          and code.shape.edge_count(from, to, arc.link) < arc.count {
-        edges.add(Step { ..forward, to })
       }
     }
   }

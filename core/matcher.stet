@@ -22,6 +22,55 @@ pub fn find_embedding(shape: Adjacency, graph: Adjacency) -> List<Vertex>? {
   solve(shape, graph, vertices.map(vertex => choices_for(vertex, shape, graph)), vertices)
 }
 
+// The graph's vertices where each of the shape's might be, as far as is quickly told.
+pub fn narrowed_choices(shape: Adjacency, graph: Adjacency) -> List<BitSet> {
+  claim allow_every_embedding(result, shape, graph)
+
+  vertices = List.filled_by(shape.labels.size, vertex => vertex)
+  var choices = vertices.map(vertex => choices_for(vertex, shape, graph))
+
+  // A smaller shape has too few edges to rule out for this to pay. Chosen by timing bench/.
+  if vertices.size > 12 { _ = narrow(shape, graph, edit choices, vertices) }
+  choices
+}
+
+// Whether the vertex has a choice with more neighbors of this kind than the shape takes up.
+pub fn has_spare_neighbor(
+  vertex: Vertex,
+  kind: ArcKind,
+  choices: [BitSet],
+  shape: Adjacency,
+  graph: Adjacency,
+) -> Bool {
+  proved require allow_every_embedding(choices, shape, graph) and 0 <= vertex < choices.size
+  claim result or every row: Row {
+    every end: Vertex {
+      not is_spare(end, vertex, kind, row, shape.outline(), graph.outline())
+    }
+  }
+
+  taken = neighbor_count(shape, vertex, kind.link, kind.to_label)
+  for choice in choices[vertex].iter() {
+    invariant every each in 0..graph.labels.size {
+      if choices[vertex].has(each) and not _rest.has(each) {
+        neighbors(graph, each, kind.link, kind.to_label).size <= taken
+      }
+    }
+
+    if neighbor_count(graph, choice, kind.link, kind.to_label) > taken { return true }
+  }
+
+  prove every row: Row {
+    every end: Vertex {
+      not is_spare(end, vertex, kind, row, shape.outline(), graph.outline())
+    }
+  } by {
+    spare_adds_a_neighbor(end, vertex, kind, row, shape, graph)
+  }
+
+  false
+}
+
 // The graph's vertices that have the right label, and enough neighbors of each kind.
 fn choices_for(vertex: Vertex, shape: Adjacency, graph: Adjacency) -> BitSet {
   claim every choice: Int {

@@ -31,7 +31,9 @@ pub fn is_smallest(code: Code, max_rows: Int = default_max_rows) -> Bool {
     }
 
     proof prefix_is_valid(code.walk(), done)
-    walks.find_steps(prefix, shape, edit steps)
+
+    // A step from an older vertex is never the smaller one.
+    walks.find_steps(prefix, shape, edit steps, oldest: taken.from)
     for step in steps {
       invariant every each in steps {
         _rest.has(each)

@@ -57,3 +57,28 @@ spec fn has_added_edges(before: Set<Step>, after: Set<Step>, code: Code) -> Bool
   (every edge in before { after.has(edge) })
     and every edge in after { before.has(edge) or code.walk().can_add(edge) }
 }
+
+spec fn leads(edge: Step, from: Vertex, ends: [Vertex]) -> Bool {
+  edge.from == from and (edge.is_forward() or ends.has(edge.to))
+}
+
+spec fn kind_of(edge: Step) -> ArcKind { ArcKind { link: edge.link, to_label: edge.to_label } }
+
+proof fn joining_takes_spares(start: Walk, edge: Step, behind: ArcKind, graph: Outline) {
+  spec shape = start.shape()
+
+  require edge.from != edge.to, not edge.is_forward()
+  require shape.edge_count(edge.from, edge.to, edge.link) == 0
+  require behind.link == edge.link.reversed(), shape.labels.get(edge.from) == behind.to_label
+
+  claim every move: Move {
+    if move.adds_an_edge(start, graph) and move.step == edge {
+      is_spare(move.end, edge.from, kind_of(edge), move.row, shape, graph)
+        and is_spare(move.start(), edge.to, behind, move.row, shape, graph)
+    }
+  } by {
+    unfold move.row.embeds(shape, graph)
+    outline.counts_from_either_end(shape, edge.from, edge.to, edge.link)
+    outline.counts_from_either_end(graph, move.start(), move.end, edge.link)
+  }
+}

@@ -8,6 +8,12 @@ spec fn allows(choices: [BitSet], row: Row) -> Bool {
   }
 }
 
+pub spec fn allow_every_embedding(choices: [BitSet], shape: Adjacency, graph: Adjacency) -> Bool {
+  choices.size == shape.labels.size and every row: Row {
+    if row.embeds(shape.outline(), graph.outline()) { allows(choices, row) }
+  }
+}
+
 // Each choice is a vertex of the graph, and has the right label.
 spec fn have_labels(choices: [BitSet], shape: Adjacency, graph: Adjacency) -> Bool {
   choices.size == shape.labels.size and every vertex, set in choices {
@@ -74,6 +80,45 @@ proof fn keeps_neighbors(
   near = neighbors(shape, vertex, link, label)
   far = neighbors(graph, row.vertices[vertex], link, label)
   pigeonhole(near, to => row.vertices.get(to) else -1, far)
+}
+
+// The embedding puts the vertex next to `end`, but puts none of its neighbors of this kind there.
+pub spec fn is_spare(
+  end: Vertex,
+  vertex: Vertex,
+  kind: ArcKind,
+  row: Row,
+  shape: Outline,
+  graph: Outline,
+) -> Bool {
+  start = row.vertices.get(vertex) else return false
+  row.embeds(shape, graph)
+    and graph.edge_count(start, end, kind.link) > 0
+    and graph.labels.get(end) == kind.to_label
+    and every to, place in row.vertices {
+      place != end or shape.edge_count(vertex, to, kind.link) == 0
+    }
+}
+
+proof fn spare_adds_a_neighbor(
+  end: Vertex,
+  vertex: Vertex,
+  kind: ArcKind,
+  row: Row,
+  shape: Adjacency,
+  graph: Adjacency,
+) {
+  claim if is_spare(end, vertex, kind, row, shape.outline(), graph.outline()) {
+    neighbors(shape, vertex, kind.link, kind.to_label).size
+      < neighbors(graph, row.vertices[vertex], kind.link, kind.to_label).size
+  }
+
+  if is_spare(end, vertex, kind, row, shape.outline(), graph.outline()) {
+    near = neighbors(shape, vertex, kind.link, kind.to_label)
+    far = neighbors(graph, row.vertices[vertex], kind.link, kind.to_label)
+    prove far.has(end)
+    pigeonhole(near, to => row.vertices.get(to) else -1, far)
+  }
 }
 
 spec fn neighbors(graph: Adjacency, vertex: Vertex, link: Link, label: Label) -> List<Vertex> {

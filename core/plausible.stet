@@ -1,0 +1,177 @@
+// The edges that a code might gain in a graph, for when a sample's rows can't tell.
+//
+// None that it can gain is left out. But each of the others may cost a hopeless match, and in the
+// search a whole `is_smallest` too, so it pays to narrow down where each vertex can be first.
+part of embeddings
+
+// Sets `steps` to those that might follow the code, from its vertex `oldest` or a newer one.
+fn find_plausible_steps(code: Code, graph: Adjacency, edit steps: Set<Step>, oldest: Vertex) {
+  claim all_allowed(steps, code)
+  claim every move: Move {
+    if move.is_open(code.walk(), graph.outline()) and move.step.from >= oldest {
+      steps.has(move.step)
+    }
+  }
+
+  choices = narrowed_choices(code.shape, graph)
+  steps.clear()
+  for done, from in code.rightmost_path {
+    invariant all_allowed(steps, code)
+    invariant every move: Move {
+      if move.is_open(code.walk(), graph.outline())
+          and move.step.from >= oldest
+          and code.rightmost_path[..done].has(move.step.from) {
+        steps.has(move.step)
+      }
+    }
+
+    if from < oldest { continue }
+    ends: List<Vertex> = if from == code.vertex_count() - 1 { code.rightmost_path } else { [] }
+    steps.extend(plausible_edges_from(from, ends, choices, code, graph))
+  }
+}
+
+fn plausible_edges(code: Code, graph: Adjacency) -> Set<Step> {
+  claim every edge in result { code.walk().can_add(edge) }
+  claim every move: Move {
+    if move.adds_an_edge(code.walk(), graph.outline()) { result.has(move.step) }
+  }
+
+  choices = narrowed_choices(code.shape, graph)
+  var edges = Set<Step>()
+  for from in 0..code.vertex_count() {
+    invariant every edge in edges { code.walk().can_add(edge) }
+    invariant every move: Move {
+      if move.adds_an_edge(code.walk(), graph.outline()) and move.step.from < from {
+        edges.has(move.step)
+      }
+    }
+
+    ends = List.filled_by(from + 1, vertex => vertex)
+    prove every to in 0..=from { ends[to] == to and ends.has(to) }
+    edges.extend(plausible_edges_from(from, ends, choices, code, graph))
+  }
+
+  edges
+}
+
+// The edges that might lead from the code's vertex `from` to a new one, or back to one of `ends`.
+fn plausible_edges_from(
+  from: Vertex,
+  ends: [Vertex],
+  choices: [BitSet],
+  code: Code,
+  graph: Adjacency,
+) -> List<Step> {
+  proved require allow_every_embedding(choices, code.shape, graph)
+  proved require 0 <= from < code.vertex_count() and every to in ends { 0 <= to <= from }
+  claim every edge in result { code.walk().can_add(edge) and leads(edge, from, ends) }
+  claim every move: Move {
+    if move.adds_an_edge(code.walk(), graph.outline()) and leads(move.step, from, ends) {
+      result.has(move.step)
+    }
+  }
+
+  kinds = kinds_of_arcs(choices[from], graph)
+  var edges = List<Step>()
+  for done, kind in kinds {
+    invariant every edge in edges { code.walk().can_add(edge) and leads(edge, from, ends) }
+    invariant every move: Move {
+      if move.adds_an_edge(code.walk(), graph.outline())
+          and leads(move.step, from, ends)
+          and kinds[..done].has(kind_of(move.step)) {
+        edges.has(move.step)
+      }
+    }
+
+    forward = Step { from, to: code.vertex_count(), link: kind.link, to_label: kind.to_label }
+    if has_spare_neighbor(from, kind, choices, code.shape, graph) { edges.push(forward) }
+    spec before = edges
+    for tried, to in ends {
+      invariant every edge in before { edges.has(edge) }
+      invariant every edge in edges { code.walk().can_add(edge) and leads(edge, from, ends) }
+      invariant every move: Move {
+        if move.adds_an_edge(code.walk(), graph.outline())
+            and move.step.from == from
+            and kind_of(move.step) == kind
+            and ends[..tried].has(move.step.to) {
+          edges.has(move.step)
+        }
+      }
+
+      back = Step { ..forward, to }
+      if code.shape.labels[to] == kind.to_label and might_join(back, choices, code, graph) {
+        edges.push(back)
+      }
+    }
+  }
+
+  edges
+}
+
+// Each kind of arc that leaves any of these vertices.
+fn kinds_of_arcs(vertices: BitSet, graph: Adjacency) -> List<ArcKind> {
+  claim every vertex, arcs in graph.arcs {
+    if vertices.has(vertex) {
+      every arc in arcs { result.has(graph.kind_of(arc)) }
+    }
+  }
+
+  var kinds = List<ArcKind>()
+  for vertex in vertices.iter() {
+    invariant every each, arcs in graph.arcs {
+      if vertices.has(each) and not _rest.has(each) {
+        every arc in arcs { kinds.has(graph.kind_of(arc)) }
+      }
+    }
+
+    spec before = kinds
+    for done, arc in graph.arcs[vertex] {
+      invariant every kind in before { kinds.has(kind) }
+      invariant every each in graph.arcs[vertex][..done] { kinds.has(graph.kind_of(each)) }
+
+      kinds.push_unique(graph.kind_of(arc))
+    }
+  }
+
+  kinds
+}
+
+// Whether the graph might have this further edge between two of the code's own vertices.
+fn might_join(edge: Step, choices: [BitSet], code: Code, graph: Adjacency) -> Bool {
+  proved require allow_every_embedding(choices, code.shape, graph)
+  proved require code.walk().can_add(edge) and not edge.is_forward()
+  claim result or every move: Move {
+    not (move.adds_an_edge(code.walk(), graph.outline()) and move.step == edge)
+  }
+
+  shape = code.shape
+  used = shape.edge_count(edge.from, edge.to, edge.link)
+  if used == 0 and edge.from != edge.to {
+    // They aren't joined yet, so each end gains a neighbor.
+    ahead = ArcKind { link: edge.link, to_label: edge.to_label }
+    behind = ArcKind { link: edge.link.reversed(), to_label: shape.labels[edge.from] }
+    proof joining_takes_spares(code.walk(), edge, behind, graph.outline())
+    if not has_spare_neighbor(edge.from, ahead, choices, shape, graph) { return false }
+    if not has_spare_neighbor(edge.to, behind, choices, shape, graph) { return false }
+  }
+
+  for start in choices[edge.from].iter() {
+    invariant every move: Move {
+      if move.adds_an_edge(code.walk(), graph.outline()) and move.step == edge {
+        _rest.has(move.start())
+      }
+    }
+
+    has_arc = graph.arcs[start].any(arc => {
+      arc.link == edge.link
+        and arc.count > used
+        and choices[edge.to].has(arc.to)
+        and (arc.to == start) == (edge.to == edge.from)
+    })
+
+    if has_arc { return true }
+  }
+
+  false
+}
