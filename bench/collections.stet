@@ -105,6 +105,18 @@ pub fn ring(size: Int) -> Graph {
   Graph { vertices: List.filled(size, "C"), edges }
 }
 
+// Rings of one size, each joined to the next from its far side.
+pub fn row_of_rings(count: Int, size: Int) -> Graph {
+  var graph = Graph { vertices: List.filled(count * size, "C"), edges: [] }
+  for from in 0..count * size {
+    (first, at) = (from - from % size, from % size)
+    graph.edges.push(Edge { from, to: first + (at + 1) % size })
+    if at == size / 2 and first + size < count * size { graph.edges.push(Edge { from, to: first + size }) }
+  }
+
+  graph
+}
+
 // Twelve vertices with one label, and an edge between half of the pairs.
 pub fn dense(edit rng: Rng) -> Graph {
   var graph = Graph { vertices: List.filled(12, ""), edges: [] }

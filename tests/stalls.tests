@@ -3,7 +3,7 @@
 // so don't give them a time limit instead.
 import gspan { Graph, Options, Pattern }
 import random { Rng }
-import ../bench/collections { pipeline, renumbered, with_logs }
+import ../bench/collections { pipeline, renumbered, row_of_rings, with_logs }
 
 const all = Options { min_support: 2, max_edges: 99 }
 const closed = Options { ..all, report: :closed }
@@ -61,4 +61,23 @@ test "any pipeline beside identical tasks is mined quickly" {
 
   expect patterns_in(graphs, all).size == runs.size + (task_count + 1) * (steps.size + 1) - 1
   expect summaries(graphs, closed) == [(task_count + steps.size, [0, 1], false)]
+}
+
+fn first_batch(graphs: List<Graph>) -> List<Pattern> {
+  var miner = gspan.mine(graphs, all)
+  miner.next() else panic("the graphs share patterns")
+}
+
+test "the first batch from a row of 8 rings comes quickly, and has the right patterns" {
+  batch = first_batch(List.filled(2, row_of_rings(8, 6)))
+  expect batch.size == 100 and batch.all(pattern => pattern.graphs == [0, 1])
+  expect batch.map(pattern => pattern.shape.edges.size).max() == 55
+
+  // This pins how the patterns are written, and their order.
+  var checksum = 0
+  for edge in batch.flat_map(pattern => pattern.shape.edges) {
+    checksum = (checksum * 10_000 + edge.from * 100 + edge.to) % 1_000_000_007
+  }
+
+  expect checksum == 965_634_303
 }
