@@ -111,7 +111,23 @@ pub fn row_of_rings(count: Int, size: Int) -> Graph {
   for from in 0..count * size {
     (first, at) = (from - from % size, from % size)
     graph.edges.push(Edge { from, to: first + (at + 1) % size })
-    if at == size / 2 and first + size < count * size { graph.edges.push(Edge { from, to: first + size }) }
+    if at == size / 2 and first + size < count * size {
+      graph.edges.push(Edge { from, to: first + size })
+    }
+  }
+
+  graph
+}
+
+// Fused six-rings, like a flake of graphene.
+pub fn sheet(rows: Int, columns: Int) -> Graph {
+  var graph = Graph { vertices: List.filled(rows * columns, "C"), edges: [] }
+  for from in 0..rows * columns {
+    (row, column) = (from / columns, from % columns)
+    if column + 1 < columns { graph.edges.push(Edge { from, to: from + 1 }) }
+    if row + 1 < rows and (row + column) % 2 == 0 {
+      graph.edges.push(Edge { from, to: from + columns })
+    }
   }
 
   graph

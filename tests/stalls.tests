@@ -1,9 +1,9 @@
 // Small searches whose time mustn't depend on what the labels are called, on the order of the
 // graphs, or on labels that are in no pattern. These tests rely on stet's limit on a test's steps,
 // so don't give them a time limit instead.
-import gspan { Graph, Options, Pattern }
+import gspan { Edge, Graph, Options, Pattern }
 import random { Rng }
-import ../bench/collections { pipeline, renumbered, row_of_rings, with_logs }
+import ../bench/collections { pipeline, renumbered, row_of_rings, sheet, with_logs }
 
 const all = Options { min_support: 2, max_edges: 99 }
 const closed = Options { ..all, report: :closed }
@@ -80,4 +80,37 @@ test "the first batch from a row of 8 rings comes quickly, and has the right pat
   }
 
   expect checksum == 965_634_303
+}
+
+type RingKind = row | row_with_side_groups | fused
+
+// A molecule of about 50 carbons that's nearly all rings.
+fn random_rings(kind: RingKind, edit rng: Rng) -> Graph {
+  if kind is :fused {
+    rows = 2 + rng.below(5)
+    return sheet(rows, (48 + rng.below(8)) / rows)
+  }
+
+  size = 5 + rng.below(3)
+  count = 48 / size + rng.below(2)
+  var graph = row_of_rings(count, size)
+  if kind is :row_with_side_groups {
+    for ring in 0..count {
+      graph.edges.push(Edge { from: ring * size + 1, to: graph.vertices.size })
+      graph.vertices.push("C")
+    }
+  }
+
+  graph
+}
+
+test "the first batch from any molecule of many rings comes quickly" {
+  var rng = random.new(u32(each(0..3)))
+  graph = random_rings(each(RingKind.all), edit rng)
+  batch = first_batch([renumbered(graph, edit rng), renumbered(graph, edit rng)])
+  expect batch.size == 100 and batch.all(pattern => pattern.graphs == [0, 1])
+
+  // Patterns come depth first, so the first ones build up the whole molecule.
+  expect batch[..graph.edges.size].map(pattern => pattern.shape.edges.size)
+    == List.filled_by(graph.edges.size, at => at + 1)
 }
