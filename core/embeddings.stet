@@ -159,8 +159,15 @@ fn can_step_back(code: Code, step: Step, edge_count: Int) -> Bool {
 }
 
 // Given the embeddings of a code, returns those of `child`, which has one more step. Returns none
-// if the graph doesn't contain the child.
-pub fn Embeddings.extended(self, child: Code, graph: Adjacency, max_rows: Int) -> Embeddings? {
+// if the graph doesn't contain the child. A caller that won't keep them for long can ask for at
+// least `min_listed` to be listed, before they become a sample.
+pub fn Embeddings.extended(
+  self,
+  child: Code,
+  graph: Adjacency,
+  max_rows: Int,
+  min_listed: Int = 0,
+) -> Embeddings? {
   spec parent = child.walk().parent()
   spec shape = child.walk().shape()
 
@@ -171,7 +178,12 @@ pub fn Embeddings.extended(self, child: Code, graph: Adjacency, max_rows: Int) -
   step = child.steps[child.steps.size - 1]
   needed = child.shape.edge_count(step.from, step.to, step.link)
   width = child.vertex_count()
-  limit = if @is_sample { max_rows } else { rows_worth_listing(child, graph, max_rows) }
+  limit = if @is_sample {
+    max_rows
+  } else {
+    max(min_listed, rows_worth_listing(child, graph, max_rows))
+  }
+
   prove parent.is_valid() and parent.allows(step) and shape == grown(parent.shape(), step)
   prove needed == parent.shape().edge_count(step.from, step.to, step.link) + 1
   proof embeddings_shrink(parent, step, graph.outline())

@@ -46,10 +46,20 @@ pub fn is_smallest(code: Code, max_rows: Int = default_max_rows) -> Bool {
     }
 
     prefix = prefix.then(taken)
-    walks = walks.extended(prefix, shape, max_rows) else panic("a shape has its code's prefixes")
+    min_listed = rows_to_list(prefix, code, max_rows)
+    walks = walks.extended(prefix, shape, max_rows, min_listed)
+      else panic("a shape has its code's prefixes")
   }
 
   true
+}
+
+// A sample here costs matches at each later prefix, which are many and slow for a large shape with
+// rings. And there's only one list to hold, where the search has one for each graph. So it pays to
+// list far more than the search does. The cap is on memory.
+fn rows_to_list(prefix: Code, code: Code, max_rows: Int) -> Int {
+  sample_cost = prefix.rightmost_path.size * code.vertex_count() * code.vertex_count()
+  max_rows * min(sample_cost / 300, 1000)  // Chosen by timing rows of rings, lanes and bench/.
 }
 
 // The walk is the smallest code of its shape.
