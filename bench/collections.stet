@@ -105,6 +105,11 @@ pub fn ring(size: Int) -> Graph {
   Graph { vertices: List.filled(size, "C"), edges }
 }
 
+pub fn chain(size: Int) -> Graph {
+  edges = List.filled_by(size - 1, from => Edge { from, to: from + 1 })
+  Graph { vertices: List.filled(size, "C"), edges }
+}
+
 // Rings of one size, each joined to the next from its far side.
 pub fn row_of_rings(count: Int, size: Int) -> Graph {
   var graph = Graph { vertices: List.filled(count * size, "C"), edges: [] }

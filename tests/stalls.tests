@@ -3,10 +3,11 @@
 // so don't give them a time limit instead.
 import gspan { Edge, Graph, Options, Pattern }
 import random { Rng }
-import ../bench/collections { pipeline, renumbered, row_of_rings, sheet, with_logs }
+import ../bench/collections { chain, pipeline, renumbered, row_of_rings, sheet, with_logs }
 
 const all = Options { min_support: 2, max_edges: 99 }
 const closed = Options { ..all, report: :closed }
+const maximal = Options { ..all, report: :maximal }
 
 fn patterns_in(graphs: List<Graph>, options: Options) -> List<Pattern> {
   gspan.mine(graphs, options).list().flat_map(batch => batch)
@@ -113,4 +114,11 @@ test "the first batch from any molecule of many rings comes quickly" {
   // Patterns come depth first, so the first ones build up the whole molecule.
   expect batch[..graph.edges.size].map(pattern => pattern.shape.edges.size)
     == List.filled_by(graph.edges.size, at => at + 1)
+}
+
+test "the chain that a sheet contains is found quickly, whichever comes first" {
+  size = each(40, 45)
+  var graphs: List<Graph> = [sheet(6, 9), chain(size)]
+  if each(false, true) { graphs.reverse() }
+  expect summaries(graphs, each(closed, maximal)) == [(size - 1, [0, 1], false)]
 }
