@@ -122,3 +122,15 @@ test "the chain that a sheet contains is found quickly, whichever comes first" {
   if each(false, true) { graphs.reverse() }
   expect summaries(graphs, each(closed, maximal)) == [(size - 1, [0, 1], false)]
 }
+
+test "what sheets share with a chain is found quickly, in any order" {
+  var rng = random.new(u32(each(0..8)))
+  size = 35 + rng.below(11)
+
+  // In a sheet it's slow to show that a long path can't gain some edge.
+  var graphs = List.filled_by(1 + rng.below(4), _ => sheet(6 + rng.below(2), 9)) + [chain(size)]
+  rng.shuffle(edit graphs)
+  graphs = graphs.map(graph => renumbered(graph, edit rng))
+  options = Options { ..each(closed, maximal), min_support: graphs.size }
+  expect summaries(graphs, options) == [(size - 1, List.filled_by(graphs.size, at => at), false)]
+}
