@@ -35,6 +35,12 @@ pub spec fn Embeddings.is_settled_by(self, evidence: Evidence) -> Bool {
   @is_sample == (evidence is :plausible)
 }
 
+// How hard it's likely to be to tell what the code can gain here. A full list tells at once, and a
+// match gets harder with each ring that the graph has.
+pub fn Embeddings.difficulty(self, graph: Adjacency) -> (Bool, Int) {
+  (@is_sample, if @is_sample { graph.arcs.sum(arcs => arcs.size - 2) } else { @rows.size })
+}
+
 fn Embeddings.seen_edges(self, code: Code, graph: Adjacency) -> Set<Step> {
   proved require @are_of(code.walk().shape(), graph.outline())
   claim every edge in result { code.walk().can_add(edge) }

@@ -65,24 +65,44 @@ fn can_grow(
   proved require 1 <= needed <= occurrences.size and has_rising_graphs(occurrences)
   claim result == grows_in(code.walk(), graphs, needed, max_vertices)
 
+  // One graph may rule out at a glance what would take another minutes, so the easiest go first.
+  order = easiest_first(occurrences, graphs)
+  prove every edge: Step {
+    if code.walk().can_add(edge) {
+      support_of(grown(code.walk().shape(), edge), graphs)
+        == count_at(order, grown(code.walk().shape(), edge), occurrences, graphs)
+    }
+  } by {
+    support_with_edge(code.walk(), edge, graphs, occurrences)
+  }
+
   // An edge that's in none of these graphs is in too few.
-  sources = occurrences[..occurrences.size - needed + 1]
+  sources = order[..order.size - needed + 1]
   var tried = Set<Step>()
 
   // The edges that have been seen come first, since most of the others cost a hopeless match.
   for round, evidence in Evidence.all {
     invariant are_rare(tried, code.walk(), graphs, needed)
     invariant every each in Evidence.all[..round] {
-      has_tried(tried, each, code.walk(), sources, graphs, max_vertices)
+      has_tried(tried, each, code.walk(), sources, occurrences, graphs, max_vertices)
     }
 
     spec earlier = tried
-    for done, source in sources {
+    for done, position in sources {
       invariant are_rare(tried, code.walk(), graphs, needed)
       invariant every each in earlier { tried.has(each) }
-      invariant has_tried(tried, evidence, code.walk(), sources[..done], graphs, max_vertices)
+      invariant has_tried(
+        tried,
+        evidence,
+        code.walk(),
+        sources[..done],
+        occurrences,
+        graphs,
+        max_vertices,
+      )
 
       spec before = tried
+      source = occurrences[position]
       edges = source.embeddings.further_edges(code, graphs[source.graph], evidence)
       for edge in edges {
         invariant are_rare(tried, code.walk(), graphs, needed)
@@ -92,31 +112,44 @@ fn can_grow(
         }
 
         if not edge.stays_within(max_vertices) { continue }
-        if tried.add(edge) and enough_can_gain(edge, code, occurrences, graphs, needed) {
+        if tried.add(edge) and enough_can_gain(edge, code, order, occurrences, graphs, needed) {
           return true
         }
       }
     }
   }
 
-  prove has_tried(tried, :seen, code.walk(), sources, graphs, max_vertices)
-  prove has_tried(tried, :plausible, code.walk(), sources, graphs, max_vertices)
+  prove has_tried(tried, :seen, code.walk(), sources, occurrences, graphs, max_vertices)
+  prove has_tried(tried, :plausible, code.walk(), sources, occurrences, graphs, max_vertices)
   prove every edge: Step {
     if code.walk().can_add(edge) and edge.stays_within(max_vertices) and not tried.has(edge) {
       support_of(grown(code.walk().shape(), edge), graphs) < needed
     }
   } by {
-    support_with_edge(code.walk(), edge, graphs, occurrences)
-    prove count_with(grown(code.walk().shape(), edge), sources, graphs) == 0
+    prove count_at(sources, grown(code.walk().shape(), edge), occurrences, graphs) == 0
   }
 
   false
 }
 
-// Whether at least `needed` graphs contain the code with this edge added.
+// The positions of the occurrences, starting with the one where it's easiest to rule out an edge.
+fn easiest_first(occurrences: [Occurrence], graphs: [Adjacency]) -> List<Int> {
+  claim result.size == occurrences.size and are_positions(result, occurrences)
+  claim every shape: Outline {
+    count_at(result, shape, occurrences, graphs) == count_with(shape, occurrences, graphs)
+  }
+
+  difficulties = occurrences.map(each => each.embeddings.difficulty(graphs[each.graph]))
+  var order = List.filled_by(occurrences.size, position => position)
+  order.sort_by(position => difficulties[position])
+  order
+}
+
+// Whether at least `needed` of the occurrences at these positions can gain the edge.
 fn enough_can_gain(
   edge: Step,
   code: Code,
+  positions: [Int],
   occurrences: [Occurrence],
   graphs: [Adjacency],
   needed: Int,
@@ -124,15 +157,15 @@ fn enough_can_gain(
   spec larger = grown(code.walk().shape(), edge)
 
   proved require are_occurrences(occurrences, code.walk().shape(), graphs)
-  proved require code.walk().can_add(edge) and has_rising_graphs(occurrences)
-  claim result == (support_of(larger, graphs) >= needed)
+  proved require code.walk().can_add(edge) and are_positions(positions, occurrences)
+  claim result == (count_at(positions, larger, occurrences, graphs) >= needed)
 
-  proof support_with_edge(code.walk(), edge, graphs, occurrences)
   var count = 0
-  for tried, occurrence in occurrences {
-    invariant count == count_with(larger, occurrences[..tried], graphs)
+  for tried, position in positions {
+    invariant count == count_at(positions[..tried], larger, occurrences, graphs)
 
-    if count >= needed or count + occurrences.size - tried < needed { break }
+    if count >= needed or count + positions.size - tried < needed { break }
+    occurrence = occurrences[position]
     if occurrence.embeddings.can_gain(edge, code, graphs[occurrence.graph]) { count += 1 }
   }
 

@@ -9,6 +9,22 @@ spec fn count_with(shape: Outline, occurrences: [Occurrence], graphs: [Adjacency
   occurrences.count(occurrence => occurrence.also_has(shape, graphs))
 }
 
+spec fn are_positions(positions: [Int], occurrences: [Occurrence]) -> Bool {
+  every position in positions { 0 <= position < occurrences.size }
+}
+
+// How many of the occurrences at these positions also have the shape.
+spec fn count_at(
+  positions: [Int],
+  shape: Outline,
+  occurrences: [Occurrence],
+  graphs: [Adjacency],
+) -> Int {
+  positions.count(
+    position => occurrences.get(position) is some(each) and each.also_has(shape, graphs)
+  )
+}
+
 spec fn are_rare(edges: Set<Step>, walk: Walk, graphs: [Adjacency], needed: Int) -> Bool {
   every edge in edges { support_of(grown(walk.shape(), edge), graphs) < needed }
 }
@@ -18,13 +34,15 @@ spec fn has_tried(
   tried: Set<Step>,
   evidence: Evidence,
   walk: Walk,
-  sources: [Occurrence],
+  sources: [Int],
+  occurrences: [Occurrence],
   graphs: [Adjacency],
   max_vertices: Int,
 ) -> Bool {
-  every source in sources {
+  every position, source in occurrences {
     every edge: Step {
-      if source.embeddings.is_settled_by(evidence)
+      if sources.has(position)
+          and source.embeddings.is_settled_by(evidence)
           and walk.can_add(edge)
           and edge.stays_within(max_vertices)
           and source.also_has(grown(walk.shape(), edge), graphs) {
