@@ -87,6 +87,12 @@ pub fn pipeline(task: Text, task_count: Int, steps: List<Text>) -> Graph {
   graph
 }
 
+// A split that starts some identical tests.
+pub fn fan(tests: Int) -> Graph {
+  edges = List.filled_by(tests, at => Edge { from: 0, to: at + 1, is_directed: true })
+  Graph { vertices: ["split"] + List.filled(tests, "test"), edges }
+}
+
 // Gives each vertex with this label a log of its own, which is named by its number among them.
 pub fn with_logs(take graph: Graph, label: Str, name: fn(Int) -> Text) -> Graph {
   var logs = 0

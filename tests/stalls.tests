@@ -3,7 +3,7 @@
 // so don't give them a time limit instead.
 import gspan { Edge, Graph, Options, Pattern }
 import random { Rng }
-import ../bench/collections { chain, pipeline, renumbered, row_of_rings, sheet, with_logs }
+import ../bench/collections { chain, fan, pipeline, renumbered, row_of_rings, sheet, with_logs }
 
 const all = Options { min_support: 2, max_edges: 99 }
 const closed = Options { ..all, report: :closed }
@@ -132,5 +132,28 @@ test "what sheets share with a chain is found quickly, in any order" {
   rng.shuffle(edit graphs)
   graphs = graphs.map(graph => renumbered(graph, edit rng))
   options = Options { ..each(closed, maximal), min_support: graphs.size }
-  expect summaries(graphs, options) == [(size - 1, List.filled_by(graphs.size, at => at), false)]
+  expect summaries(graphs, options) == [(size - 1, first_graphs(graphs.size), false)]
+}
+
+fn first_graphs(count: Int) -> List<Int> { List.filled_by(count, position => position) }
+
+// Each test writes a log whose name is in no other graph, apart from one in the first few graphs.
+fn logged_workflows(sharing: Int) -> List<Graph> {
+  List.filled_by(500, graph => with_logs(fan(15), "test", log => {
+    if graph < sharing and log == 0 { "log" } else { "log-{graph}-{log}" }
+  }))
+}
+
+test "labels that are in too few workflows don't hold up their maximal pattern" {
+  expect summaries(logged_workflows(each(0, 24)), Options { ..maximal, min_support: 25 })
+    == [(15, first_graphs(500), false)]
+}
+
+test "a label that's in just enough workflows is in their maximal pattern" {
+  graphs = logged_workflows(25)
+  with_log = (16, first_graphs(25), false)
+  without = (15, first_graphs(500), false)
+  expect summaries(graphs, Options { ..maximal, min_support: 25 }) == [with_log]
+  expect summaries(graphs, Options { ..closed, min_support: 25 }).sorted() == [without, with_log]
+  expect patterns_in(graphs, Options { ..all, min_support: 25 }).size == 31
 }
