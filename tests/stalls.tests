@@ -157,3 +157,28 @@ test "a label that's in just enough workflows is in their maximal pattern" {
   expect summaries(graphs, Options { ..closed, min_support: 25 }).sorted() == [without, with_log]
   expect patterns_in(graphs, Options { ..all, min_support: 25 }).size == 31
 }
+
+type RareLabel = on_vertex | on_edge
+
+test "no rare label holds up a maximal pattern, whatever the minimum" {
+  var rng = random.new(u32(each(0..4)))
+  place = each(RareLabel.all)
+  (count, tests, min_support) = (400 + rng.below(200), 12 + rng.below(5), 2 + rng.below(100))
+
+  // Each name is shared by a few graphs, but by too few to be in a pattern.
+  sharing = 1 + rng.below(min(min_support - 1, 4))
+  var graphs = List.filled_by(count, position => {
+    var graph = with_logs(fan(tests), "test", log => "log-{position / sharing}-{log}")
+    if place is :on_edge {
+      for edit edge in graph.edges[tests..] {
+        edge.label = replace(edit graph.vertices[edge.to], "log")
+      }
+    }
+
+    renumbered(graph, edit rng)
+  })
+
+  rng.shuffle(edit graphs)
+  expect summaries(graphs, Options { ..maximal, min_support })
+    == [(tests, first_graphs(count), false)]
+}
