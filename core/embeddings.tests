@@ -48,8 +48,8 @@ test "an embedding that a sample left out is still found" {
 
 fn ends_of_further_edges(code: Code, graph: Adjacency, max_rows: Int) -> List<(Int, Int)> {
   found = embeddings_of(code, graph, max_rows) else panic("the graph contains the code")
-  listed = Evidence.all.flat_map(evidence => found.further_edges(code, graph, evidence).keys())
-  gained = listed.filter(edge => found.can_gain(edge, code, graph))
+  listed = found.further_edges(code, graph, Int.max_value()).keys()
+  gained = listed.filter(edge => found.can_gain(edge, code, graph, :rows_or_match))
   Set.of(gained.map(edge => (edge.from, edge.to))).keys().sorted()
 }
 

@@ -4,35 +4,25 @@
 // Each is written as a Step, to a new vertex or else from the later of its two ends.
 part of embeddings
 
-// Which edges to list. Between them, the two kinds have each one that the code can gain.
-pub type Evidence =
-  // A row has room for it.
-  | seen
-  // The rows are a sample, and it isn't easily ruled out.
-  | plausible
-
+// Lists each edge that the code can gain within the vertex limit. A sample also gives some that it
+// can't.
 pub fn Embeddings.further_edges(
   self,
   code: Code,
   graph: Adjacency,
-  evidence: Evidence,
+  max_vertices: Int,
 ) -> Set<Step> {
   proved require @are_of(code.walk().shape(), graph.outline())
-  claim every edge in result { code.walk().can_add(edge) }
+  claim all_within(result, code, max_vertices)
   claim every edge: Step {
-    if @is_settled_by(evidence) and code.walk().can_gain(edge, graph.outline()) { result.has(edge) }
+    if code.walk().can_gain(edge, graph.outline()) and edge.stays_within(max_vertices) {
+      result.has(edge)
+    }
   }
 
   proof walk.edges_have_room(code.walk(), graph.outline())
-  match evidence {
-    :seen => @seen_edges(code, graph)
-    :plausible => if @is_sample { plausible_edges(code, graph) } else { Set<Step>() }
-  }
-}
-
-// This kind of evidence leaves out no edge.
-pub spec fn Embeddings.is_settled_by(self, evidence: Evidence) -> Bool {
-  @is_sample == (evidence is :plausible)
+  if not @is_sample { return @seen_edges(code, graph, max_vertices) }
+  plausible_edges(code, graph, max_vertices)
 }
 
 // How hard it's likely to be to tell what the code can gain here. A full list tells at once, and a
@@ -41,39 +31,50 @@ pub fn Embeddings.difficulty(self, graph: Adjacency) -> (Bool, Int) {
   (@is_sample, if @is_sample { graph.arcs.sum(arcs => arcs.size - 2) } else { @rows.size })
 }
 
-fn Embeddings.seen_edges(self, code: Code, graph: Adjacency) -> Set<Step> {
+// The edges within the vertex limit that a row has room for.
+pub fn Embeddings.seen_edges(self, code: Code, graph: Adjacency, max_vertices: Int) -> Set<Step> {
   proved require @are_of(code.walk().shape(), graph.outline())
-  claim every edge in result { code.walk().can_add(edge) }
+  claim all_within(result, code, max_vertices)
   claim @is_sample or every move: Move {
-    if move.adds_an_edge(code.walk(), graph.outline()) { result.has(move.step) }
+    if move.adds_an_edge(code.walk(), graph.outline()) and move.step.stays_within(max_vertices) {
+      result.has(move.step)
+    }
   }
 
   proof chunks_are_rows(@rows, code.vertex_count())
   var edges = Set<Step>()
   for row in @rows.chunks(code.vertex_count()) {
-    invariant every edge in edges { code.walk().can_add(edge) }
+    invariant all_within(edges, code, max_vertices)
     invariant every vertices in _rest.remaining() {
       Row { vertices }.embeds(code.walk().shape(), graph.outline())
     }
 
     invariant @is_sample or every move: Move {
-      if move.adds_an_edge(code.walk(), graph.outline()) {
+      if move.adds_an_edge(code.walk(), graph.outline()) and move.step.stays_within(max_vertices) {
         edges.has(move.step) or _rest.remaining().has(move.row.vertices)
       }
     }
 
-    add_edges_from(row, code, graph, edit edges)
+    add_edges_from(row, code, graph, edit edges, max_vertices)
   }
 
   edges
 }
 
 // Adds the edges that one embedding has room for.
-fn add_edges_from(row: [Vertex], code: Code, graph: Adjacency, edit edges: Set<Step>) {
+fn add_edges_from(
+  row: [Vertex],
+  code: Code,
+  graph: Adjacency,
+  edit edges: Set<Step>,
+  max_vertices: Int,
+) {
   proved require Row { vertices: row }.embeds(code.walk().shape(), graph.outline())
-  claim has_added_edges(old edges, edges, code)
+  claim has_added_edges(old edges, edges, code, max_vertices)
   claim every move: Move {
-    if move.adds_an_edge(code.walk(), graph.outline()) and move.row.vertices == row {
+    if move.adds_an_edge(code.walk(), graph.outline())
+        and move.row.vertices == row
+        and move.step.stays_within(max_vertices) {
       edges.has(move.step)
     }
   }
@@ -83,6 +84,7 @@ fn add_edges_from(row: [Vertex], code: Code, graph: Adjacency, edit edges: Set<S
     invariant every move: Move {
       if move.adds_an_edge(code.walk(), graph.outline())
           and move.row.vertices == row
+          and move.step.stays_within(max_vertices)
           and move.step.from < from {
         edges.has(move.step)
       }
@@ -90,10 +92,11 @@ fn add_edges_from(row: [Vertex], code: Code, graph: Adjacency, edit edges: Set<S
 
     spec before = edges
     for seen, arc in graph.arcs[vertex] {
-      invariant has_added_edges(before, edges, code)
+      invariant has_added_edges(before, edges, code, max_vertices)
       invariant every move: Move {
         if move.adds_an_edge(code.walk(), graph.outline())
             and move.row.vertices == row
+            and move.step.stays_within(max_vertices)
             and move.step.from == from
             and follows_any(move, graph.arcs[vertex][..seen]) {
           edges.has(move.step)
@@ -101,6 +104,7 @@ fn add_edges_from(row: [Vertex], code: Code, graph: Adjacency, edit edges: Set<S
       }
 
       to = row.find(arc.to) else row.size
+      if to >= max_vertices { continue }
       if to == row.size or (to <= from and code.shape.edge_count(from, to, arc.link) < arc.count) {
         edges.add(Step { from, to, link: arc.link, to_label: graph.labels[arc.to] })
       }
@@ -108,12 +112,26 @@ fn add_edges_from(row: [Vertex], code: Code, graph: Adjacency, edit edges: Set<S
   }
 }
 
-// Whether the graph contains the code with this edge added.
-pub fn Embeddings.can_gain(self, edge: Step, code: Code, graph: Adjacency) -> Bool {
+// What may be used to show that a code can gain an edge.
+pub type Evidence =
+  // This is quick, but a sample may miss the edge.
+  | rows
+  | rows_or_match
+
+// Whether the evidence shows that the graph contains the code with this edge added.
+pub fn Embeddings.can_gain(
+  self,
+  edge: Step,
+  code: Code,
+  graph: Adjacency,
+  evidence: Evidence,
+) -> Bool {
   spec shape = code.walk().shape()
 
   proved require @are_of(shape, graph.outline()) and code.walk().can_add(edge)
-  claim result == graph.outline().contains(grown(shape, edge))
+  claim if result or evidence is :rows_or_match {
+    result == graph.outline().contains(grown(shape, edge))
+  }
 
   proof chunks_are_rows(@rows, code.vertex_count())
   proof embeddings_shrink(code.walk(), edge, graph.outline())
@@ -143,7 +161,7 @@ pub fn Embeddings.can_gain(self, edge: Step, code: Code, graph: Adjacency) -> Bo
     }
   }
 
-  if not @is_sample { return false }
+  if not @is_sample or evidence is :rows { return false }
 
   var larger = copy code.shape
   if edge.is_forward() { larger.add_vertex(edge.to_label) }

@@ -48,88 +48,35 @@ fn Search.gives_way(self, code: Code, occurrences: [Occurrence]) -> Bool {
   proof counting_occurrences(code.walk().shape(), @graphs, occurrences, @graphs.size)
   match @report {
     :all => false
-    :closed => can_grow(code, occurrences, @graphs, occurrences.size, @max_vertices)
-    :maximal => can_grow(code, occurrences, @graphs, @min_support, @max_vertices)
+    :closed => @can_grow(code, occurrences, occurrences.size)
+    :maximal => @can_grow(code, occurrences, @min_support)
   }
 }
 
 // Whether the code can gain an edge, and still be in `needed` graphs and within the vertex limit.
-fn can_grow(
-  code: Code,
-  occurrences: [Occurrence],
-  graphs: [Adjacency],
-  needed: Int,
-  max_vertices: Int,
-) -> Bool {
-  proved require are_occurrences(occurrences, code.walk().shape(), graphs)
+fn Search.can_grow(self, code: Code, occurrences: [Occurrence], needed: Int) -> Bool {
+  proved require are_occurrences(occurrences, code.walk().shape(), @graphs)
   proved require 1 <= needed <= occurrences.size and has_rising_graphs(occurrences)
-  claim result == grows_in(code.walk(), graphs, needed, max_vertices)
+  claim result == grows_in(code.walk(), @graphs, needed, @max_vertices)
 
   // One graph may rule out at a glance what would take another minutes, so the easiest go first.
-  order = easiest_first(occurrences, graphs)
+  order = easiest_first(occurrences, @graphs)
   prove every edge: Step {
     if code.walk().can_add(edge) {
-      support_of(grown(code.walk().shape(), edge), graphs)
-        == count_at(order, grown(code.walk().shape(), edge), occurrences, graphs)
+      support_of(grown(code.walk().shape(), edge), @graphs)
+        == count_at(order, grown(code.walk().shape(), edge), occurrences, @graphs)
     }
   } by {
-    support_with_edge(code.walk(), edge, graphs, occurrences)
+    support_with_edge(code.walk(), edge, @graphs, occurrences)
   }
 
-  // An edge that's in none of these graphs is in too few.
-  sources = order[..order.size - needed + 1]
-  var tried = Set<Step>()
-
-  // The edges that have been seen come first, since most of the others cost a hopeless match.
-  for round, evidence in Evidence.all {
-    invariant are_rare(tried, code.walk(), graphs, needed)
-    invariant every each in Evidence.all[..round] {
-      has_tried(tried, each, code.walk(), sources, occurrences, graphs, max_vertices)
-    }
-
-    spec earlier = tried
-    for done, position in sources {
-      invariant are_rare(tried, code.walk(), graphs, needed)
-      invariant every each in earlier { tried.has(each) }
-      invariant has_tried(
-        tried,
-        evidence,
-        code.walk(),
-        sources[..done],
-        occurrences,
-        graphs,
-        max_vertices,
-      )
-
-      spec before = tried
-      source = occurrences[position]
-      edges = source.embeddings.further_edges(code, graphs[source.graph], evidence)
-      for edge in edges {
-        invariant are_rare(tried, code.walk(), graphs, needed)
-        invariant every each in before { tried.has(each) }
-        invariant every each in edges {
-          _rest.has(each) or tried.has(each) or not each.stays_within(max_vertices)
-        }
-
-        if not edge.stays_within(max_vertices) { continue }
-        if tried.add(edge) and enough_can_gain(edge, code, order, occurrences, graphs, needed) {
-          return true
-        }
-      }
-    }
+  // Most codes can grow by an edge that's in plain sight.
+  first = occurrences[order[0]]
+  for edge in first.embeddings.seen_edges(code, @graphs[first.graph], @max_vertices) {
+    if enough_can_gain(edge, code, order, occurrences, @graphs, needed, :rows) { return true }
   }
 
-  prove has_tried(tried, :seen, code.walk(), sources, occurrences, graphs, max_vertices)
-  prove has_tried(tried, :plausible, code.walk(), sources, occurrences, graphs, max_vertices)
-  prove every edge: Step {
-    if code.walk().can_add(edge) and edge.stays_within(max_vertices) and not tried.has(edge) {
-      support_of(grown(code.walk().shape(), edge), graphs) < needed
-    }
-  } by {
-    prove count_at(sources, grown(code.walk().shape(), edge), occurrences, graphs) == 0
-  }
-
-  false
+  @can_grow_by_any_edge(code, order, occurrences, needed)
 }
 
 // The positions of the occurrences, starting with the one where it's easiest to rule out an edge.
@@ -145,7 +92,80 @@ fn easiest_first(occurrences: [Occurrence], graphs: [Adjacency]) -> List<Int> {
   order
 }
 
-// Whether at least `needed` of the occurrences at these positions can gain the edge.
+// Gathers the edges that each graph offers, and then looks for one only where it might be. So an
+// edge that few graphs offer costs only a few matches, however many graphs there are.
+fn Search.can_grow_by_any_edge(
+  self,
+  code: Code,
+  order: [Int],
+  occurrences: [Occurrence],
+  needed: Int,
+) -> Bool {
+  proved require are_occurrences(occurrences, code.walk().shape(), @graphs)
+  proved require 1 <= needed <= order.size and are_positions(order, occurrences)
+  claim result == any edge: Step {
+    code.walk().can_add(edge)
+      and edge.stays_within(@max_vertices)
+      and count_at(order, grown(code.walk().shape(), edge), occurrences, @graphs) >= needed
+  }
+
+  // An edge that's in none of the sources is in too few graphs.
+  (sources, others) = (order[..order.size - needed + 1], order[order.size - needed + 1..])
+  var offers = Offers {}
+  for done, position in sources {
+    invariant offers.are_from(sources[..done], code, occurrences, @graphs, @max_vertices)
+
+    source = occurrences[position]
+    edges = source.embeddings.further_edges(code, @graphs[source.graph], @max_vertices)
+    offers.add(edges, position)
+
+    // An edge that so many offer is likely to do, and then the other sources needn't be asked.
+    for edge in edges {
+      positions = offers.positions_by_edge.get(edge) else panic("the edge was just offered")
+      if positions.size == 2 * needed
+          and enough_can_gain(edge, code, positions, occurrences, @graphs, needed) {
+        return true
+      }
+    }
+  }
+
+  // The others come first, since they haven't offered the edge and are the likeliest to lack it.
+  for edge, positions in offers.positions_by_edge {
+    if enough_can_gain(edge, code, others + positions, occurrences, @graphs, needed) { return true }
+  }
+
+  false
+}
+
+// For each edge, the positions of the occurrences that might gain it.
+type Offers { positions_by_edge: Map<Step, List<Int>> = Map() }
+
+fn Offers.add(edit self, edges: Set<Step>, position: Int) {
+  claim every edge: Step {
+    @positions_by_edge.get(edge)
+      == if edges.has(edge) {
+        (old self).positions_of(edge) + [position]
+      } else {
+        (old @positions_by_edge).get(edge)
+      }
+  }
+
+  for edge in edges {
+    invariant every each: Step {
+      @positions_by_edge.get(each)
+        == if edges.has(each) and not _rest.has(each) {
+          (old self).positions_of(each) + [position]
+        } else {
+          (old @positions_by_edge).get(each)
+        }
+    }
+
+    @positions_by_edge.get_or_insert(edge, []).push(position)
+  }
+}
+
+// Whether the evidence shows that at least `needed` of the occurrences at these positions can gain
+// the edge.
 fn enough_can_gain(
   edge: Step,
   code: Code,
@@ -153,20 +173,25 @@ fn enough_can_gain(
   occurrences: [Occurrence],
   graphs: [Adjacency],
   needed: Int,
+  evidence: Evidence = :rows_or_match,
 ) -> Bool {
   spec larger = grown(code.walk().shape(), edge)
 
   proved require are_occurrences(occurrences, code.walk().shape(), graphs)
   proved require code.walk().can_add(edge) and are_positions(positions, occurrences)
-  claim result == (count_at(positions, larger, occurrences, graphs) >= needed)
+  claim if result or evidence is :rows_or_match {
+    result == (count_at(positions, larger, occurrences, graphs) >= needed)
+  }
 
   var count = 0
   for tried, position in positions {
-    invariant count == count_at(positions[..tried], larger, occurrences, graphs)
+    invariant count <= count_at(positions[..tried], larger, occurrences, graphs)
+    invariant evidence is :rows
+      or count == count_at(positions[..tried], larger, occurrences, graphs)
 
     if count >= needed or count + positions.size - tried < needed { break }
     occurrence = occurrences[position]
-    if occurrence.embeddings.can_gain(edge, code, graphs[occurrence.graph]) { count += 1 }
+    if occurrence.embeddings.can_gain(edge, code, graphs[occurrence.graph], evidence) { count += 1 }
   }
 
   count >= needed

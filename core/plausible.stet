@@ -31,25 +31,30 @@ fn find_plausible_steps(code: Code, graph: Adjacency, edit steps: Set<Step>, old
   }
 }
 
-fn plausible_edges(code: Code, graph: Adjacency) -> Set<Step> {
-  claim every edge in result { code.walk().can_add(edge) }
+fn plausible_edges(code: Code, graph: Adjacency, max_vertices: Int) -> Set<Step> {
+  claim all_within(result, code, max_vertices)
   claim every move: Move {
-    if move.adds_an_edge(code.walk(), graph.outline()) { result.has(move.step) }
+    if move.adds_an_edge(code.walk(), graph.outline()) and move.step.stays_within(max_vertices) {
+      result.has(move.step)
+    }
   }
 
   choices = narrowed_choices(code.shape, graph)
   var edges = Set<Step>()
   for from in 0..code.vertex_count() {
-    invariant every edge in edges { code.walk().can_add(edge) }
+    invariant all_within(edges, code, max_vertices)
     invariant every move: Move {
-      if move.adds_an_edge(code.walk(), graph.outline()) and move.step.from < from {
+      if move.adds_an_edge(code.walk(), graph.outline())
+          and move.step.stays_within(max_vertices)
+          and move.step.from < from {
         edges.has(move.step)
       }
     }
 
     ends = List.filled_by(from + 1, vertex => vertex)
     prove every to in 0..=from { ends[to] == to and ends.has(to) }
-    edges.extend(plausible_edges_from(from, ends, choices, code, graph))
+    found = plausible_edges_from(from, ends, choices, code, graph)
+    edges.extend(found.filter(edge => edge.stays_within(max_vertices)))
   }
 
   edges

@@ -52,10 +52,22 @@ spec fn follows_any(move: Move, arcs: [Arc]) -> Bool {
   any arc in arcs { arc.to == move.end and arc.link == move.step.link }
 }
 
-// No edge has been lost, and each new one is an edge that could be added to the code.
-spec fn has_added_edges(before: Set<Step>, after: Set<Step>, code: Code) -> Bool {
+// Each is an edge that could be added to the code, within the vertex limit.
+pub spec fn all_within(edges: Set<Step>, code: Code, max_vertices: Int) -> Bool {
+  every edge in edges {
+    code.walk().can_add(edge) and edge.stays_within(max_vertices)
+  }
+}
+
+// No edge has been lost, and each new one could be added to the code, within the vertex limit.
+spec fn has_added_edges(
+  before: Set<Step>,
+  after: Set<Step>,
+  code: Code,
+  max_vertices: Int,
+) -> Bool {
   (every edge in before { after.has(edge) })
-    and every edge in after { before.has(edge) or code.walk().can_add(edge) }
+    and (all_within(after, code, max_vertices) or not all_within(before, code, max_vertices))
 }
 
 spec fn leads(edge: Step, from: Vertex, ends: [Vertex]) -> Bool {

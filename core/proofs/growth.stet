@@ -25,31 +25,28 @@ spec fn count_at(
   )
 }
 
-spec fn are_rare(edges: Set<Step>, walk: Walk, graphs: [Adjacency], needed: Int) -> Bool {
-  every edge in edges { support_of(grown(walk.shape(), edge), graphs) < needed }
-}
+spec fn Offers.positions_of(self, edge: Step) -> List<Int> { @positions_by_edge.get(edge) else [] }
 
-// `tried` has each edge within the limit that can be gained in a graph that this evidence settles.
-spec fn has_tried(
-  tried: Set<Step>,
-  evidence: Evidence,
-  walk: Walk,
+// Of these sources, each that can gain an edge within the limit is counted once among its offers.
+spec fn Offers.are_from(
+  self,
   sources: [Int],
+  code: Code,
   occurrences: [Occurrence],
   graphs: [Adjacency],
   max_vertices: Int,
 ) -> Bool {
-  every position, source in occurrences {
-    every edge: Step {
-      if sources.has(position)
-          and source.embeddings.is_settled_by(evidence)
-          and walk.can_add(edge)
-          and edge.stays_within(max_vertices)
-          and source.also_has(grown(walk.shape(), edge), graphs) {
-        tried.has(edge)
+  (every edge, positions in @positions_by_edge {
+    code.walk().can_add(edge)
+      and edge.stays_within(max_vertices)
+      and are_positions(positions, occurrences)
+  })
+    and every edge: Step {
+      if code.walk().can_add(edge) and edge.stays_within(max_vertices) {
+        count_at(@positions_of(edge), grown(code.walk().shape(), edge), occurrences, graphs)
+          == count_at(sources, grown(code.walk().shape(), edge), occurrences, graphs)
       }
     }
-  }
 }
 
 proof fn counting_occurrences(
