@@ -1,7 +1,8 @@
 // Where every graph has the same patterns, closed and maximal mean the same, and maximal should
 // take at most about twice as long.
 import gspan { Graph, Miner, Options, Pattern }
-import ../bench/collections { sheet }
+import random
+import ../bench/collections { renumbered, sheet }
 
 type Timed { miner: Miner, patterns: List<Pattern> = [], time: Duration = 0s }
 
@@ -37,4 +38,14 @@ fn race_on_500_sheets() {
   if not is_whole or sizes != List.filled(29, 11) + [12, 12] { panic("the patterns are wrong") }
 }
 
-fn main() { race_on_500_sheets() }
+// The sheets differ in size and numbering, but each is large enough to have every pattern.
+fn race_on_random_sheets(max_vertices: Int) {
+  var rng = random.new(u32(max_vertices))
+  graphs = List.filled_by(100, _ => renumbered(sheet(6 + rng.below(2), 9 + rng.below(2)), edit rng))
+  _ = race("up to {max_vertices} vertices", graphs, 2 + rng.below(20), max_vertices)
+}
+
+fn main() {
+  for max_vertices in 7..=12 { race_on_random_sheets(max_vertices) }
+  race_on_500_sheets()
+}
