@@ -63,6 +63,28 @@ pub fn Embeddings.of_root(root: Code, graph: Adjacency) -> Embeddings? {
   if rows.is_empty() { none } else { Embeddings { rows, is_sample: false } }
 }
 
+// Lists a code's embeddings from the start. Returns none if it has none, or if it or a prefix of
+// it has many more than `limit`.
+fn Embeddings.listed(code: Code, graph: Adjacency, limit: Int) -> Embeddings? {
+  claim if result is some(all) {
+    not all.is_sample and all.are_of(code.walk().shape(), graph.outline())
+  }
+
+  var prefix = Code.of_vertex(code.shape.labels[0])
+  var all = try Embeddings.of_root(prefix, graph)
+  for done, step in code.steps {
+    invariant prefix.walk() == code.walk().prefix(done)
+    invariant not all.is_sample and all.are_of(prefix.walk().shape(), graph.outline())
+
+    proof walk.prefix_is_valid(code.walk(), done)
+    prefix = prefix.then(step)
+    all = try all.extended(prefix, graph, 1, min_listed: limit)
+    if all.is_sample { return none }
+  }
+
+  all
+}
+
 pub fn Embeddings.first(self, code: Code) -> List<Vertex> { @rows[..code.vertex_count()] }
 
 // Sets `steps` to those that can follow the code in this graph, from its vertex `oldest` or a newer

@@ -48,7 +48,7 @@ test "an embedding that a sample left out is still found" {
 
 fn ends_of_further_edges(code: Code, graph: Adjacency, max_rows: Int) -> List<(Int, Int)> {
   found = embeddings_of(code, graph, max_rows) else panic("the graph contains the code")
-  listed = found.further_edges(code, graph, Int.max_value()).keys()
+  listed = found.further_edges(code, graph, Int.max_value(), max_listed: each(0, 100)).keys()
   gained = listed.filter(edge => found.can_gain(edge, code, graph, :rows_or_match))
   Set.of(gained.map(edge => (edge.from, edge.to))).keys().sorted()
 }
@@ -63,6 +63,14 @@ test "a code can gain an edge that its sample has no room for, but not one that'
   graph = encoded("ABABCBD", "0-1 2-3 2-4 3-3 3-2 5-6")
   expect ends_of_further_edges(code_of("AB", "0-1"), graph, each(1, 100))
     == [(0, 2), (1, 0), (1, 1)]
+}
+
+test "a sample offers only the edges that it can gain, if there's room to list the rest" {
+  (code, ring) = (code_of("AAA", "0-1 1-2"), encoded("AAAAA", "0-1 1-2 2-3 3-4 4-0"))
+  sample = embeddings_of(code, ring, 1) else panic("the graph contains the code")
+  expect sample.further_edges(code, ring, 3, max_listed: 0).map(edge => (edge.from, edge.to))
+    == [(2, 0)]
+  expect sample.further_edges(code, ring, 3, max_listed: 100).is_empty()
 }
 
 // Two like leaves, and a directed chain of this many vertices, all from one root.

@@ -4,13 +4,14 @@
 // Each is written as a Step, to a new vertex or else from the later of its two ends.
 part of embeddings
 
-// Lists each edge that the code can gain within the vertex limit. A sample also gives some that it
-// can't.
+// Lists each edge that the code can gain within the vertex limit. If there's only a sample, and the
+// embeddings are too many for `max_listed`, it also lists some that the code can't gain.
 pub fn Embeddings.further_edges(
   self,
   code: Code,
   graph: Adjacency,
   max_vertices: Int,
+  max_listed: Int,
 ) -> Set<Step> {
   proved require @are_of(code.walk().shape(), graph.outline())
   claim all_within(result, code, max_vertices)
@@ -22,7 +23,9 @@ pub fn Embeddings.further_edges(
 
   proof walk.edges_have_room(code.walk(), graph.outline())
   if not @is_sample { return @seen_edges(code, graph, max_vertices) }
-  plausible_edges(code, graph, max_vertices)
+  all = Embeddings.listed(code, graph, max_listed)
+    else return plausible_edges(code, graph, max_vertices)
+  all.seen_edges(code, graph, max_vertices)
 }
 
 // How hard it's likely to be to tell what the code can gain here. A full list tells at once, and a

@@ -116,7 +116,8 @@ fn Search.can_grow_by_any_edge(
     invariant offers.are_from(sources[..done], code, occurrences, @graphs, @max_vertices)
 
     source = occurrences[position]
-    edges = source.embeddings.further_edges(code, @graphs[source.graph], @max_vertices)
+    max_listed = offers.rows_worth_listing(@max_rows)
+    edges = source.embeddings.further_edges(code, @graphs[source.graph], @max_vertices, max_listed)
     offers.add(edges, position)
 
     // An edge that so many offer is likely to do, and then the other sources needn't be asked.
@@ -137,8 +138,9 @@ fn Search.can_grow_by_any_edge(
   false
 }
 
-// For each edge, the positions of the occurrences that might gain it.
-type Offers { positions_by_edge: Map<Step, List<Int>> = Map() }
+// For each edge, the positions of the occurrences that might gain it. `closures` is how many of the
+// edges would close a ring.
+type Offers { positions_by_edge: Map<Step, List<Int>> = Map(), closures: Int = 0 }
 
 fn Offers.add(edit self, edges: Set<Step>, position: Int) {
   claim every edge: Step {
@@ -160,8 +162,17 @@ fn Offers.add(edit self, edges: Set<Step>, position: Int) {
         }
     }
 
-    @positions_by_edge.get_or_insert(edge, []).push(position)
+    edit positions = @positions_by_edge.get_or_insert(edge, [])
+    positions.push(position)
+    if positions.size == 1 and not edge.is_forward() { @closures += 1 }
   }
+}
+
+// The matcher is slow to show that a ring can't close, and each that's been offered is likely to be
+// offered by the next sample too. Listing all of that graph's embeddings settles them at once, so
+// it's worth as much as their matches would cost. The cap is on memory.
+fn Offers.rows_worth_listing(self, max_rows: Int) -> Int {
+  max_rows * 10 * min(@closures, 50)  // Chosen by timing fused rings and bench/.
 }
 
 // Whether the evidence shows that at least `needed` of the occurrences at these positions can gain
