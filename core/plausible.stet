@@ -16,7 +16,6 @@ fn find_plausible_steps(code: Code, graph: Adjacency, edit steps: Set<Step>, old
   choices = narrowed_choices(code.shape, graph)
   steps.clear()
   for done, from in code.rightmost_path {
-    invariant all_allowed(steps, code)
     invariant every move: Move {
       if move.is_open(code.walk(), graph.outline())
           and move.step.from >= oldest
@@ -42,7 +41,6 @@ fn plausible_edges(code: Code, graph: Adjacency, max_vertices: Int) -> Set<Step>
   choices = narrowed_choices(code.shape, graph)
   var edges = Set<Step>()
   for from in 0..code.vertex_count() {
-    invariant all_within(edges, code, max_vertices)
     invariant every move: Move {
       if move.adds_an_edge(code.walk(), graph.outline())
           and move.step.stays_within(max_vertices)

@@ -89,8 +89,6 @@ proof fn joining_takes_spares(start: Walk, edge: Step, behind: ArcKind, graph: O
         and is_spare(move.start(), edge.to, behind, move.row, shape, graph)
     }
   } by {
-    unfold move.row.embeds(shape, graph)
     outline.counts_from_either_end(shape, edge.from, edge.to, edge.link)
-    outline.counts_from_either_end(graph, move.start(), move.end, edge.link)
   }
 }

@@ -116,6 +116,8 @@ proof fn spare_adds_a_neighbor(
   if is_spare(end, vertex, kind, row, shape.outline(), graph.outline()) {
     near = neighbors(shape, vertex, kind.link, kind.to_label)
     far = neighbors(graph, row.vertices[vertex], kind.link, kind.to_label)
+
+    // The shape's neighbors land on different ones of the graph's, and none of them lands on this.
     prove far.has(end)
     pigeonhole(near, to => row.vertices.get(to) else -1, far)
   }
