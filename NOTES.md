@@ -1,11 +1,7 @@
 # Notes
 
 ## Open questions about the spec
-- **Does a pattern with too many vertices make a smaller one not closed, or not maximal?** It doesn't,
-  or the smaller one would be lost, against rule 9. So with a vertex limit of 3, two copies of A-B-C-D
-  give A-B-C and B-C-D as closed, and as maximal.
-- **Is a pattern marked as cut short if only the vertex limit stopped it?** It isn't, since rule 10
-  ties the mark to the size limit. So that A-B-C is unmarked, though it's a piece of A-B-C-D.
+None.
 
 ## Rules that must always hold
 1. I never see the same shape with the same labels twice, in one batch or across batches.
@@ -21,6 +17,10 @@
 9. Nothing is lost. With a least size of 1, every pattern that's left out lies inside one that I'm
    given, and if I asked for closed, inside one that lists the same graphs.
 10. A pattern is marked as cut short exactly when a size limit one higher would leave it out.
+11. These take seconds at most, whatever I call my labels and however I order my graphs: a pipeline
+    beside identical tasks, the maximal patterns of workflows with labels of their own, the first
+    batch from molecules of about 50 carbons in rings, the closed or maximal patterns of fused rings
+    and a chain, and the maximal patterns of fused rings within a small vertex limit.
 
 ## Other rules
 - The size limit and the least size count edges.
@@ -41,4 +41,5 @@
 - A pattern that's kept is written the same way, lists the same graphs and comes in the same order as
   when all are reported with no vertex limit.
 - A refusal blames the least size only if the other options and the graphs are all acceptable.
-- A batch has no time limit, graphs have no text form, and graphs far beyond small needn't be fast.
+- An example location may be any true one in the pattern's first graph.
+- Graphs have no text form, and graphs far beyond small needn't be fast.
