@@ -100,7 +100,7 @@ for 500 made-up graphs and a minimum of 25.
 |-|-:|-:|-:|-:|-:|
 | Molecules of 16 to 35 atoms | 99 | 1,323 in 0.1 s | 487 in 0.1 s | 209 in 0.1 s | 6 MB |
 | The same, with their hydrogens | 10 | 96,136 in 7 s | 57,679 in 8 s | 44,623 in 8 s | 27 MB |
-| Workflows with up to 30 identical lanes | 12 | 3,174 in 2.0 s | 971 in 2.3 s | 591 in 2.5 s | 30 MB |
+| Workflows with up to 30 identical lanes | 12 | 3,174 in 1.2 s | 971 in 1.4 s | 591 in 2.2 s | 30 MB |
 | Unlabeled, with 12 vertices and about 33 edges | 8 | 358 in 1.0 s | 227 in 1.2 s | 227 in 1.1 s | 26 MB |
 | The same | 11 | 11,460 in 45 s | 8,070 in 91 s | 8,070 in 51 s | 40 MB |
 
@@ -116,15 +116,27 @@ Each pattern also takes longer the larger it is. These have no size limit.
 
 | Graphs | `:all` | `:closed` | `:maximal` |
 |-|-:|-:|-:|
-| A ring of 100 identical atoms | 100 in 0.3 s | 1 in 0.4 s | 1 in 0.3 s |
-| A ring of 200 | 200 in 5 s | 1 in 6 s | 1 in 5 s |
-| Two workflows that split into 12 and 13 identical lanes of two steps, and join them again | 7,552 in 6 s | 1 in 6 s | 1 in 6 s |
+| A ring of 100 identical atoms | 100 in 0.1 s | 1 in 0.1 s | 1 in 0.1 s |
+| A ring of 200 | 200 in 1.1 s | 1 in 1.4 s | 1 in 1.0 s |
+| Two workflows that split into 12 and 13 identical lanes of two steps, and join them again | 7,552 in 4.2 s | 1 in 4.6 s | 1 in 4.2 s |
 
 **The patterns that `:closed` and `:maximal` leave out still cost time,** and so do those below
 `min_edges`. The search visits each of them, since a pattern that's kept may grow from one that isn't.
 So those choices give you less to read, and don't make a search shorter. A call of `next()` returns as
 soon as its batch is full, but has no time limit. If few patterns are kept, use a small `batch_size`
 to see them sooner.
+
+**These kinds of small input are still slow.**
+
+- A long path that only just fits a graph of many rings, or only just doesn't. A sheet of 88 carbons
+  in fused rings and a chain of 88 take about a minute.
+- Many parts with rings in them that are identical but for a rare label, against a graph with one more
+  such part than they have room for. With 9 parts that takes 5 s, and with 11 over three minutes.
+  REVIEWS.md has the graphs.
+- Patterns of very many rings that can each flip over. The first batch from two rows of 8 rings takes
+  0.5 s, but from rows of 14 it takes 8 s, and so it does from 100 rows of 8.
+- Graphs that share very many patterns, however few are kept. Two dodecanes with their hydrogens take
+  minutes to give one closed pattern.
 
 ## What's proved
 
@@ -175,8 +187,13 @@ Indexes and arithmetic are checked at run time too.
 - The search ends, and doesn't panic.
 - A batch of an enormous search comes as soon as its own patterns have been found.
 - A search with a small `max_vertices` doesn't wait for the patterns that have more vertices.
-- With `:all`, long rings, identical lanes, large hubs and very many labels don't stall the search.
-  REVIEWS.md has some small graphs that do, mostly with `:closed` or `:maximal`.
+- With `:all`, long rings, identical lanes, large hubs and very many labels don't stall the search,
+  apart from the kinds of input that Speed lists.
+- A long pipeline beside identical tasks is mined in seconds, whatever they're called, and so is the
+  first batch from two molecules of about 50 carbons in rings.
+- Labels that are in too few workflows don't stall `:maximal`. Nor does the order of some sheets of
+  fused rings and a chain stall it, or `:closed`.
+- On such sheets with a `max_vertices`, `:maximal` takes at most about twice as long as `:closed`.
 - Patterns come depth first, and the batch size changes neither their order nor their examples.
 - A shape is written the same way, whatever else is in the collection.
 - The patterns that are kept are written the same way, and come in the same order, as with `:all`
