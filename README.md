@@ -130,9 +130,11 @@ to see them sooner.
 
 - A long path that only just fits a graph of many rings, or only just doesn't. A sheet of 88 carbons
   in fused rings and a chain of 88 take about a minute.
-- Many parts with rings in them that are identical but for a rare label, against a graph with one more
-  such part than they have room for. With 9 parts that takes 5 s, and with 11 over three minutes.
-  REVIEWS.md has the graphs.
+- Many parts with rings in them are slow if they're identical but for a rare label, and another graph
+  has one more such part than they have room for. Say that one graph has a hub and 9 groups of three
+  vertices, each joined to the hub and to the rest of its group, and that one vertex in each group
+  also points to a label that's found nowhere else. The other has a hub and 10 pairs, joined in the
+  same way. That takes 5 s, and with 11 groups and 12 pairs it takes about three minutes.
 - Patterns of very many rings that can each flip over. The first batch from two rows of 8 rings takes
   0.5 s, but from rows of 14 it takes 8 s, and so it does from 100 rows of 8.
 - Graphs that share very many patterns, however few are kept. Two dodecanes with their hydrogens take
@@ -167,8 +169,8 @@ A shape *qualifies* if it's connected, is in at least `min_support` graphs, has 
 A graph contains a shape if it has a different vertex for each of the shape's vertices, and a
 different edge for each of its edges, with the same ends, directions and labels, byte for byte. It may
 have further edges between those vertices, so a triangle contains a path of two edges. That's
-`contains` in core/location.stet, which shares no code with the search. Two shapes are the same if
-each contains the other.
+`contains` in core/location.stet, which shares no code with the search. One shape contains another in
+the same way, and two are the same if each contains the other.
 
 The proofs assume the claims of Stet's std and bitset. They don't show that a call ends, that it
 doesn't panic, or how much time or memory it takes.
@@ -194,8 +196,10 @@ Indexes and arithmetic are checked at run time too.
 - Labels that are in too few workflows don't stall `:maximal`. Nor does the order of some sheets of
   fused rings and a chain stall it, or `:closed`.
 - On such sheets with a `max_vertices`, `:maximal` takes at most about twice as long as `:closed`.
-- Patterns come depth first, and the batch size changes neither their order nor their examples.
-- A shape is written the same way, whatever else is in the collection.
+- Patterns come depth first, each before those that grew from it, and the batch size changes neither
+  their order nor their examples.
+- A shape is written the same way, whatever else is in the collection, so `==` compares shapes from
+  different searches.
 - The patterns that are kept are written the same way, and come in the same order, as with `:all`
   and no `max_vertices`.
 - The wording of a refusal's message, and that `min_edges` is blamed only if nothing else is at fault.
