@@ -1,17 +1,11 @@
 import random
+import ./tests/mining { all, patterns_in, shapes_in }
 import ./tests/samples { random_graphs, random_vertex_limit }
 import ./tests/sketch { sketch }
 
-fn patterns_in(graphs: List<Graph>, min_support: Int, max_edges: Int) -> List<Pattern> {
-  mine(graphs, Options { min_support, max_edges }).list().flat_map(batch => batch)
-}
-
-fn shapes_in(graphs: List<Graph>, min_support: Int, max_edges: Int) -> List<Graph> {
-  patterns_in(graphs, min_support, max_edges).map(pattern => pattern.shape)
-}
-
 test "a triangle contains a path, and a path contains no triangle" {
-  patterns = patterns_in([sketch("CCC", "0-1 1-2"), sketch("CCC", "0-1 1-2 0-2")], 1, 9)
+  graphs: List<Graph> = [sketch("CCC", "0-1 1-2"), sketch("CCC", "0-1 1-2 0-2")]
+  patterns = patterns_in(graphs, Options { ..all, min_support: 1 })
   expect patterns.map(pattern => pattern.shape.edges.size) == [1, 2, 3]
   expect patterns.map(pattern => pattern.graphs) == [[0, 1], [0, 1], [1]]
   expect patterns.map(pattern => pattern.support()) == [2, 2, 1]
@@ -19,43 +13,45 @@ test "a triangle contains a path, and a path contains no triangle" {
 
 test "edges match only if their labels and directions do" {
   other: Text = each("1>0x", "0-1x", "0>1y", "0>1")
-  expect shapes_in([sketch("BA", "0>1x"), sketch("BA", other)], 2, 9) == []
-  expect shapes_in([sketch("BA", "0>1x"), sketch("AB", "1>0x")], 2, 9) == [sketch("AB", "1>0x")]
+  expect shapes_in([sketch("BA", "0>1x"), sketch("BA", other)], all) == []
+  expect shapes_in([sketch("BA", "0>1x"), sketch("AB", "1>0x")], all) == [sketch("AB", "1>0x")]
 }
 
 test "an example names the vertices and edges of the first graph that has the pattern" {
   graphs: List<Graph> = [sketch("A", ""), sketch("CXBA", "1-0 0>2 2-3"), sketch("ABC", "0-1 2>1")]
-  pattern = patterns_in(graphs, 2, 2)[1]
+  pattern = patterns_in(graphs, Options { min_support: 2, max_edges: 2 })[1]
   expect pattern.shape == sketch("ABC", "0-1 2>1")
   expect pattern.example == Location { graph: 1, vertices: [3, 2, 0], edges: [2, 1] }
 }
 
 test "an example uses each of two parallel edges once" {
-  expect patterns_in([sketch("AB", "0-1 1-0")], 1, 2)[1].example.edges == [0, 1]
+  patterns = patterns_in([sketch("AB", "0-1 1-0")], Options { min_support: 1, max_edges: 2 })
+  expect patterns[1].example.edges == [0, 1]
 }
 
 test "the size limit counts edges" {
   ring = sketch("CCCC", "0-1 1-2 2-3 3-0")
-  expect shapes_in([ring], 1, 3).map(shape => shape.edges.size) == [1, 2, 3]
-  expect shapes_in([ring], 1, Int.max_value()).map(shape => shape.edges.size) == [1, 2, 3, 4]
+  (max_edges, sizes): (Int, List<Int>) = each((3, [1, 2, 3]), (Int.max_value(), [1, 2, 3, 4]))
+  shapes = shapes_in([ring], Options { min_support: 1, max_edges })
+  expect shapes.map(shape => shape.edges.size) == sizes
 }
 
 test "a least size only hides the smaller patterns" (seed: u32) {
   var rng = random.new(seed)
   graphs = random_graphs(edit rng)
   options = Options { min_support: 1 + rng.below(2), max_edges: 5, min_edges: 1 + rng.below(5) }
-  all = patterns_in(graphs, options.min_support, 5)
-  expect mine(graphs, options).list().flat_map(batch => batch)
-    == all.filter(pattern => pattern.shape.edges.size >= options.min_edges)
+  unlimited = patterns_in(graphs, Options { ..options, min_edges: 1 })
+  expect patterns_in(graphs, options)
+    == unlimited.filter(pattern => pattern.shape.edges.size >= options.min_edges)
 }
 
 test "a vertex limit only removes the patterns that have more vertices" (seed: u32) {
   var rng = random.new(seed)
   graphs = random_graphs(edit rng)
   options = Options { min_support: 1 + rng.below(2), max_edges: 7, max_vertices: 1 + rng.below(5) }
-  all = patterns_in(graphs, options.min_support, 7)
-  expect mine(graphs, options).list().flat_map(batch => batch)
-    == all.filter(pattern => pattern.shape.vertices.size <= options.max_vertices)
+  unlimited = patterns_in(graphs, Options { ..options, max_vertices: Int.max_value() })
+  expect patterns_in(graphs, options)
+    == unlimited.filter(pattern => pattern.shape.vertices.size <= options.max_vertices)
 }
 
 test "the patterns that are kept are as when all are reported, and in that order" (seed: u32) {
@@ -74,17 +70,18 @@ test "the patterns that are kept are as when all are reported, and in that order
   expect batches.map(batch => batch.size)
     == kept.chunks(options.batch_size).map(chunk => chunk.size)
 
-  all = patterns_in(graphs, options.min_support, options.max_edges)
+  unlimited =
+    patterns_in(graphs, Options { min_support: options.min_support, max_edges: options.max_edges })
   expect kept.map(pattern => Pattern { ..pattern, is_cut_short: false })
-    == all.filter(pattern => kept.any(each => each.shape == pattern.shape))
+    == unlimited.filter(pattern => kept.any(each => each.shape == pattern.shape))
 }
 
 test "patterns come depth first, in the same order whatever the batch size" (seed: u32) {
   var rng = random.new(seed)
   graphs = random_graphs(edit rng)
   options = Options { min_support: 1 + rng.below(2), max_edges: 7, batch_size: 1 + rng.below(40) }
-  patterns = mine(graphs, options).list().flat_map(batch => batch)
-  expect patterns == patterns_in(graphs, options.min_support, 7)
+  patterns = patterns_in(graphs, options)
+  expect patterns == patterns_in(graphs, Options { min_support: options.min_support, max_edges: 7 })
 
   // Each grew from the pattern just before it, or from one of that pattern's ancestors.
   var previous = List<Edge>()
@@ -99,7 +96,8 @@ test "the batch size changes only how the patterns are grouped" {
   graphs: List<Graph> = [sketch("ABCD", "0-1 1-2 2-3")]
   batch_size = each(1, 2, 4, 6, 7, Int.max_value())
   batches = mine(graphs, Options { min_support: 1, max_edges: 3, batch_size }).list()
-  expect batches.flat_map(batch => batch) == patterns_in(graphs, 1, 3)
+  expect batches.flat_map(batch => batch)
+    == patterns_in(graphs, Options { min_support: 1, max_edges: 3 })
   expect batches.size == 6.ceil_div(batch_size)
   expect batches[..batches.size - 1].all(batch => batch.size == batch_size)
 }
@@ -117,7 +115,8 @@ test "every batch but the last is full, however large" {
   batches = mine([star(10)], Options { min_support: 1, max_edges: 10, batch_size }).list()
   expect batches.map(batch => batch.size)
     == List.filled(1023, 0).chunks(batch_size).map(chunk => chunk.size)
-  expect batches.flat_map(batch => batch) == patterns_in([star(10)], 1, 10)
+  expect batches.flat_map(batch => batch)
+    == patterns_in([star(10)], Options { min_support: 1, max_edges: 10 })
 }
 
 test "a batch has 100 patterns unless another size is given" {
@@ -206,7 +205,7 @@ fn fan(width: Int) -> Graph {
 }
 
 test "support is exact for a pattern that fits a graph in more ways than could be listed" {
-  patterns = patterns_in([fan(30), fan(19), fan(20)], 2, 99)
+  patterns = patterns_in([fan(30), fan(19), fan(20)], all)
   expect patterns.map(pattern => pattern.shape.edges.size) == List.filled_by(20, at => at + 1)
   expect patterns[18].graphs == [0, 1, 2] and patterns[19].graphs == [0, 2]
 }

@@ -2,6 +2,7 @@
 import gspan { Graph, Options, Report }
 import random { Rng }
 import ../bench/collections
+import ../tests/mining { patterns_in }
 import ../tests/plain_miner { Frequent, frequent_shapes, mistake_given }
 
 fn compare(name: Str, max_edges: Int, sample: fn(edit Rng) -> Graph) {
@@ -26,7 +27,7 @@ fn compare(name: Str, max_edges: Int, sample: fn(edit Rng) -> Graph) {
 }
 
 fn compare_search(name: Str, graphs: List<Graph>, options: Options, frequent: [Frequent]) {
-  patterns = gspan.mine(graphs, options).list().flat_map(batch => batch)
+  patterns = patterns_in(graphs, options)
   Console.print("{name}, {options.report.name}: {patterns.size} patterns")
   if not patterns.any(pattern => is_at_a_limit(pattern.shape, options)) {
     panic("no pattern reached a limit")

@@ -3,10 +3,11 @@
 import gspan { Graph, Options }
 import random { Rng }
 import ../bench/collections { renumbered }
+import ../tests/mining { patterns_in }
 
 fn findings(graphs: List<Graph>, max_edges: Int) -> List<(Graph, List<Int>)> {
-  batches = gspan.mine(graphs, Options { min_support: 50, max_edges }).list()
-  batches.flat_map(batch => batch.map(pattern => (pattern.shape, pattern.graphs)))
+  patterns = patterns_in(graphs, Options { min_support: 50, max_edges })
+  patterns.map(pattern => (pattern.shape, pattern.graphs))
 }
 
 fn try_collection(name: Str, max_edges: Int, sample: fn(edit Rng) -> Graph) {

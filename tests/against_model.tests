@@ -1,12 +1,12 @@
 import gspan { Graph, Options, Report }
 import random
+import ./mining { patterns_in }
 import ./model { expect_right }
 import ./samples { random_graphs }
 import ./sketch { sketch }
 
 fn expect_same_as_model(graphs: List<Graph>, options: Options) {
-  patterns = gspan.mine(graphs, options).list().flat_map(batch => batch)
-  expect_right(patterns, graphs, options)
+  expect_right(patterns_in(graphs, options), graphs, options)
 }
 
 test "random collections give the model's patterns" (seed: u32) {

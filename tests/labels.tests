@@ -1,12 +1,11 @@
-import gspan { Edge, Graph, Options, Pattern }
+import gspan { Edge, Graph, Options }
 import random
+import ./mining { all, patterns_in, shapes_in }
 import ./samples { random_graphs }
 import ./sketch { sketch }
 import ../bench/collections { renumbered }
 
-fn patterns_in(graphs: List<Graph>, min_support: Int) -> List<Pattern> {
-  gspan.mine(graphs, Options { min_support, max_edges: 4 }).list().flat_map(batch => batch)
-}
+const small = Options { min_support: 1, max_edges: 4 }
 
 // Folding case, trimming, normalizing, parsing or cutting short would make some of these equal.
 fn lookalikes() -> List<Text> {
@@ -30,7 +29,7 @@ fn with_label(label: Str, place: Place) -> Graph {
 test "a label matches only the same bytes, and comes back as it was given" {
   place = each(Place.all)
   graphs = lookalikes().map(label => with_label(label, place))
-  patterns = patterns_in(graphs + graphs, 2).sorted_by(pattern => pattern.graphs[0])
+  patterns = patterns_in(graphs + graphs, all).sorted_by(pattern => pattern.graphs[0])
   expect patterns.map(pattern => pattern.shape) == graphs
   for at, pattern in patterns { expect pattern.graphs == [at, at + graphs.size] }
 }
@@ -43,7 +42,7 @@ test "a shape is written the same way whichever of its labels is met first, or i
     [sketch("GEDCA", "0-1z 1-2x 3>4a"), sketch("DD", "0-1w")],
   )
 
-  shapes = patterns_in(others + [graph], 1).map(pattern => pattern.shape)
+  shapes = shapes_in(others + [graph], small)
   expect shapes.has(sketch("BFD", "0-1x 2>1w 2-0y"))
 }
 
@@ -61,8 +60,8 @@ test "a shape is written the same way among other graphs and labels" (seed: u32)
 
   mixed.append(graphs.map(graph => renumbered(graph, edit rng)))
   rng.shuffle(edit mixed)
-  shapes = patterns_in(mixed, 1).map(pattern => pattern.shape)
-  for pattern in patterns_in(graphs, 1) { expect shapes.has(pattern.shape) }
+  shapes = shapes_in(mixed, small)
+  for shape in shapes_in(graphs, small) { expect shapes.has(shape) }
 }
 
 // A chain of 100 vertices, whose labels are only in chains of the same name.
@@ -75,7 +74,7 @@ fn chain_named(name: Int) -> Graph {
 
 // This relies on stet's limit on a test's steps, so don't give it a time limit instead.
 test "it's quick to find that graphs with no label in common have no pattern in common" {
-  expect patterns_in(List.filled_by(1500, chain_named), 2) == []
+  expect patterns_in(List.filled_by(1500, chain_named), all) == []
 }
 
 // So does this. Skipping only the labels that are too rare wouldn't pass it.

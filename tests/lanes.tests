@@ -2,6 +2,7 @@
 // stet's limit on a test's steps, so don't give them a time limit instead.
 import gspan { Edge, Graph, Options }
 import random { Rng }
+import ./mining { shapes_in }
 import ./sketch { sketch }
 import ../bench/collections { renumbered }
 
@@ -27,8 +28,7 @@ fn joined(lanes: [Graph]) -> Graph {
 }
 
 fn shared_shapes(a: Graph, b: Graph) -> List<Graph> {
-  batches = gspan.mine([a, b], Options { min_support: 2, max_edges: Int.max_value() }).list()
-  batches.flat_map(batch => batch.map(pattern => pattern.shape))
+  shapes_in([a, b], Options { min_support: 2, max_edges: Int.max_value() })
 }
 
 test "a workflow with a fork and a merge doesn't have room for one more lane" {

@@ -1,19 +1,17 @@
 // Patterns and graphs that are larger than the brute-force model can take.
 import gspan { Edge, Graph, Options, Pattern }
 import random { Rng }
+import ./mining { all, patterns_in }
 import ./plain_miner { mistake_in }
 import ./sketch { sketch }
 import ../bench/collections { ring }
 
-fn all_patterns(graphs: List<Graph>, min_support: Int) -> List<Pattern> {
-  options = Options { min_support, max_edges: Int.max_value() }
-  gspan.mine(graphs, options).list().flat_map(batch => batch)
-}
+const unlimited = Options { min_support: 1, max_edges: Int.max_value() }
 
 // Mines with no size limit, and compares the patterns with the plain miner's.
 fn checked_patterns(graphs: List<Graph>, min_support: Int) -> List<Pattern> {
-  options = Options { min_support, max_edges: Int.max_value() }
-  patterns = gspan.mine(graphs, options).list().flat_map(batch => batch)
+  options = Options { ..unlimited, min_support }
+  patterns = patterns_in(graphs, options)
   expect mistake_in(patterns, graphs, options) is none
   patterns
 }
@@ -45,15 +43,14 @@ fn cycle(size: Int) -> Graph {
 
 // This is too large even for the plain miner, but a cycle's only other parts are paths.
 test "a cycle of 70 is found, and only in a cycle of that size" {
-  options = Options { min_support: 2, max_edges: 99 }
-  patterns = gspan.mine([cycle(70), cycle(71), cycle(70)], options).list().flat_map(batch => batch)
+  patterns = patterns_in([cycle(70), cycle(71), cycle(70)], all)
   expect patterns.map(pattern => (pattern.shape.edges.size, pattern.support()))
     == List.filled_by(69, at => (at + 1, 3)) + [(70, 2)]
   expect rings_in(patterns) == [(70, [0, 2])]
 }
 
 test "a ring of 52 has its 51 paths and itself" {
-  patterns = all_patterns([ring(52)], 1)
+  patterns = patterns_in([ring(52)], unlimited)
   expect patterns.map(pattern => pattern.shape.edges.size) == List.filled_by(52, at => at + 1)
   expect rings_in(patterns) == [(52, [0])]
 }
@@ -63,7 +60,7 @@ test "long rings and chains are mined quickly, with or without directions" {
   whole = each(ring(51), ring(75), ring(110), cycle(110))
   size = whole.edges.size
   chain = Graph { ..whole, edges: whole.edges[1..] }
-  patterns = all_patterns([whole, chain], 1)
+  patterns = patterns_in([whole, chain], unlimited)
   expect patterns.map(pattern => (pattern.shape.edges.size, pattern.support()))
     == List.filled_by(size - 1, at => (at + 1, 2)) + [(size, 1)]
 }
@@ -72,7 +69,7 @@ test "two large fused rings are mined quickly" {
   (size, bridge) = each((28, 5), (30, 15), (32, 2))
   var graph = ring(size)
   graph.edges.push(Edge { from: 0, to: bridge })
-  expect rings_in(all_patterns([graph], 1)).map(((edges, _)) => edges)
+  expect rings_in(patterns_in([graph], unlimited)).map(((edges, _)) => edges)
     == Set.of([bridge + 1, size - bridge + 1, size]).keys()
 }
 
@@ -113,7 +110,7 @@ test "random fused rings give the plain miner's closed and maximal patterns" (se
     report: if rng.chance(0.5) { :closed } else { :maximal },
   }
 
-  patterns = gspan.mine(graphs, options).list().flat_map(batch => batch)
+  patterns = patterns_in(graphs, options)
   expect mistake_in(patterns, graphs, options) is none
 }
 

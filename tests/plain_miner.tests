@@ -1,10 +1,7 @@
 import random
+import ./mining { patterns_in }
 import ./samples { random_graphs, random_vertex_limit }
 import ./sketch { sketch }
-
-fn mined(graphs: List<Graph>, options: Options) -> List<Pattern> {
-  gspan.mine(graphs, options).list().flat_map(batch => batch)
-}
 
 // The brute-force model judges the package on the same kind of input, so this ties the two models.
 test "the plain miner agrees with the package on small collections" (seed: u32, report: Report) {
@@ -17,13 +14,13 @@ test "the plain miner agrees with the package on small collections" (seed: u32, 
   }
 
   graphs = random_graphs(edit rng)
-  expect mistake_in(mined(graphs, options), graphs, options) is none
+  expect mistake_in(patterns_in(graphs, options), graphs, options) is none
 }
 
 test "the plain miner notices a missed pattern, a repeat, a wrong list of graphs and a wrong mark" {
   graphs: List<Graph> = [sketch("AB", "0-1"), sketch("BA", "0-1")]
   options = Options { min_support: 1, max_edges: 1 }
-  right = mined(graphs, options)[0]
+  right = patterns_in(graphs, options)[0]
   (patterns, words): (List<Pattern>, Text) = each(
     ([], "was missed"),
     ([right, Pattern { ..right, shape: sketch("BA", "0-1") }], "is repeated"),

@@ -1,24 +1,7 @@
 // Worked cases of closed and maximal patterns, and of the vertex limit.
-import gspan { Edge, Graph, Options, Pattern, Report }
+import gspan { Edge, Graph, Options, Report }
+import ./mining { all, closed, maximal, patterns_in, summaries, summary }
 import ./sketch { sketch }
-
-const all = Options { min_support: 2, max_edges: 99 }
-const closed = Options { ..all, report: :closed }
-const maximal = Options { ..all, report: :maximal }
-
-fn patterns_in(graphs: List<Graph>, options: Options) -> List<Pattern> {
-  gspan.mine(graphs, options).list().flat_map(batch => batch)
-}
-
-// "ABC/2 in [0, 1]" is a pattern with those labels and two edges.
-fn summary(pattern: Pattern) -> Text {
-  mark = if pattern.is_cut_short { ", cut short" } else { "" }
-  "{pattern.shape.vertices.join("")}/{pattern.shape.edges.size} in {pattern.graphs}{mark}"
-}
-
-fn summaries(graphs: List<Graph>, options: Options) -> List<Text> {
-  patterns_in(graphs, options).map(summary)
-}
 
 fn chain(labels: Text) -> Graph {
   edges = List.filled_by(labels.size - 1, from => Edge { from, to: from + 1 })

@@ -3,18 +3,11 @@
 // so don't give them a time limit instead.
 import gspan { Edge, Graph, Options, Pattern }
 import random { Rng }
+import ./mining { all, closed, maximal, patterns_in }
 import ../bench/collections { chain, fan, pipeline, renumbered, row_of_rings, sheet, with_logs }
 
-const all = Options { min_support: 2, max_edges: 99 }
-const closed = Options { ..all, report: :closed }
-const maximal = Options { ..all, report: :maximal }
-
-fn patterns_in(graphs: List<Graph>, options: Options) -> List<Pattern> {
-  gspan.mine(graphs, options).list().flat_map(batch => batch)
-}
-
-// The number of edges, the graphs and the mark of each pattern.
-fn summaries(graphs: List<Graph>, options: Options) -> List<(Int, List<Int>, Bool)> {
+// Says less than `summaries` does, which would spell out dozens of labels here.
+fn sizes_graphs_and_marks(graphs: List<Graph>, options: Options) -> List<(Int, List<Int>, Bool)> {
   patterns = patterns_in(graphs, options)
   patterns.map(pattern => (pattern.shape.edges.size, pattern.graphs, pattern.is_cut_short))
 }
@@ -26,7 +19,7 @@ test "a long pipeline beside identical tasks is mined quickly, whatever they're 
   patterns = patterns_in(graphs, all)
   expect patterns.size == count and patterns.all(pattern => pattern.graphs == [0, 1])
   expect patterns.count(pattern => pattern.shape.vertices.has("checkout")) == with_checkout
-  expect summaries(graphs, closed) == [(task_count + step_count, [0, 1], false)]
+  expect sizes_graphs_and_marks(graphs, closed) == [(task_count + step_count, [0, 1], false)]
 }
 
 // These sort before, between and after "checkout" and the steps.
@@ -61,7 +54,7 @@ test "any pipeline beside identical tasks is mined quickly" {
   }
 
   expect patterns_in(graphs, all).size == runs.size + (task_count + 1) * (steps.size + 1) - 1
-  expect summaries(graphs, closed) == [(task_count + steps.size, [0, 1], false)]
+  expect sizes_graphs_and_marks(graphs, closed) == [(task_count + steps.size, [0, 1], false)]
 }
 
 fn first_batch(graphs: List<Graph>) -> List<Pattern> {
@@ -120,7 +113,7 @@ test "the chain that a sheet contains is found quickly, whichever comes first" {
   size = each(40, 45)
   var graphs: List<Graph> = [sheet(6, 9), chain(size)]
   if each(false, true) { graphs.reverse() }
-  expect summaries(graphs, each(closed, maximal)) == [(size - 1, [0, 1], false)]
+  expect sizes_graphs_and_marks(graphs, each(closed, maximal)) == [(size - 1, [0, 1], false)]
 }
 
 test "what sheets share with a chain is found quickly, in any order" {
@@ -132,7 +125,7 @@ test "what sheets share with a chain is found quickly, in any order" {
   rng.shuffle(edit graphs)
   graphs = graphs.map(graph => renumbered(graph, edit rng))
   options = Options { ..each(closed, maximal), min_support: graphs.size }
-  expect summaries(graphs, options) == [(size - 1, first_graphs(graphs.size), false)]
+  expect sizes_graphs_and_marks(graphs, options) == [(size - 1, first_graphs(graphs.size), false)]
 }
 
 fn first_graphs(count: Int) -> List<Int> { List.filled_by(count, position => position) }
@@ -145,16 +138,19 @@ fn logged_workflows(sharing: Int) -> List<Graph> {
 }
 
 test "labels that are in too few workflows don't hold up their maximal pattern" {
-  expect summaries(logged_workflows(each(0, 24)), Options { ..maximal, min_support: 25 })
-    == [(15, first_graphs(500), false)]
+  expect sizes_graphs_and_marks(logged_workflows(each(0, 24)), Options {
+    ..maximal,
+    min_support: 25,
+  }) == [(15, first_graphs(500), false)]
 }
 
 test "a label that's in just enough workflows is in their maximal pattern" {
   graphs = logged_workflows(25)
   with_log = (16, first_graphs(25), false)
   without = (15, first_graphs(500), false)
-  expect summaries(graphs, Options { ..maximal, min_support: 25 }) == [with_log]
-  expect summaries(graphs, Options { ..closed, min_support: 25 }).sorted() == [without, with_log]
+  expect sizes_graphs_and_marks(graphs, Options { ..maximal, min_support: 25 }) == [with_log]
+  expect sizes_graphs_and_marks(graphs, Options { ..closed, min_support: 25 }).sorted()
+    == [without, with_log]
   expect patterns_in(graphs, Options { ..all, min_support: 25 }).size == 31
 }
 
@@ -179,6 +175,6 @@ test "no rare label holds up a maximal pattern, whatever the minimum" {
   })
 
   rng.shuffle(edit graphs)
-  expect summaries(graphs, Options { ..maximal, min_support })
+  expect sizes_graphs_and_marks(graphs, Options { ..maximal, min_support })
     == [(tests, first_graphs(count), false)]
 }
