@@ -1,4 +1,5 @@
 import random
+import ./bench/collections { fan, renumbered, star }
 import ./tests/mining { all, patterns_in, shapes_in }
 import ./tests/samples { random_graphs, random_vertex_limit }
 import ./tests/sketch { sketch }
@@ -102,14 +103,6 @@ test "the batch size changes only how the patterns are grouped" {
   expect batches[..batches.size - 1].all(batch => batch.size == batch_size)
 }
 
-// A hub whose spokes all differ, so that each set of them is a pattern.
-fn star(spokes: Int) -> Graph {
-  Graph {
-    vertices: List.filled_by(spokes + 1, vertex => "{vertex}"),
-    edges: List.filled_by(spokes, spoke => Edge { from: 0, to: spoke + 1 }),
-  }
-}
-
 test "every batch but the last is full, however large" {
   batch_size = each(11, 256, 1022, 1023, 1024)
   batches = mine([star(10)], Options { min_support: 1, max_edges: 10, batch_size }).list()
@@ -199,13 +192,9 @@ test "a refusal's message says which edge of which graph is at fault" {
   panic("the graph was accepted")
 }
 
-fn fan(width: Int) -> Graph {
-  edges = List.filled_by(width, worker => Edge { from: width, to: worker, is_directed: true })
-  Graph { vertices: List.filled(width, "work") + ["split"], edges }
-}
-
 test "support is exact for a pattern that fits a graph in more ways than could be listed" {
-  patterns = patterns_in([fan(30), fan(19), fan(20)], all)
+  var rng = random.new(1)
+  patterns = patterns_in([30, 19, 20].map(width => renumbered(fan(width), edit rng)), all)
   expect patterns.map(pattern => pattern.shape.edges.size) == List.filled_by(20, at => at + 1)
   expect patterns[18].graphs == [0, 1, 2] and patterns[19].graphs == [0, 2]
 }

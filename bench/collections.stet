@@ -1,4 +1,5 @@
-// Made-up graphs of the kinds that the package is meant for.
+// Made-up graphs of the kinds that the package is meant for, which the benchmark and the tests
+// share.
 import gspan { Edge, Graph }
 import random { Rng }
 
@@ -42,14 +43,8 @@ pub fn workflow(edit rng: Rng, max_lanes: Int) -> Graph {
     join = add_vertex(edit graph, "gate")
     lane = List.filled_by(1 + rng.below(2), _ => tasks[rng.below(tasks.size)])
     for _ in 0..=rng.below(max_lanes) {
-      var from = split
-      for task in lane {
-        to = add_vertex(edit graph, task)
-        graph.edges.push(Edge { from, to, is_directed: true })
-        from = to
-      }
-
-      graph.edges.push(Edge { from, to: join, is_directed: true })
+      last = add_steps(edit graph, split, lane)
+      graph.edges.push(Edge { from: last, to: join, is_directed: true })
     }
 
     split = join
@@ -58,15 +53,12 @@ pub fn workflow(edit rng: Rng, max_lanes: Int) -> Graph {
   graph
 }
 
-// A split into identical lanes of two steps, and a join.
-pub fn rejoining_lanes(lanes: Int) -> Graph {
+// A split into identical lanes of these steps, and a join.
+pub fn rejoining_lanes(lanes: Int, steps: List<Text>) -> Graph {
   var graph = Graph { vertices: ["split", "join"], edges: [] }
   for _ in 0..lanes {
-    first = add_vertex(edit graph, "build")
-    second = add_vertex(edit graph, "test")
-    for (from, to) in [(0, first), (first, second), (second, 1)] {
-      graph.edges.push(Edge { from, to, is_directed: true })
-    }
+    last = add_steps(edit graph, 0, steps)
+    graph.edges.push(Edge { from: last, to: 1, is_directed: true })
   }
 
   graph
@@ -76,14 +68,7 @@ pub fn rejoining_lanes(lanes: Int) -> Graph {
 pub fn pipeline(task: Text, task_count: Int, steps: List<Text>) -> Graph {
   var graph = Graph { vertices: ["checkout"] + List.filled(task_count, task), edges: [] }
   for to in 1..=task_count { graph.edges.push(Edge { from: 0, to, is_directed: true }) }
-
-  var from = 0
-  for step in steps {
-    to = add_vertex(edit graph, step)
-    graph.edges.push(Edge { from, to, is_directed: true })
-    from = to
-  }
-
+  _ = add_steps(edit graph, 0, steps)
   graph
 }
 
@@ -111,9 +96,20 @@ pub fn ring(size: Int) -> Graph {
   Graph { vertices: List.filled(size, "C"), edges }
 }
 
-pub fn chain(size: Int) -> Graph {
-  edges = List.filled_by(size - 1, from => Edge { from, to: from + 1 })
-  Graph { vertices: List.filled(size, "C"), edges }
+pub fn chain(vertices: List<Text>) -> Graph {
+  Graph { vertices, edges: List.filled_by(vertices.size - 1, from => Edge { from, to: from + 1 }) }
+}
+
+// A hub whose spokes all differ, so that each set of them is a pattern. Each vertex is labeled with
+// its position, so `hub` says where the hub's label sorts among the others.
+pub fn star(spokes: Int, hub: Int = 0) -> Graph {
+  Graph {
+    vertices: List.filled_by(spokes + 1, vertex => vertex.zero_pad(2)),
+    edges: List.filled_by(spokes, spoke => Edge {
+      from: hub,
+      to: (hub + 1 + spoke) % (spokes + 1),
+    }),
+  }
 }
 
 // Rings of one size, each joined to the next from its far side.
@@ -172,6 +168,18 @@ pub fn renumbered(graph: Graph, edit rng: Rng) -> Graph {
 fn add_vertex(edit graph: Graph, label: Str) -> Int {
   graph.vertices.push(label)
   graph.vertices.size - 1
+}
+
+// Adds steps that follow one another from the vertex `start`, and returns the last.
+fn add_steps(edit graph: Graph, start: Int, steps: [Text]) -> Int {
+  var from = start
+  for step in steps {
+    to = add_vertex(edit graph, step)
+    graph.edges.push(Edge { from, to, is_directed: true })
+    from = to
+  }
+
+  from
 }
 
 fn degree(graph: Graph, vertex: Int) -> Int {

@@ -15,7 +15,7 @@ fn Kind.collection(self) -> (List<Graph>, Int) {
     :dense => made_up(collections.dense)
     :ring => ([collections.ring(100)], 1)
     :long_ring => ([collections.ring(200)], 1)
-    :lanes => ([collections.rejoining_lanes(12), collections.rejoining_lanes(13)], 2)
+    :lanes => ([12, 13].map(lanes => collections.rejoining_lanes(lanes, ["build", "test"])), 2)
   }
 }
 

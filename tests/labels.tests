@@ -3,7 +3,7 @@ import random
 import ./mining { all, patterns_in, shapes_in }
 import ./samples { random_graphs }
 import ./sketch { sketch }
-import ../bench/collections { renumbered }
+import ../bench/collections { chain, renumbered }
 
 const small = Options { min_support: 1, max_edges: 4 }
 
@@ -65,12 +65,7 @@ test "a shape is written the same way among other graphs and labels" (seed: u32)
 }
 
 // A chain of 100 vertices, whose labels are only in chains of the same name.
-fn chain_named(name: Int) -> Graph {
-  Graph {
-    vertices: List.filled_by(100, vertex => "{name}/{vertex}"),
-    edges: List.filled_by(99, from => Edge { from, to: from + 1 }),
-  }
-}
+fn chain_named(name: Int) -> Graph { chain(List.filled_by(100, vertex => "{name}/{vertex}")) }
 
 // This relies on stet's limit on a test's steps, so don't give it a time limit instead.
 test "it's quick to find that graphs with no label in common have no pattern in common" {

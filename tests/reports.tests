@@ -1,14 +1,12 @@
 // Worked cases of closed and maximal patterns, and of the vertex limit.
-import gspan { Edge, Graph, Options, Report }
+import gspan { Graph, Options, Report }
 import ./mining { all, closed, maximal, patterns_in, summaries, summary }
-import ./sketch { sketch }
+import ./sketch { sketch, sketch_chain }
+import ../bench/collections { rejoining_lanes, star }
 
-fn chain(labels: Text) -> Graph {
-  edges = List.filled_by(labels.size - 1, from => Edge { from, to: from + 1 })
-  Graph { ..sketch(labels, ""), edges }
+fn chains() -> List<Graph> {
+  [sketch_chain("ABCD"), sketch_chain("ABCD"), sketch_chain("BC")]
 }
-
-fn chains() -> List<Graph> { [chain("ABCD"), chain("ABCD"), chain("BC")] }
 
 test "a piece is closed if it's in more graphs than the whole, but is never maximal" {
   max_edges = each(3, 99, Int.max_value())
@@ -52,17 +50,17 @@ test "a least size works with each choice" {
 
 test "a pattern that grows differently in each graph is kept" {
   options = Options { ..each(closed, maximal), max_edges: each(1, 99) }
-  expect summaries([chain("ABC"), chain("ABD")], options) == ["AB/1 in [0, 1]"]
+  expect summaries([sketch_chain("ABC"), sketch_chain("ABD")], options) == ["AB/1 in [0, 1]"]
 }
 
 test "a pattern is left out even if one of its repeats can't grow" {
-  graphs: List<Graph> = [sketch("ABABC", "0-1 2-3 3-4"), chain("ABC")]
+  graphs: List<Graph> = [sketch("ABABC", "0-1 2-3 3-4"), sketch_chain("ABC")]
   expect summaries(graphs, each(closed, maximal)) == ["ABC/2 in [0, 1]"]
 }
 
 test "a larger pattern needn't have more vertices" {
   triangle = sketch("CCC", "0-1 1-2 2-0")
-  graphs: List<Graph> = [triangle, triangle, chain("CCC")]
+  graphs: List<Graph> = [triangle, triangle, sketch_chain("CCC")]
   expect summaries(graphs, closed) == ["CCC/2 in [0, 1, 2]", "CCC/3 in [0, 1]"]
   expect summaries(graphs, maximal) == ["CCC/3 in [0, 1]"]
 }
@@ -75,19 +73,8 @@ test "a loop or a parallel edge makes a pattern larger" {
   expect summaries(graphs, maximal) == ["buildtest/3 in [0, 1]"]
 }
 
-fn workflow(lanes: Int) -> Graph {
-  var graph = Graph { vertices: ["split", "join"], edges: [] }
-  for step in 2..lanes + 2 {
-    graph.vertices.push("test")
-    graph.edges.push(Edge { from: 0, to: step, is_directed: true })
-    graph.edges.push(Edge { from: step, to: 1, is_directed: true })
-  }
-
-  graph
-}
-
 test "workflows with identical lanes come down to the whole ones" {
-  graphs: List<Graph> = [workflow(8), workflow(9), workflow(9)]
+  graphs = [8, 9, 9].map(lanes => rejoining_lanes(lanes, ["test"]))
   eight = "jointestsplit{"test".repeat(7)}/16 in [0, 1, 2]"
   nine = "jointestsplit{"test".repeat(8)}/18 in [1, 2]"
   expect summaries(graphs, all).size == 183
@@ -95,18 +82,10 @@ test "workflows with identical lanes come down to the whole ones" {
   expect summaries(graphs, maximal) == [nine]
 }
 
-// A hub with 40 spokes, whose labels all differ. Each set of the spokes is a pattern.
-fn star(hub: Int) -> Graph {
-  Graph {
-    vertices: List.filled_by(41, vertex => vertex.zero_pad(2)),
-    edges: List.filled_by(40, spoke => Edge { from: hub, to: (hub + 1 + spoke) % 41 }),
-  }
-}
-
 // There are 2^40 patterns, so this runs out of steps if anything searches ahead.
 test "the first batch doesn't wait for the patterns that are left out after it" {
   options = Options { ..each(closed, maximal), min_support: 1, max_edges: 40, batch_size: 1 }
-  var miner = gspan.mine([star(each(0, 17, 40))], options)
+  var miner = gspan.mine([star(40, hub: each(0, 17, 40))], options)
   expect miner.next() is some([whole]) and whole.shape.edges.size == 40
 }
 
@@ -164,7 +143,7 @@ test "a loop or a parallel edge adds no vertex" {
 
 test "a larger pattern that's at the vertex limit still leaves a smaller one out" {
   triangle = sketch("CCC", "0-1 1-2 2-0")
-  graphs: List<Graph> = [triangle, triangle, chain("CCC")]
+  graphs: List<Graph> = [triangle, triangle, sketch_chain("CCC")]
   expect summaries(graphs, Options { ..closed, max_vertices: 3 })
     == ["CCC/2 in [0, 1, 2]", "CCC/3 in [0, 1]"]
   expect summaries(graphs, Options { ..maximal, max_vertices: 3 }) == ["CCC/3 in [0, 1]"]
@@ -189,5 +168,5 @@ test "a pattern at both limits is marked if it can gain an edge between its own 
 test "the search doesn't wait for the patterns that have too many vertices" {
   options = Options { min_support: 1, max_edges: each(40, Int.max_value()), max_vertices: 3 }
   (report, count): (Report, Int) = each((:all, 820), (:closed, 780), (:maximal, 780))
-  expect patterns_in([star(each(0, 17, 40))], Options { ..options, report }).size == count
+  expect patterns_in([star(40, hub: each(0, 17, 40))], Options { ..options, report }).size == count
 }

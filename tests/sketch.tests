@@ -1,4 +1,5 @@
 // Short ways for tests to write graphs.
+import ../bench/collections { chain }
 import ../core/adjacency { Adjacency, Link }
 import ../core/dfs_code { Code, Step }
 import ../core/labeled { Edge, Graph }
@@ -11,6 +12,9 @@ pub fn sketch(vertices: Text, edges: Text) -> Graph {
     edges: edges.words().map(word => edge_of(word)),
   }
 }
+
+// "ABC" is the chain A-B-C.
+pub fn sketch_chain(vertices: Text) -> Graph { chain(sketch(vertices, "").vertices) }
 
 fn edge_of(word: Str) -> Edge {
   Edge { from: word[0] - '0', to: word[2] - '0', label: word[3..], is_directed: word[1] == '>' }

@@ -111,7 +111,7 @@ test "the first batch from any molecule of many rings comes quickly" {
 
 test "the chain that a sheet contains is found quickly, whichever comes first" {
   size = each(40, 45)
-  var graphs: List<Graph> = [sheet(6, 9), chain(size)]
+  var graphs: List<Graph> = [sheet(6, 9), chain(List.filled(size, "C"))]
   if each(false, true) { graphs.reverse() }
   expect sizes_graphs_and_marks(graphs, each(closed, maximal)) == [(size - 1, [0, 1], false)]
 }
@@ -121,7 +121,8 @@ test "what sheets share with a chain is found quickly, in any order" {
   size = 35 + rng.below(11)
 
   // In a sheet it's slow to show that a long path can't gain some edge.
-  var graphs = List.filled_by(1 + rng.below(4), _ => sheet(6 + rng.below(2), 9)) + [chain(size)]
+  var graphs = List.filled_by(1 + rng.below(4), _ => sheet(6 + rng.below(2), 9))
+    + [chain(List.filled(size, "C"))]
   rng.shuffle(edit graphs)
   graphs = graphs.map(graph => renumbered(graph, edit rng))
   options = Options { ..each(closed, maximal), min_support: graphs.size }
