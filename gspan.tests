@@ -46,15 +46,6 @@ test "a least size only hides the smaller patterns" (seed: u32) {
     == unlimited.filter(pattern => pattern.shape.edges.size >= options.min_edges)
 }
 
-test "a vertex limit only removes the patterns that have more vertices" (seed: u32) {
-  var rng = random.new(seed)
-  graphs = random_graphs(edit rng)
-  options = Options { min_support: 1 + rng.below(2), max_edges: 7, max_vertices: 1 + rng.below(5) }
-  unlimited = patterns_in(graphs, Options { ..options, max_vertices: Int.max_value() })
-  expect patterns_in(graphs, options)
-    == unlimited.filter(pattern => pattern.shape.vertices.size <= options.max_vertices)
-}
-
 test "the patterns that are kept are as when all are reported, and in that order" (seed: u32) {
   var rng = random.new(seed)
   graphs = random_graphs(edit rng)

@@ -1,5 +1,11 @@
+// Small collections that several files of tests mine.
 import gspan { Edge, Graph }
 import random { Rng }
+import ./sketch { sketch_chain }
+
+pub fn chains() -> List<Graph> {
+  [sketch_chain("ABCD"), sketch_chain("ABCD"), sketch_chain("BC")]
+}
 
 const labels: List<Text> = ["b", "a", ""]
 
