@@ -96,6 +96,13 @@ pub fn ring(size: Int) -> Graph {
   Graph { vertices: List.filled(size, "C"), edges }
 }
 
+// A ring whose edges all point the same way.
+pub fn cycle(size: Int) -> Graph {
+  var graph = ring(size)
+  for edit edge in graph.edges { edge.is_directed = true }
+  graph
+}
+
 pub fn chain(vertices: List<Text>) -> Graph {
   Graph { vertices, edges: List.filled_by(vertices.size - 1, from => Edge { from, to: from + 1 }) }
 }

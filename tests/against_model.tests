@@ -1,3 +1,4 @@
+// Compares whole answers for small graphs with those of the brute-force miner in model.tests.
 import gspan { Graph, Options, Report }
 import random
 import ./mining { patterns_in }

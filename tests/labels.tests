@@ -1,9 +1,10 @@
+// How labels are compared, and that they don't change how a shape is written.
 import gspan { Edge, Graph, Options }
 import random
 import ./mining { all, patterns_in, shapes_in }
 import ./samples { random_graphs }
 import ./sketch { sketch }
-import ../bench/collections { chain, renumbered }
+import ../bench/collections { renumbered }
 
 const small = Options { min_support: 1, max_edges: 4 }
 
@@ -62,21 +63,4 @@ test "a shape is written the same way among other graphs and labels" (seed: u32)
   rng.shuffle(edit mixed)
   shapes = shapes_in(mixed, small)
   for shape in shapes_in(graphs, small) { expect shapes.has(shape) }
-}
-
-// A chain of 100 vertices, whose labels are only in chains of the same name.
-fn chain_named(name: Int) -> Graph { chain(List.filled_by(100, vertex => "{name}/{vertex}")) }
-
-// This relies on stet's limit on a test's steps, so don't give it a time limit instead.
-test "it's quick to find that graphs with no label in common have no pattern in common" {
-  expect patterns_in(List.filled_by(1500, chain_named), all) == []
-}
-
-// So does this. Skipping only the labels that are too rare wouldn't pass it.
-test "a label costs time only in the graphs that have it" {
-  (sharing, min_support) = each((1, 1), (2, 2), (2, 3))
-  graphs = List.filled_by(2000, position => chain_named(position / sharing))
-  supports = gspan.mine(graphs, Options { min_support, max_edges: 1 })
-    .map(batch => batch.sum(pattern => pattern.support()))
-  expect supports.sum() == if sharing >= min_support { 2000 * 99 } else { 0 }
 }

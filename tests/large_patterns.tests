@@ -1,12 +1,10 @@
 // Patterns and graphs that are larger than the brute-force model can take.
 import gspan { Edge, Graph, Options, Pattern }
 import random { Rng }
-import ./mining { all, patterns_in }
+import ./mining { all, patterns_in, rings_in, unlimited }
 import ./plain_miner { mistake_in }
 import ./sketch { sketch }
-import ../bench/collections { ring }
-
-const unlimited = Options { min_support: 1, max_edges: Int.max_value() }
+import ../bench/collections { cycle, ring }
 
 // Mines with no size limit, and compares the patterns with the plain miner's.
 fn checked_patterns(graphs: List<Graph>, min_support: Int) -> List<Pattern> {
@@ -16,29 +14,12 @@ fn checked_patterns(graphs: List<Graph>, min_support: Int) -> List<Pattern> {
   patterns
 }
 
-fn is_ring(shape: Graph) -> Bool {
-  ends = shape.edges.map(edge => edge.from) + shape.edges.map(edge => edge.to)
-  ends.all(vertex => ends.count(end => end == vertex) == 2)
-}
-
-// The size of each ring among the patterns, and the graphs that it lists.
-fn rings_in(patterns: [Pattern]) -> List<(Int, List<Int>)> {
-  rings = patterns.filter(pattern => is_ring(pattern.shape))
-  rings.map(pattern => (pattern.shape.edges.size, pattern.graphs)).sorted()
-}
-
 test "two fused rings contain the ring that goes around both" {
   pentalene = sketch("CCCCCCCC", "0-1 1-2 2-3 3-4 4-0 4-5 5-6 6-7 7-0")
   naphthalene = sketch("CCCCCCCCCC", "0-1 1-2 2-3 3-4 4-5 5-0 5-6 6-7 7-8 8-9 9-0")
   azulene = sketch("CCCCCCCCCC", "0-1 1-2 2-3 3-4 4-0 4-5 5-6 6-7 7-8 8-9 9-0")
   expect rings_in(checked_patterns([pentalene, naphthalene, azulene, ring(8)], 1))
     == [(5, [0, 2]), (6, [1]), (7, [2]), (8, [0, 3]), (10, [1, 2])]
-}
-
-fn cycle(size: Int) -> Graph {
-  var graph = ring(size)
-  for edit edge in graph.edges { edge.is_directed = true }
-  graph
 }
 
 // This is too large even for the plain miner, but a cycle's only other parts are paths.
@@ -53,24 +34,6 @@ test "a ring of 52 has its 51 paths and itself" {
   patterns = patterns_in([ring(52)], unlimited)
   expect patterns.map(pattern => pattern.shape.edges.size) == List.filled_by(52, at => at + 1)
   expect rings_in(patterns) == [(52, [0])]
-}
-
-// These two rely on stet's limit on a test's steps, so don't give them a time limit instead.
-test "long rings and chains are mined quickly, with or without directions" {
-  whole = each(ring(51), ring(75), ring(110), cycle(110))
-  size = whole.edges.size
-  chain = Graph { ..whole, edges: whole.edges[1..] }
-  patterns = patterns_in([whole, chain], unlimited)
-  expect patterns.map(pattern => (pattern.shape.edges.size, pattern.support()))
-    == List.filled_by(size - 1, at => (at + 1, 2)) + [(size, 1)]
-}
-
-test "two large fused rings are mined quickly" {
-  (size, bridge) = each((28, 5), (30, 15), (32, 2))
-  var graph = ring(size)
-  graph.edges.push(Edge { from: 0, to: bridge })
-  expect rings_in(patterns_in([graph], unlimited)).map(((edges, _)) => edges)
-    == Set.of([bridge + 1, size - bridge + 1, size]).keys()
 }
 
 test "a pattern is found at the far end of a large graph" {
@@ -112,13 +75,4 @@ test "random fused rings give the plain miner's closed and maximal patterns" (se
 
   patterns = patterns_in(graphs, options)
   expect mistake_in(patterns, graphs, options) is none
-}
-
-// This relies on the limit on steps too. Each embedding that's listed costs a look at every spoke.
-test "hubs with very many spokes are mined quickly" {
-  spokes = 5000
-  edges = List.filled_by(spokes, spoke => Edge { from: 0, to: spoke + 1 })
-  hub = Graph { vertices: List.filled(spokes + 1, "C"), edges }
-  batches = gspan.mine(List.filled(60, hub), Options { min_support: 1, max_edges: 2 })
-  expect batches.map(batch => batch.size) == [2]
 }

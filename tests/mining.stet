@@ -6,6 +6,9 @@ pub const all = Options { min_support: 2, max_edges: 99 }
 pub const closed = Options { ..all, report: :closed }
 pub const maximal = Options { ..all, report: :maximal }
 
+// Asks for every connected part of every graph.
+pub const unlimited = Options { min_support: 1, max_edges: Int.max_value() }
+
 // The patterns of every batch, in order.
 pub fn patterns_in(graphs: List<Graph>, options: Options) -> List<Pattern> {
   gspan.mine(graphs, options).list().flat_map(batch => batch)
@@ -23,4 +26,15 @@ pub fn summaries(graphs: List<Graph>, options: Options) -> List<Text> {
 pub fn summary(pattern: Pattern) -> Text {
   mark = if pattern.is_cut_short { ", cut short" } else { "" }
   "{pattern.shape.vertices.join("")}/{pattern.shape.edges.size} in {pattern.graphs}{mark}"
+}
+
+// The size of each ring among the patterns, and the graphs that it lists.
+pub fn rings_in(patterns: [Pattern]) -> List<(Int, List<Int>)> {
+  rings = patterns.filter(pattern => is_ring(pattern.shape))
+  rings.map(pattern => (pattern.shape.edges.size, pattern.graphs)).sorted()
+}
+
+fn is_ring(shape: Graph) -> Bool {
+  ends = shape.edges.map(edge => edge.from) + shape.edges.map(edge => edge.to)
+  ends.all(vertex => ends.count(end => end == vertex) == 2)
 }

@@ -1,9 +1,9 @@
 // Worked cases of closed and maximal patterns, and of the least size.
 import gspan { Graph, Options, Report }
-import ./mining { all, closed, maximal, patterns_in, summaries }
+import ./mining { all, closed, maximal, summaries }
 import ./samples { chains }
 import ./sketch { sketch, sketch_chain }
-import ../bench/collections { rejoining_lanes, star }
+import ../bench/collections { rejoining_lanes }
 
 test "a piece is closed if it's in more graphs than the whole, but is never maximal" {
   max_edges = each(3, 99, Int.max_value())
@@ -77,18 +77,4 @@ test "workflows with identical lanes come down to the whole ones" {
   expect summaries(graphs, all).size == 183
   expect summaries(graphs, closed) == [eight, nine]
   expect summaries(graphs, maximal) == [nine]
-}
-
-// There are 2^40 patterns, so this runs out of steps if anything searches ahead.
-test "the first batch doesn't wait for the patterns that are left out after it" {
-  options = Options { ..each(closed, maximal), min_support: 1, max_edges: 40, batch_size: 1 }
-  var miner = gspan.mine([star(40, hub: each(0, 17, 40))], options)
-  expect miner.next() is some([whole]) and whole.shape.edges.size == 40
-}
-
-// This runs out of steps if the search visits the 2^40 patterns, and only hides them.
-test "the search doesn't wait for the patterns that have too many vertices" {
-  options = Options { min_support: 1, max_edges: each(40, Int.max_value()), max_vertices: 3 }
-  (report, count): (Report, Int) = each((:all, 820), (:closed, 780), (:maximal, 780))
-  expect patterns_in([star(40, hub: each(0, 17, 40))], Options { ..options, report }).size == count
 }
