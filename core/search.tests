@@ -65,25 +65,25 @@ fn expect_sampling_changes_nothing(
     == listed.map(found => (found.code.steps, found.graphs))
 }
 
-test "sampling changes no answer for random graphs" (seed: u32) {
+test "sampling changes no answer for random graphs, with or without a vertex limit" (seed: u32) {
   var rng = random.new(seed)
-  graphs = random_graphs(edit rng)
-  expect_sampling_changes_nothing(graphs, 1 + rng.below(2), 7, 1 + rng.below(3))
-}
-
-test "sampling changes nothing about which patterns are closed or maximal" (seed: u32) {
-  var rng = random.new(seed)
-  graphs = random_graphs(edit rng) + List.filled_by(2, _ => collections.workflow(edit rng, 3))
-  report: Report = if rng.chance(0.5) { :closed } else { :maximal }
-  (min_support, max_edges) = (1 + rng.below(2), 1 + rng.below(5))
-  expect_sampling_changes_nothing(graphs, min_support, max_edges, 1 + rng.below(3), report)
-}
-
-test "sampling changes no answer within a vertex limit" (seed: u32, report: Report) {
-  var rng = random.new(seed)
-  graphs = random_graphs(edit rng) + List.filled_by(2, _ => collections.workflow(edit rng, 3))
-  (min_support, max_vertices) = (1 + rng.below(2), 1 + rng.below(4))
-  expect_sampling_changes_nothing(graphs, min_support, 99, 1 + rng.below(3), report, max_vertices)
+  for report in [Report.all, :closed, :maximal] {
+    for (max_edges, max_vertices) in [
+      (7, Int.max_value()),
+      (1 + rng.below(5), Int.max_value()),
+      (99, 1 + rng.below(4)),
+    ] {
+      graphs = random_graphs(edit rng) + List.filled_by(2, _ => collections.workflow(edit rng, 3))
+      expect_sampling_changes_nothing(
+        graphs,
+        1 + rng.below(2),
+        max_edges,
+        1 + rng.below(3),
+        report,
+        max_vertices,
+      )
+    }
+  }
 }
 
 test "sampling changes no answer for molecules and workflows" (seed: u32) {

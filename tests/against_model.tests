@@ -1,6 +1,6 @@
 // Compares whole answers for small graphs with those of the brute-force miner in model.tests.
 import gspan { Graph, Options, Report }
-import random
+import random { Rng }
 import ./mining { patterns_in }
 import ./model { expect_right }
 import ./samples { random_graphs }
@@ -10,47 +10,25 @@ fn expect_same_as_model(graphs: List<Graph>, options: Options) {
   expect_right(patterns_in(graphs, options), graphs, options)
 }
 
-test "random collections give the model's patterns" (seed: u32) {
-  var rng = random.new(seed)
-  options = Options {
-    min_support: 1 + rng.below(3),
-    max_edges: 1 + rng.below(7),
-    batch_size: 1 + rng.below(9),
-  }
-
-  expect_same_as_model(random_graphs(edit rng), options)
-}
-
-test "random collections give the model's closed and maximal patterns" (seed: u32) {
-  var rng = random.new(seed)
-  max_edges = 1 + rng.below(6)
-  options = Options {
-    min_support: 1 + rng.below(3),
-    max_edges,
-    batch_size: 1 + rng.below(9),
-    min_edges: if rng.chance(0.5) { 1 } else { 1 + rng.below(max_edges) },
-    report: if rng.chance(0.5) { :closed } else { :maximal },
-  }
-
-  expect_same_as_model(random_graphs(edit rng), options)
-}
-
-test "random collections give the model's patterns within a vertex limit" (
-  seed: u32,
-  report: Report,
-) {
-  var rng = random.new(seed)
-  max_edges = 1 + rng.below(6)
-  options = Options {
+fn random_options(report: Report, max_vertices: Int, edit rng: Rng) -> Options {
+  max_edges = 1 + rng.below(7)
+  Options {
     min_support: 1 + rng.below(3),
     max_edges,
     batch_size: 1 + rng.below(9),
     min_edges: if rng.chance(0.5) { 1 } else { 1 + rng.below(max_edges) },
     report,
-    max_vertices: 1 + rng.below(4),
+    max_vertices,
   }
+}
 
-  expect_same_as_model(random_graphs(edit rng), options)
+test "random collections give the model's patterns, with or without a vertex limit" (seed: u32) {
+  var rng = random.new(seed)
+  for report in [Report.all, :closed, :maximal] {
+    for max_vertices in [Int.max_value(), 1 + rng.below(4)] {
+      expect_same_as_model(random_graphs(edit rng), random_options(report, max_vertices, edit rng))
+    }
+  }
 }
 
 // One graph for each set of the edges.
