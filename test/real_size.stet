@@ -3,11 +3,10 @@
 import gspan { Graph, Options }
 import random { Rng }
 import ../bench/collections { renumbered }
-import ../tests/mining { patterns_in }
+import ../tests/mining { shapes_and_graphs }
 
 fn findings(graphs: List<Graph>, max_edges: Int) -> List<(Graph, List<Int>)> {
-  patterns = patterns_in(graphs, Options { min_support: 50, max_edges })
-  patterns.map(pattern => (pattern.shape, pattern.graphs))
+  shapes_and_graphs(graphs, Options { min_support: 50, max_edges })
 }
 
 fn try_collection(name: Str, max_edges: Int, sample: fn(edit Rng) -> Graph) {

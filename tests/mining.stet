@@ -18,6 +18,10 @@ pub fn shapes_in(graphs: List<Graph>, options: Options) -> List<Graph> {
   patterns_in(graphs, options).map(pattern => pattern.shape)
 }
 
+pub fn shapes_and_graphs(graphs: List<Graph>, options: Options) -> List<(Graph, List<Int>)> {
+  patterns_in(graphs, options).map(pattern => (pattern.shape, pattern.graphs))
+}
+
 pub fn summaries(graphs: List<Graph>, options: Options) -> List<Text> {
   patterns_in(graphs, options).map(summary)
 }

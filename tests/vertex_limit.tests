@@ -1,7 +1,7 @@
 // The vertex limit, alone and with the other options.
 import gspan { Graph, Options }
 import random
-import ./mining { all, closed, maximal, patterns_in, summaries, summary }
+import ./mining { all, closed, maximal, patterns_in, shapes_and_graphs, summaries, summary }
 import ./samples { chains, random_graphs }
 import ./sketch { sketch, sketch_chain }
 
@@ -55,6 +55,21 @@ test "a loop or a parallel edge adds no vertex" {
   expect summaries(graphs, Options { ..all, max_vertices: 1 }) == ["test/1 in [0, 1]"]
   two = summaries(graphs, Options { ..all, max_vertices: 2 })
   expect two.size == 5 and two.has("buildtest/3 in [0, 1]")
+}
+
+test "one vertex can gain loops of either kind" {
+  graphs: List<Graph> = [sketch("A", "0-0 0-0 0>0"), sketch("A", "0-0 0-0"), sketch("A", "0-0 0>0")]
+  found: List<(Graph, List<Int>)> = [
+    (sketch("A", "0-0"), [0, 1, 2]),
+    (sketch("A", "0-0 0-0"), [0, 1]),
+    (sketch("A", "0-0 0>0"), [0, 2]),
+    (sketch("A", "0>0"), [0, 2]),
+  ]
+
+  (choice, first, end) = each((all, 0, 4), (closed, 0, 3), (maximal, 1, 3))
+  options = Options { ..choice, max_vertices: 1 }
+  expect shapes_and_graphs(graphs, options) == found[first..end]
+  expect not patterns_in(graphs, options).any(pattern => pattern.is_cut_short)
 }
 
 test "a larger pattern that's at the vertex limit still leaves a smaller one out" {
