@@ -201,6 +201,7 @@ fn Miner.next_pattern(edit self) -> Pattern? {
 
   found = try @search.next()
   shape = @alphabet.decode(found.code)
+  proof labeled.in_order_is_connected(shape)
   proof decoding_keeps_support(shape, found, @graphs, @alphabet, @search.graphs)
   proof left_out_means_outgrown(
     shape,
@@ -237,6 +238,7 @@ spec fn lacks_an_end(bad: BadEdge, graphs: [Graph]) -> Bool {
 spec fn is_right(pattern: Pattern, graphs: [Graph], options: Options) -> Bool {
   meets(pattern, options)
     and pattern.shape.is_connected_in_order()
+    and pattern.shape.is_connected()
     and has_true_example(pattern, graphs)
     and has_exact_support(pattern, graphs)
     and not is_left_out(pattern.shape, graphs, options, options.max_edges)

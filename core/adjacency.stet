@@ -25,7 +25,7 @@ pub type Adjacency {
   edges: ProofOnly<List<Join>>,
 }
   claim @arcs.size == @labels.size
-  claim @outline().is_closed()
+  claim @outline().has_all_ends()
   claim every from, arcs in @arcs { lists_edges(arcs, from, @outline()) }
 
 pub spec fn Adjacency.outline(self) -> Outline { Outline { labels: @labels, edges: @edges } }

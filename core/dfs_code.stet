@@ -18,7 +18,9 @@ pub fn Step.rank(self) -> (Int, Int, Int, Int, Int) {
   (@to, -@from, @link.label, Int(@link.heading), @to_label)
 }
 
-// Different steps never tie, or a shape could have two smallest codes.
+// Different steps never tie, so the order in which the search tries them doesn't depend on the
+// order in which it found them. This stands alone. No other proof calls it, and no claim in
+// gspan.stet rests on it, since the order of the patterns is only tested.
 pub proof fn steps_never_tie(a: Step, b: Step) {
   require a.from >= 0 and b.from >= 0
   claim a == b or a.rank() < b.rank() or b.rank() < a.rank()

@@ -42,6 +42,7 @@ pub spec fn Group.has_all_or_none(self, vertex_count: Int) -> Bool {
   every vertex in 0..vertex_count { @vertices.has(vertex) == @vertices.has(0) }
 }
 
+// The promise that every reported pattern is connected rests on this.
 pub proof fn in_order_is_connected(graph: Graph) {
   require graph.is_connected_in_order()
   claim graph.is_connected()

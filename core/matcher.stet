@@ -160,7 +160,7 @@ fn solve(
 
   loop {
     invariant have_labels(choices, shape, graph)
-    invariant loses_nothing(old choices, choices, shape.outline(), graph.outline())
+    invariant keeps_embeddings(old choices, choices, shape.outline(), graph.outline())
 
     if not narrow(shape, graph, edit choices, changed) { return none }
     if not can_all_differ(choices) { return none }
@@ -187,7 +187,7 @@ fn rule_out(
 ) -> List<Vertex> {
   proved require is_hopeless(vertex, choice, choices, shape.outline(), graph.outline())
   claim has_shrunk(old choices, choices, result)
-  claim loses_nothing(old choices, choices, shape.outline(), graph.outline())
+  claim keeps_embeddings(old choices, choices, shape.outline(), graph.outline())
 
   var hopeless = BitSet.of([choice])
   for other in choices[vertex].iter() {
@@ -269,7 +269,7 @@ fn narrow(
 
   claim choices.size == old choices.size
     and every at, set in choices { is_within(set, (old choices)[at]) }
-  claim loses_nothing(old choices, choices, shape.outline(), graph.outline())
+  claim keeps_embeddings(old choices, choices, shape.outline(), graph.outline())
   claim if result {
     every vertex in 0..choices.size { is_narrowed(vertex, choices, shape, graph.outline()) }
   } else {
@@ -280,7 +280,7 @@ fn narrow(
   while changed.pop() is some(vertex) {
     invariant choices.size == old choices.size
       and every at, set in choices { is_within(set, (old choices)[at]) }
-    invariant loses_nothing(old choices, choices, shape.outline(), graph.outline())
+    invariant keeps_embeddings(old choices, choices, shape.outline(), graph.outline())
     invariant every each in 0..choices.size {
       changed.has(each) or is_narrowed(each, choices, shape, graph.outline())
     }
@@ -292,7 +292,7 @@ fn narrow(
       for other in 0..choices.size {
         invariant has_shrunk(before, choices, changed)
           and every each in waiting { changed.has(each) }
-        invariant loses_nothing(before, choices, shape.outline(), graph.outline())
+        invariant keeps_embeddings(before, choices, shape.outline(), graph.outline())
         invariant every each in 0..other { each == vertex or not choices[each].has(first) }
 
         if other != vertex and choices[other].remove(first) { changed.push_unique(other) }
@@ -303,7 +303,7 @@ fn narrow(
     for done, wanted in shape.arcs[vertex] {
       invariant has_shrunk(before, choices, changed) and every each in waiting { changed.has(each) }
       invariant every at, set in choices { is_within(set, reserved[at]) }
-      invariant loses_nothing(before, choices, shape.outline(), graph.outline())
+      invariant keeps_embeddings(before, choices, shape.outline(), graph.outline())
       invariant every arc in shape.arcs[vertex][..done] {
         are_joined(before[vertex], choices[arc.to], arc, graph.outline())
       }

@@ -17,7 +17,7 @@ pub spec fn Outline.edge_count(self, from: Vertex, to: Vertex, link: Link) -> In
   opaque
 
   claim result >= 0
-  claim if result > 0 and @is_closed() { @has_vertex(from) and @has_vertex(to) }
+  claim if result > 0 and @has_all_ends() { @has_vertex(from) and @has_vertex(to) }
 
   @edges.count(edge => edge.leads(from, to, link))
 }
@@ -25,7 +25,7 @@ pub spec fn Outline.edge_count(self, from: Vertex, to: Vertex, link: Link) -> In
 pub spec fn Outline.has_vertex(self, vertex: Vertex) -> Bool { 0 <= vertex < @labels.size }
 
 // No edge leads to a vertex that isn't there.
-pub spec fn Outline.is_closed(self) -> Bool {
+pub spec fn Outline.has_all_ends(self) -> Bool {
   every edge in @edges { @has_vertex(edge.from) and @has_vertex(edge.to) }
 }
 
@@ -134,7 +134,7 @@ pub proof fn containment_is_transitive(whole: Outline, middle: Outline, part: Ou
 }
 
 pub proof fn parts_have_no_inward_loop(whole: Outline, part: Outline) {
-  require whole.contains(part), whole.has_no_inward_loop(), part.is_closed()
+  require whole.contains(part), whole.has_no_inward_loop(), part.has_all_ends()
   claim part.has_no_inward_loop()
 
   prove every row: Row {
@@ -147,7 +147,7 @@ pub proof fn parts_have_no_inward_loop(whole: Outline, part: Outline) {
 }
 
 pub proof fn parts_are_no_larger(whole: Outline, part: Outline) {
-  require whole.contains(part), part.is_closed()
+  require whole.contains(part), part.has_all_ends()
   claim part.labels.size <= whole.labels.size and part.edges.size <= whole.edges.size
 
   prove every row: Row {
@@ -162,7 +162,7 @@ pub proof fn parts_are_no_larger(whole: Outline, part: Outline) {
 
 // Takes an edge out of the part, and one like it out of the whole, until the part has none.
 proof fn embedding_needs_edges(row: Row, part: Outline, whole: Outline) {
-  require row.embeds(part, whole), part.is_closed()
+  require row.embeds(part, whole), part.has_all_ends()
   decreases part.edges.size
   claim part.edges.size <= whole.edges.size
 

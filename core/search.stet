@@ -1,6 +1,6 @@
 // gSpan's depth-first search of the tree of codes. It keeps its own stack, so that it can stop
 // after any pattern and go on later.
-part growth, proofs/search, proofs/frontier, proofs/growth
+part reporting, proofs/search, proofs/frontier, proofs/reporting
 
 import ./adjacency { Adjacency, Label, Vertex }
 import ./dfs_code { Code, Step }
@@ -168,34 +168,6 @@ pub fn Search.next(edit self) -> Found? {
     if found is not none { @history = proof_only(@history + [code.walk()]) }
     if code.steps.size < @max_edges { @extend(code, occurrences) }
     if found is not none { return found }
-  }
-}
-
-// What to report of a frequent code, or none if it's to be left out.
-fn Search.finding(self, code: Code, occurrences: [Occurrence]) -> Found? {
-  spec outgrown = is_outgrown(code.walk(), @graphs, @min_support, @report, @max_vertices)
-
-  proved require are_occurrences(occurrences, code.walk().shape(), @graphs)
-  proved require occurrences.size >= @min_support and has_rising_graphs(occurrences)
-  claim (result is none)
-    == (code.steps.size < @min_edges or (outgrown and code.steps.size < @max_edges))
-  claim if result is some(found) {
-    identical(found.code, code)
-      and found.graphs == occurrences.map(occurrence => occurrence.graph)
-      and found.graphs.size == support_of(code.walk().shape(), @graphs)
-      and found.is_cut_short == outgrown
-  }
-
-  proof counting_occurrences(code.walk().shape(), @graphs, occurrences, @graphs.size)
-  if code.steps.size < @min_edges { return none }
-  gives_way = @gives_way(code, occurrences)
-  if gives_way and code.steps.size < @max_edges { return none }
-
-  Found {
-    code,
-    graphs: occurrences.map(occurrence => occurrence.graph),
-    example: occurrences[0].embeddings.first(code),
-    is_cut_short: gives_way,
   }
 }
 

@@ -66,7 +66,7 @@ pub spec fn Walk.can_add(self, step: Step) -> Bool {
 
 pub spec fn Walk.is_valid(self) -> Bool {
   decreases @steps.size
-  claim if result { @shape().is_closed() }
+  claim if result { @shape().has_all_ends() }
   claim if result {
     every vertex in @rightmost_path() { 0 <= vertex < @vertex_count() }
   }

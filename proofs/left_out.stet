@@ -143,7 +143,7 @@ proof fn frequent_part_can_be_written(
   numbered: [Adjacency],
 ) {
   require are_numbered(graphs, alphabet, numbered),
-    part.is_closed(),
+    part.has_all_ends(),
     support_of(part, numbered) >= 1
   claim any shape: Graph {
     alphabet.knows(shape) and alphabet.outline_of(shape).is_like(part)
@@ -154,7 +154,7 @@ proof fn frequent_part_can_be_written(
 }
 
 proof fn writing_keeps_connection(shape: Graph, part: Outline, alphabet: Alphabet) {
-  require alphabet.outline_of(shape).is_like(part), part.is_closed(), part.is_connected()
+  require alphabet.outline_of(shape).is_like(part), part.has_all_ends(), part.is_connected()
   claim shape.has_all_ends() and shape.is_connected()
 }
 

@@ -111,7 +111,7 @@ pub proof fn parts_are_known(alphabet: Alphabet, graph: Graph, shape: Graph) {
 
 // Any numbered part of a graph is one that a caller could write.
 pub proof fn part_can_be_written(alphabet: Alphabet, graph: Graph, part: Outline) {
-  require alphabet.knows(graph), alphabet.outline_of(graph).contains(part), part.is_closed()
+  require alphabet.knows(graph), alphabet.outline_of(graph).contains(part), part.has_all_ends()
   claim any shape: Graph {
     alphabet.knows(shape) and alphabet.outline_of(shape).is_like(part)
   }
@@ -131,7 +131,7 @@ pub proof fn part_can_be_written(alphabet: Alphabet, graph: Graph, part: Outline
 }
 
 proof fn parts_have_texts(alphabet: Alphabet, graph: Graph, part: Outline) {
-  require alphabet.knows(graph), alphabet.outline_of(graph).contains(part), part.is_closed()
+  require alphabet.knows(graph), alphabet.outline_of(graph).contains(part), part.has_all_ends()
   claim every label in part.labels { 0 <= label < alphabet.texts.size }
   claim every edge in part.edges { 0 <= edge.link.label < alphabet.texts.size }
 

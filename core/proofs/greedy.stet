@@ -19,7 +19,7 @@ pub spec fn is_code_of(code: Walk, shape: Outline) -> Bool {
 // The shape is connected, and its numbers fit in a Step.
 pub spec fn is_coverable(shape: Outline) -> Bool {
   shape.labels.size > 0
-    and shape.is_closed()
+    and shape.has_all_ends()
     and shape.is_connected()
     and shape.labels.size <= Size.max_items()
     and every label in shape.labels { Int.min_value() <= label <= Int.max_value() }
@@ -221,8 +221,8 @@ spec fn position_in(row: Row, vertex: Vertex) -> Int {
 
 // An embedding that uses each edge that it touches covers a connected graph.
 proof fn full_embedding_reverses(row: Row, part: Outline, whole: Outline) {
-  require row.embeds(part, whole), part.labels.size > 0, part.is_closed()
-  require whole.is_closed(), whole.is_connected()
+  require row.embeds(part, whole), part.labels.size > 0, part.has_all_ends()
+  require whole.has_all_ends(), whole.is_connected()
   require every from, start in row.vertices {
     every end in 0..whole.labels.size {
       every link: Link {

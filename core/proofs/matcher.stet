@@ -23,7 +23,13 @@ spec fn have_labels(choices: [BitSet], shape: Adjacency, graph: Adjacency) -> Bo
   }
 }
 
-spec fn loses_nothing(before: [BitSet], after: [BitSet], shape: Outline, graph: Outline) -> Bool {
+// Each embedding that was possible before still is.
+spec fn keeps_embeddings(
+  before: [BitSet],
+  after: [BitSet],
+  shape: Outline,
+  graph: Outline,
+) -> Bool {
   every row: Row {
     if row.embeds(shape, graph) and allows(before, row) { allows(after, row) }
   }

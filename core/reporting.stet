@@ -1,5 +1,6 @@
-// Decides whether a pattern is closed or maximal, from its own occurrences alone. So the search
-// needn't remember any pattern, or wait for a later one.
+// Decides which of the frequent patterns are reported. Whether one is closed or maximal is told
+// from its own occurrences alone, so the search needn't remember any pattern, or wait for a later
+// one.
 //
 // Only patterns with one more edge are tried. Any that's larger still contains one of those, which
 // is then in all of its graphs, and has no more vertices.
@@ -39,8 +40,36 @@ pub spec fn grows_in(walk: Walk, graphs: [Adjacency], needed: Int, max_vertices:
   }
 }
 
+// What to report of a frequent code, or none if it's to be left out.
+fn Search.finding(self, code: Code, occurrences: [Occurrence]) -> Found? {
+  spec outgrown = is_outgrown(code.walk(), @graphs, @min_support, @report, @max_vertices)
+
+  proved require are_occurrences(occurrences, code.walk().shape(), @graphs)
+  proved require occurrences.size >= @min_support and has_rising_graphs(occurrences)
+  claim (result is none)
+    == (code.steps.size < @min_edges or (outgrown and code.steps.size < @max_edges))
+  claim if result is some(found) {
+    identical(found.code, code)
+      and found.graphs == occurrences.map(occurrence => occurrence.graph)
+      and found.graphs.size == support_of(code.walk().shape(), @graphs)
+      and found.is_cut_short == outgrown
+  }
+
+  proof counting_occurrences(code.walk().shape(), @graphs, occurrences, @graphs.size)
+  if code.steps.size < @min_edges { return none }
+  has_larger = @is_outgrown(code, occurrences)
+  if has_larger and code.steps.size < @max_edges { return none }
+
+  Found {
+    code,
+    graphs: occurrences.map(occurrence => occurrence.graph),
+    example: occurrences[0].embeddings.first(code),
+    is_cut_short: has_larger,
+  }
+}
+
 // Whether the code would be left out for a larger one, if the size limit allowed that.
-fn Search.gives_way(self, code: Code, occurrences: [Occurrence]) -> Bool {
+fn Search.is_outgrown(self, code: Code, occurrences: [Occurrence]) -> Bool {
   proved require are_occurrences(occurrences, code.walk().shape(), @graphs)
   proved require occurrences.size >= @min_support and has_rising_graphs(occurrences)
   claim result == is_outgrown(code.walk(), @graphs, @min_support, @report, @max_vertices)
