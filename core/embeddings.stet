@@ -1,9 +1,8 @@
 // The ways that a code fits into one graph, and the steps that they leave room for.
 //
-// Listing them all is quickest while they're few. But a code with 8 identical branches fits a graph
-// with 30 in 236 billion ways, so past some number only a sample is kept, and the matcher answers
-// whatever the sample can't. That number affects time and memory, and never an answer.
-part further_edges, plausible, proofs/embeddings
+// They may be too many to list, and then only a sample is kept, and the matcher answers whatever
+// the sample can't. listing.stet says when.
+part listing, further_edges, plausible, proofs/embeddings
 
 import bitset { BitSet }
 import ./adjacency { Adjacency, Arc, ArcKind, Vertex }
@@ -15,8 +14,6 @@ import ./outline { Outline, Row }
 import ./walk {
   Move, Walk, embedding_grows, embeddings_shrink, grown, grew_by, has_room, row_after, row_before,
 }
-
-pub const default_max_rows = 100  // Chosen by timing bench/.
 
 // `rows` has a row for each embedding, with the graph's vertex for each of the code's.
 pub type Embeddings { rows: List<Vertex>, is_sample: Bool }
@@ -64,11 +61,13 @@ pub fn Embeddings.of_root(root: Code, graph: Adjacency) -> Embeddings? {
 }
 
 // Lists a code's embeddings from the start. Returns none if it has none, or if it or a prefix of
-// it has many more than `limit`.
-fn Embeddings.listed(code: Code, graph: Adjacency, limit: Int) -> Embeddings? {
+// it has many more than `max_rows`.
+fn Embeddings.listed(code: Code, graph: Adjacency, max_rows: Int) -> Embeddings? {
   claim if result is some(all) {
     not all.is_sample and all.are_of(code.walk().shape(), graph.outline())
   }
+
+  if max_rows == 0 { return none }
 
   var prefix = Code.of_vertex(code.shape.labels[0])
   var all = try Embeddings.of_root(prefix, graph)
@@ -78,7 +77,7 @@ fn Embeddings.listed(code: Code, graph: Adjacency, limit: Int) -> Embeddings? {
 
     proof walk.prefix_is_valid(code.walk(), done)
     prefix = prefix.then(step)
-    all = try all.extended(prefix, graph, 1, min_listed: limit)
+    all = try all.extended(prefix, graph, max_rows)
     if all.is_sample { return none }
   }
 
@@ -181,15 +180,9 @@ fn can_step_back(code: Code, step: Step, edge_count: Int) -> Bool {
 }
 
 // Given the embeddings of a code, returns those of `child`, which has one more step. Returns none
-// if the graph doesn't contain the child. A caller that won't keep them for long can ask for at
-// least `min_listed` to be listed, before they become a sample.
-pub fn Embeddings.extended(
-  self,
-  child: Code,
-  graph: Adjacency,
-  max_rows: Int,
-  min_listed: Int = 0,
-) -> Embeddings? {
+// if the graph doesn't contain the child. Once it has `max_rows` of them it may stop, and
+// return those as a sample.
+pub fn Embeddings.extended(self, child: Code, graph: Adjacency, max_rows: Int) -> Embeddings? {
   spec parent = child.walk().parent()
   spec shape = child.walk().shape()
 
@@ -200,11 +193,6 @@ pub fn Embeddings.extended(
   step = child.steps[child.steps.size - 1]
   needed = child.shape.edge_count(step.from, step.to, step.link)
   width = child.vertex_count()
-  limit = if @is_sample {
-    max_rows
-  } else {
-    max(min_listed, rows_worth_listing(child, graph, max_rows))
-  }
 
   prove parent.is_valid() and parent.allows(step) and shape == grown(parent.shape(), step)
   prove needed == parent.shape().edge_count(step.from, step.to, step.link) + 1
@@ -224,7 +212,7 @@ pub fn Embeddings.extended(
       }
     }
 
-    if rows.size >= limit * width { return Embeddings { rows, is_sample: true } }
+    if rows.size >= max_rows * width { return Embeddings { rows, is_sample: true } }
     spec earlier = rows_in(rows, width)
     for done, arc in graph.arcs[row[step.from]] {
       invariant all_embed(rows, shape, graph.outline())
@@ -250,12 +238,4 @@ pub fn Embeddings.extended(
 
   if rows.is_empty() and @is_sample { rows = try find_embedding(child.shape, graph) }
   if rows.is_empty() { none } else { Embeddings { rows, is_sample: @is_sample } }
-}
-
-// A sample costs a call of the matcher for each vertex on the rightmost path, and each call looks
-// at the whole graph. So the longer the path and the larger the graph, the more it pays to list
-// every embedding. There's a cap, since each row may cost a look at all of a hub's arcs.
-fn rows_worth_listing(code: Code, graph: Adjacency, max_rows: Int) -> Int {
-  sample_cost = code.rightmost_path.size * graph.labels.size
-  max_rows * min(1 + sample_cost / 100, 10)  // Chosen by timing rings, hubs and bench/.
 }

@@ -1,11 +1,15 @@
 import ../tests/sketch { code_of, encoded }
 
-fn embeddings_of(code: Code, graph: Adjacency, max_rows: Int = default_max_rows) -> Embeddings? {
+fn embeddings_of(code: Code, graph: Adjacency, sample_size: Int = 100) -> Embeddings? {
   var prefix = Code.of_vertex(code.shape.labels[0])
   var found = try Embeddings.of_root(prefix, graph)
   for step in code.steps {
     prefix = prefix.then(step)
-    found = try found.extended(prefix, graph, max_rows)
+    found = try found.extended(
+      prefix,
+      graph,
+      Listing { sample_size }.max_rows_in_search(found, prefix, graph),
+    )
   }
 
   found
@@ -46,9 +50,9 @@ test "an embedding that a sample left out is still found" {
   expect embeddings_of(code_of("ABC", "0-1 1-2"), graph, 1)?.rows == [2, 3, 4]
 }
 
-fn ends_of_further_edges(code: Code, graph: Adjacency, max_rows: Int) -> List<(Int, Int)> {
-  found = embeddings_of(code, graph, max_rows) else panic("the graph contains the code")
-  listed = found.further_edges(code, graph, Int.max_value(), max_listed: each(0, 100)).keys()
+fn ends_of_further_edges(code: Code, graph: Adjacency, sample_size: Int) -> List<(Int, Int)> {
+  found = embeddings_of(code, graph, sample_size) else panic("the graph contains the code")
+  listed = found.further_edges(code, graph, Int.max_value(), max_rows: each(0, 100)).keys()
   gained = listed.filter(edge => found.can_gain(edge, code, graph, :rows_or_match))
   Set.of(gained.map(edge => (edge.from, edge.to))).keys().sorted()
 }
@@ -68,9 +72,9 @@ test "a code can gain an edge that its sample has no room for, but not one that'
 test "a sample offers only the edges that it can gain, if there's room to list the rest" {
   (code, ring) = (code_of("AAA", "0-1 1-2"), encoded("AAAAA", "0-1 1-2 2-3 3-4 4-0"))
   sample = embeddings_of(code, ring, 1) else panic("the graph contains the code")
-  expect sample.further_edges(code, ring, 3, max_listed: 0).map(edge => (edge.from, edge.to))
+  expect sample.further_edges(code, ring, 3, max_rows: 0).map(edge => (edge.from, edge.to))
     == [(2, 0)]
-  expect sample.further_edges(code, ring, 3, max_listed: 100).is_empty()
+  expect sample.further_edges(code, ring, 3, max_rows: 100).is_empty()
 }
 
 // Two like leaves, and a directed chain of this many vertices, all from one root.
@@ -96,4 +100,21 @@ test "a sample of a long code offers no step that its place in the graph rules o
   var steps = Set<Step>()
   sample.find_steps(code, graph, edit steps)
   expect sample.is_sample and steps.keys() == [broom(16)[17]]
+}
+
+test "a short list is easiest, then a long one, then a sample, and then one among more rings" {
+  code = code_of("AA", "0-1")
+  in_order: List<(Text, Int)> = [
+    ("0-1", 100),
+    ("0-1 1-2 2-3 3-0", 100),
+    ("0-1 1-2", 1),
+    ("0-1 1-2 2-0", 1),
+  ]
+  difficulties = in_order.map(((edges, sample_size)) => {
+    graph = encoded("AAAA", edges)
+    found = embeddings_of(code, graph, sample_size) else panic("the graph contains the code")
+    found.difficulty(graph)
+  })
+
+  for at in 1..difficulties.size { expect difficulties[at - 1] < difficulties[at] }
 }

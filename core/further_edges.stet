@@ -5,13 +5,13 @@
 part of embeddings
 
 // Lists each edge that the code can gain within the vertex limit. If there's only a sample, and the
-// embeddings are too many for `max_listed`, it also lists some that the code can't gain.
+// embeddings are too many for `max_rows`, it also lists some that the code can't gain.
 pub fn Embeddings.further_edges(
   self,
   code: Code,
   graph: Adjacency,
   max_vertices: Int,
-  max_listed: Int,
+  max_rows: Int,
 ) -> Set<Step> {
   proved require @are_of(code.walk().shape(), graph.outline())
   claim all_within(result, code, max_vertices)
@@ -23,15 +23,9 @@ pub fn Embeddings.further_edges(
 
   proof walk.edges_have_room(code.walk(), graph.outline())
   if not @is_sample { return @seen_edges(code, graph, max_vertices) }
-  all = Embeddings.listed(code, graph, max_listed)
+  all = Embeddings.listed(code, graph, max_rows)
     else return plausible_edges(code, graph, max_vertices)
   all.seen_edges(code, graph, max_vertices)
-}
-
-// How hard it's likely to be to tell what the code can gain here. A full list tells at once, and a
-// match gets harder with each ring that the graph has.
-pub fn Embeddings.difficulty(self, graph: Adjacency) -> (Bool, Int) {
-  (@is_sample, if @is_sample { graph.arcs.sum(arcs => arcs.size - 2) } else { @rows.size })
 }
 
 // The edges within the vertex limit that a row has room for.

@@ -88,7 +88,6 @@ fn Search.can_grow(self, code: Code, occurrences: [Occurrence], needed: Int) -> 
   proved require 1 <= needed <= occurrences.size and has_rising_graphs(occurrences)
   claim result == grows_in(code.walk(), @graphs, needed, @max_vertices)
 
-  // One graph may rule out at a glance what would take another minutes, so the easiest go first.
   order = easiest_first(occurrences, @graphs)
   prove every edge: Step {
     if code.walk().can_add(edge) {
@@ -145,14 +144,13 @@ fn Search.can_grow_by_any_edge(
     invariant offers.are_from(sources[..done], code, occurrences, @graphs, @max_vertices)
 
     source = occurrences[position]
-    max_listed = offers.rows_worth_listing(@max_rows)
-    edges = source.embeddings.further_edges(code, @graphs[source.graph], @max_vertices, max_listed)
+    max_rows = @listing.max_rows_for_further_edges(offers.back_edges)
+    edges = source.embeddings.further_edges(code, @graphs[source.graph], @max_vertices, max_rows)
     offers.add(edges, position)
 
-    // An edge that so many offer is likely to do, and then the other sources needn't be asked.
     for edge in edges {
       positions = offers.positions_by_edge.get(edge) else panic("the edge was just offered")
-      if positions.size == 2 * needed
+      if is_time_to_try(positions.size, needed)
           and enough_can_gain(edge, code, positions, occurrences, @graphs, needed) {
         return true
       }
@@ -167,9 +165,9 @@ fn Search.can_grow_by_any_edge(
   false
 }
 
-// For each edge, the positions of the occurrences that might gain it. `closures` is how many of the
-// edges would close a ring.
-type Offers { positions_by_edge: Map<Step, List<Int>> = Map(), closures: Int = 0 }
+// For each edge, the positions of the occurrences that might gain it. `back_edges` is how many of
+// the edges would join two of the code's own vertices.
+type Offers { positions_by_edge: Map<Step, List<Int>> = Map(), back_edges: Int = 0 }
 
 fn Offers.add(edit self, edges: Set<Step>, position: Int) {
   claim every edge: Step {
@@ -193,15 +191,8 @@ fn Offers.add(edit self, edges: Set<Step>, position: Int) {
 
     edit positions = @positions_by_edge.get_or_insert(edge, [])
     positions.push(position)
-    if positions.size == 1 and not edge.is_forward() { @closures += 1 }
+    if positions.size == 1 and not edge.is_forward() { @back_edges += 1 }
   }
-}
-
-// The matcher is slow to show that a ring can't close, and each that's been offered is likely to be
-// offered by the next sample too. Listing all of that graph's embeddings settles them at once, so
-// it's worth as much as their matches would cost. The cap is on memory.
-fn Offers.rows_worth_listing(self, max_rows: Int) -> Int {
-  max_rows * 10 * min(@closures, 50)  // Chosen by timing fused rings and bench/.
 }
 
 // Whether the evidence shows that at least `needed` of the occurrences at these positions can gain

@@ -4,7 +4,7 @@ part reporting, proofs/search, proofs/frontier, proofs/reporting
 
 import ./adjacency { Adjacency, Label, Vertex }
 import ./dfs_code { Code, Step }
-import ./embeddings { Embeddings, Evidence, default_max_rows }
+import ./embeddings { Embeddings, Evidence, Listing, is_time_to_try }
 import ./outline { Outline }
 import ./smallest { is_canonical, is_smallest }
 import ./walk { Walk, grown, one_more_step, parent_is_contained }
@@ -18,8 +18,7 @@ pub type Search {
   pub readonly report: Report,
   // A code that has this many vertices is only extended by steps between them.
   pub readonly max_vertices: Int,
-  // How many embeddings a sample has, and how many are listed for a short code in a small graph.
-  max_rows: Int,
+  listing: Listing,
   // The positions of the graphs that have a vertex with each label.
   graphs_by_label: Map<Label, List<Int>>,
   // The labels that no code has started from yet, with the smallest last.
@@ -58,7 +57,7 @@ pub fn Search.new(
   take graphs: List<Adjacency>,
   min_support: Int,
   max_edges: Int,
-  max_rows: Int = default_max_rows,
+  listing: Listing = Listing {},
   min_edges: Int = 1,
   report: Report = :all,
   max_vertices: Int = Int.max_value(),
@@ -86,7 +85,7 @@ pub fn Search.new(
     min_edges,
     report,
     max_vertices,
-    max_rows,
+    listing,
     graphs_by_label,
     roots,
     branches: [],
@@ -161,7 +160,7 @@ pub fn Search.next(edit self) -> Found? {
     code = branch.code.then(candidate.step)
     prove @can_open(code.walk()) and not @is_ahead(code.walk()) and not @history.has(code.walk())
     proof wanted_codes_grow_from(code.walk(), self)
-    if not is_smallest(code, @max_rows) { continue }
+    if not is_smallest(code, @listing) { continue }
     occurrences = @frequent_occurrences(code, branch.occurrences, candidate.positions) else continue
 
     found = @finding(code, occurrences)
@@ -359,7 +358,9 @@ fn Search.frequent_occurrences(
     if occurrences.size + positions.size - tried < @min_support { return none }
 
     parent = parents[position]
-    embeddings = parent.embeddings.extended(code, @graphs[parent.graph], @max_rows) else continue
+    graph = @graphs[parent.graph]
+    max_rows = @listing.max_rows_in_search(parent.embeddings, code, graph)
+    embeddings = parent.embeddings.extended(code, graph, max_rows) else continue
     occurrences.push(Occurrence { graph: parent.graph, embeddings })
   }
 

@@ -9,12 +9,12 @@ fn all_found(
   graphs: List<Adjacency>,
   min_support: Int,
   max_edges: Int,
-  max_rows: Int = default_max_rows,
+  listing: Listing = Listing {},
   report: Report = :all,
   max_vertices: Int = Int.max_value(),
 ) -> List<Found> {
   var search =
-    Search.new(graphs, min_support, max_edges, max_rows, report: report, max_vertices: max_vertices)
+    Search.new(graphs, min_support, max_edges, listing, report: report, max_vertices: max_vertices)
   var all = List<Found>()
   while search.next() is some(found) { all.push(found) }
   all
@@ -53,14 +53,22 @@ fn expect_sampling_changes_nothing(
   graphs: [Graph],
   min_support: Int,
   max_edges: Int,
-  max_rows: Int,
+  sample_size: Int,
   report: Report = :all,
   max_vertices: Int = Int.max_value(),
 ) {
   alphabet = Alphabet.of(graphs)
   numbered = graphs.map(graph => alphabet.encode(graph))
-  sampled = all_found(numbered, min_support, max_edges, max_rows, report, max_vertices)
-  listed = all_found(numbered, min_support, max_edges, 1_000_000_000, report, max_vertices)
+  sampled =
+    all_found(numbered, min_support, max_edges, Listing { sample_size }, report, max_vertices)
+  listed = all_found(
+    numbered,
+    min_support,
+    max_edges,
+    Listing { sample_size: 1_000_000_000 },
+    report,
+    max_vertices,
+  )
   expect sampled.map(found => (found.code.steps, found.graphs))
     == listed.map(found => (found.code.steps, found.graphs))
 }

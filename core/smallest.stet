@@ -5,7 +5,7 @@ part proofs/smallest, proofs/greedy
 
 import ./adjacency { Link, Vertex }
 import ./dfs_code { Code, Step }
-import ./embeddings { Embeddings, default_max_rows }
+import ./embeddings { Embeddings, Listing }
 import ./labeled { Group }
 import ./outline { Outline, Row }
 import ./walk {
@@ -15,7 +15,7 @@ import ./walk {
 
 // Walks the code's own shape in every way that agrees with the code so far, and looks for a point
 // where a smaller step could have been taken.
-pub fn is_smallest(code: Code, max_rows: Int = default_max_rows) -> Bool {
+pub fn is_smallest(code: Code, listing: Listing = Listing {}) -> Bool {
   claim result == is_canonical(code.walk())
 
   shape = code.shape
@@ -42,24 +42,15 @@ pub fn is_smallest(code: Code, max_rows: Int = default_max_rows) -> Bool {
 
       proof one_more_step(prefix.walk(), step)
       if step.rank() >= taken.rank() { continue }
-      if walks.extended((copy prefix).then(step), shape, max_rows) is not none { return false }
+      if walks.can_gain(step, prefix, shape, :rows_or_match) { return false }
     }
 
     prefix = prefix.then(taken)
-    min_listed = rows_to_list(prefix, code, max_rows)
-    walks = walks.extended(prefix, shape, max_rows, min_listed)
-      else panic("a shape has its code's prefixes")
+    max_rows = listing.max_rows_in_own_shape(walks, prefix, code)
+    walks = walks.extended(prefix, shape, max_rows) else panic("a shape has its code's prefixes")
   }
 
   true
-}
-
-// A sample here costs matches at each later prefix, which are many and slow for a large shape with
-// rings. And there's only one list to hold, where the search has one for each graph. So it pays to
-// list far more than the search does. The cap is on memory.
-fn rows_to_list(prefix: Code, code: Code, max_rows: Int) -> Int {
-  sample_cost = prefix.rightmost_path.size * code.vertex_count() * code.vertex_count()
-  max_rows * min(sample_cost / 300, 1000)  // Chosen by timing rows of rings, lanes and bench/.
 }
 
 // The walk is the smallest code of its shape.
