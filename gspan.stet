@@ -18,7 +18,9 @@ import ./core/dfs_code { Step }
 import ./core/labeled
 import ./core/location { contains, locate }
 import ./core/outline { Outline }
-import ./core/search { Found, Search, are_graphs_with, is_outgrown, is_rising, support_of }
+import ./core/search {
+  Found, Search, Settings, are_graphs_with, is_outgrown, is_rising, support_of,
+}
 import ./core/smallest
 import ./core/walk { Walk, grown }
 
@@ -89,9 +91,9 @@ Problem is Shown {
 // A search in progress. Loop over it for its batches, or call `next` for one at a time.
 pub type Miner {
   graphs: List<Graph>,
+  options: Options,
   alphabet: Alphabet,
   search: Search,
-  batch_size: Int,
   // The shapes of all the batches so far.
   reported: ProofOnly<List<Graph>> = proof_only([]),
 }
@@ -100,7 +102,7 @@ pub type Miner {
     every earlier in 0..later { not is_same_shape(@reported[earlier], shape) }
   }
   claim are_decoded(@reported, @alphabet, @search.history)
-  claim @batch_size >= 1
+  claim @options.batch_size >= 1 and @search.settings == settings_of(@options)
   claim are_numbered(@graphs, @alphabet, @search.graphs) and @search.is_on_track()
 
 // Checks the input and starts a search. Patterns are only looked for when a batch is asked for, so
@@ -119,7 +121,7 @@ pub fn mine(take graphs: List<Graph>, options: Options) -> Miner fails Problem {
       })
 
   claim if succeeds {
-    result.options() == options and result.graphs == old graphs and result.reported.size == 0
+    result.options == options and result.graphs == old graphs and result.reported.size == 0
   }
 
   // A refusal blames something that's really at fault.
@@ -149,39 +151,37 @@ pub fn mine(take graphs: List<Graph>, options: Options) -> Miner fails Problem {
 
   alphabet = Alphabet.of(graphs)
   encoded = graphs.map(graph => alphabet.encode(graph))
-  search = Search.new(
-    encoded,
-    options.min_support,
-    options.max_edges,
-    min_edges: options.min_edges,
-    report: options.report,
-    max_vertices: options.max_vertices,
-  )
-  Miner { graphs, alphabet, search, batch_size: options.batch_size }
+  Miner { graphs, options, alphabet, search: Search.new(encoded, settings_of(options)) }
+}
+
+// The search needs all of the options but the batch size.
+fn settings_of(options: Options) -> Settings {
+  Options { min_support, max_edges, min_edges, report, max_vertices, .. } = options
+  Settings { min_support, max_edges, min_edges, report, max_vertices }
 }
 
 pub Miner is Iterator {
   // Every batch but the last is full, and none is empty.
   fn next(edit self) -> List<Pattern>? {
-    claim @options() == (old self).options() and @graphs == old @graphs
+    claim @options == old @options and @graphs == old @graphs
     claim @reported == old @reported + (result else []).map(pattern => pattern.shape)
     claim if result is some(patterns) {
-      1 <= patterns.size <= @batch_size
-        and every pattern in patterns { is_right(pattern, @graphs, @options()) }
+      1 <= patterns.size <= @options.batch_size
+        and every pattern in patterns { is_right(pattern, @graphs, @options) }
     }
 
-    claim if result is none { misses_nothing(@reported, @graphs, @options()) }
-    claim if result is none { loses_nothing(@reported, @graphs, @options()) }
+    claim if result is none { misses_nothing(@reported, @graphs, @options) }
+    claim if result is none { loses_nothing(@reported, @graphs, @options) }
 
     // Only the end of the search cuts a batch short, and nothing comes after that.
-    claim result?.size == @batch_size or @search.is_over()
+    claim result?.size == @options.batch_size or @search.is_over()
     claim if (old @search).is_over() { result is none }
 
     // It doesn't look for patterns beyond this batch.
-    claim Search.next.calls.size <= @batch_size
+    claim Search.next.calls.size <= @options.batch_size
 
     var batch = List<Pattern>()
-    while batch.size < @batch_size { batch.push(@next_pattern() else break) }
+    while batch.size < @options.batch_size { batch.push(@next_pattern() else break) }
 
     proof if @search.is_over() { nothing_is_missed(self) }
     proof if @search.is_over() { nothing_is_lost(self) }
@@ -190,9 +190,9 @@ pub Miner is Iterator {
 }
 
 fn Miner.next_pattern(edit self) -> Pattern? {
-  claim @options() == (old self).options() and @graphs == old @graphs
+  claim @options == old @options and @graphs == old @graphs
   claim if result is some(pattern) {
-    is_right(pattern, @graphs, @options())
+    is_right(pattern, @graphs, @options)
       and @reported == old @reported + [pattern.shape]
       and not (old @search).is_over()
   } else {
@@ -209,24 +209,13 @@ fn Miner.next_pattern(edit self) -> Pattern? {
     @graphs,
     @alphabet,
     @search.graphs,
-    @options(),
+    @options,
   )
   @reported = proof_only(@reported + [shape])
   proof shapes_differ(@reported, @alphabet, @search)
 
   example = locate(shape, @graphs, found.graphs[0], found.example)
   Pattern { shape, graphs: found.graphs, example, is_cut_short: found.is_cut_short }
-}
-
-spec fn Miner.options(self) -> Options {
-  Options {
-    min_support: @search.min_support,
-    max_edges: @search.max_edges,
-    batch_size: @batch_size,
-    min_edges: @search.min_edges,
-    report: @search.report,
-    max_vertices: @search.max_vertices,
-  }
 }
 
 spec fn lacks_an_end(bad: BadEdge, graphs: [Graph]) -> Bool {

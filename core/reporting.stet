@@ -16,19 +16,13 @@ pub type Report =
   | maximal
 
 // The shape is to be left out for one that has one more edge, if the size limit allows that one.
-pub spec fn is_outgrown(
-  walk: Walk,
-  graphs: [Adjacency],
-  min_support: Int,
-  report: Report,
-  max_vertices: Int,
-) -> Bool {
+pub spec fn is_outgrown(walk: Walk, graphs: [Adjacency], settings: Settings) -> Bool {
   opaque
 
-  match report {
+  match settings.report {
     :all => false
-    :closed => grows_in(walk, graphs, support_of(walk.shape(), graphs), max_vertices)
-    :maximal => grows_in(walk, graphs, min_support, max_vertices)
+    :closed => grows_in(walk, graphs, support_of(walk.shape(), graphs), settings.max_vertices)
+    :maximal => grows_in(walk, graphs, settings.min_support, settings.max_vertices)
   }
 }
 
@@ -42,12 +36,13 @@ pub spec fn grows_in(walk: Walk, graphs: [Adjacency], needed: Int, max_vertices:
 
 // What to report of a frequent code, or none if it's to be left out.
 fn Search.finding(self, code: Code, occurrences: [Occurrence]) -> Found? {
-  spec outgrown = is_outgrown(code.walk(), @graphs, @min_support, @report, @max_vertices)
+  spec outgrown = is_outgrown(code.walk(), @graphs, @settings)
 
   proved require are_occurrences(occurrences, code.walk().shape(), @graphs)
-  proved require occurrences.size >= @min_support and has_rising_graphs(occurrences)
+  proved require occurrences.size >= @settings.min_support and has_rising_graphs(occurrences)
   claim (result is none)
-    == (code.steps.size < @min_edges or (outgrown and code.steps.size < @max_edges))
+    == (code.steps.size < @settings.min_edges
+      or (outgrown and code.steps.size < @settings.max_edges))
   claim if result is some(found) {
     identical(found.code, code)
       and found.graphs == occurrences.map(occurrence => occurrence.graph)
@@ -56,9 +51,9 @@ fn Search.finding(self, code: Code, occurrences: [Occurrence]) -> Found? {
   }
 
   proof counting_occurrences(code.walk().shape(), @graphs, occurrences, @graphs.size)
-  if code.steps.size < @min_edges { return none }
+  if code.steps.size < @settings.min_edges { return none }
   has_larger = @is_outgrown(code, occurrences)
-  if has_larger and code.steps.size < @max_edges { return none }
+  if has_larger and code.steps.size < @settings.max_edges { return none }
 
   Found {
     code,
@@ -71,14 +66,14 @@ fn Search.finding(self, code: Code, occurrences: [Occurrence]) -> Found? {
 // Whether the code would be left out for a larger one, if the size limit allowed that.
 fn Search.is_outgrown(self, code: Code, occurrences: [Occurrence]) -> Bool {
   proved require are_occurrences(occurrences, code.walk().shape(), @graphs)
-  proved require occurrences.size >= @min_support and has_rising_graphs(occurrences)
-  claim result == is_outgrown(code.walk(), @graphs, @min_support, @report, @max_vertices)
+  proved require occurrences.size >= @settings.min_support and has_rising_graphs(occurrences)
+  claim result == is_outgrown(code.walk(), @graphs, @settings)
 
   proof counting_occurrences(code.walk().shape(), @graphs, occurrences, @graphs.size)
-  match @report {
+  match @settings.report {
     :all => false
     :closed => @can_grow(code, occurrences, occurrences.size)
-    :maximal => @can_grow(code, occurrences, @min_support)
+    :maximal => @can_grow(code, occurrences, @settings.min_support)
   }
 }
 
@@ -86,7 +81,7 @@ fn Search.is_outgrown(self, code: Code, occurrences: [Occurrence]) -> Bool {
 fn Search.can_grow(self, code: Code, occurrences: [Occurrence], needed: Int) -> Bool {
   proved require are_occurrences(occurrences, code.walk().shape(), @graphs)
   proved require 1 <= needed <= occurrences.size and has_rising_graphs(occurrences)
-  claim result == grows_in(code.walk(), @graphs, needed, @max_vertices)
+  claim result == grows_in(code.walk(), @graphs, needed, @settings.max_vertices)
 
   order = easiest_first(occurrences, @graphs)
   prove every edge: Step {
@@ -100,7 +95,7 @@ fn Search.can_grow(self, code: Code, occurrences: [Occurrence], needed: Int) -> 
 
   // Most codes can grow by an edge that's in plain sight.
   first = occurrences[order[0]]
-  for edge in first.embeddings.seen_edges(code, @graphs[first.graph], @max_vertices) {
+  for edge in first.embeddings.seen_edges(code, @graphs[first.graph], @settings.max_vertices) {
     if enough_can_gain(edge, code, order, occurrences, @graphs, needed, :rows) { return true }
   }
 
@@ -133,7 +128,7 @@ fn Search.can_grow_by_any_edge(
   proved require 1 <= needed <= order.size and are_positions(order, occurrences)
   claim result == any edge: Step {
     code.walk().can_add(edge)
-      and edge.stays_within(@max_vertices)
+      and edge.stays_within(@settings.max_vertices)
       and count_at(order, grown(code.walk().shape(), edge), occurrences, @graphs) >= needed
   }
 
@@ -141,11 +136,12 @@ fn Search.can_grow_by_any_edge(
   (sources, others) = (order[..order.size - needed + 1], order[order.size - needed + 1..])
   var offers = Offers {}
   for done, position in sources {
-    invariant offers.are_from(sources[..done], code, occurrences, @graphs, @max_vertices)
+    invariant offers.are_from(sources[..done], code, occurrences, @graphs, @settings.max_vertices)
 
     source = occurrences[position]
     max_rows = @listing.max_rows_for_further_edges(offers.back_edges)
-    edges = source.embeddings.further_edges(code, @graphs[source.graph], @max_vertices, max_rows)
+    edges =
+      source.embeddings.further_edges(code, @graphs[source.graph], @settings.max_vertices, max_rows)
     offers.add(edges, position)
 
     for edge in edges {

@@ -9,15 +9,21 @@ import ./outline { Outline }
 import ./smallest { is_canonical, is_smallest }
 import ./walk { Walk, grown, one_more_step, parent_is_contained }
 
+// What the search is asked to find. These never change once it has begun.
+pub data Settings {
+  min_support: Int,
+  max_edges: Int,
+  // Shorter codes are extended, but not returned.
+  min_edges: Int = 1,
+  report: Report = :all,
+  // A code that has this many vertices is only extended by steps between them.
+  max_vertices: Int = Int.max_value(),
+}
+
 pub type Search {
   pub readonly graphs: List<Adjacency>,
-  pub readonly min_support: Int,
-  pub readonly max_edges: Int,
-  // Shorter codes are extended, but not returned.
-  pub readonly min_edges: Int,
-  pub readonly report: Report,
-  // A code that has this many vertices is only extended by steps between them.
-  pub readonly max_vertices: Int,
+  pub readonly settings: Settings,
+  // This only tunes the search.
   listing: Listing,
   // The positions of the graphs that have a vertex with each label.
   graphs_by_label: Map<Label, List<Int>>,
@@ -30,11 +36,12 @@ pub type Search {
 }
   // A code that's below the minimum, or at the size limit, is never extended.
   claim every branch in @branches {
-    branch.occurrences.size >= @min_support and branch.code.steps.size < @max_edges
+    branch.occurrences.size >= @settings.min_support
+      and branch.code.steps.size < @settings.max_edges
   }
   // No code that's past the vertex limit is extended, or even tried.
-  claim every branch in @branches { branch.stays_within(@max_vertices) }
-  claim @min_support >= 1 and @max_edges >= 1 and @max_vertices >= 1
+  claim every branch in @branches { branch.stays_within(@settings.max_vertices) }
+  claim @settings.min_support >= 1 and @settings.max_edges >= 1 and @settings.max_vertices >= 1
   claim every branch in @branches { branch.is_true_to(@graphs) }
   claim is_index_of(@graphs_by_label, @graphs)
 
@@ -55,18 +62,11 @@ pub data Found { code: Code, graphs: List<Int>, example: List<Vertex>, is_cut_sh
 
 pub fn Search.new(
   take graphs: List<Adjacency>,
-  min_support: Int,
-  max_edges: Int,
+  settings: Settings,
   listing: Listing = Listing {},
-  min_edges: Int = 1,
-  report: Report = :all,
-  max_vertices: Int = Int.max_value(),
 ) -> Search {
-  require min_support >= 1 and max_edges >= 1 and max_vertices >= 1
-  claim result.min_support == min_support and result.max_edges == max_edges
-  claim result.min_edges == min_edges
-    and result.report == report
-    and result.max_vertices == max_vertices
+  require settings.min_support >= 1 and settings.max_edges >= 1 and settings.max_vertices >= 1
+  claim result.settings == settings
   claim identical(result.graphs, graphs) and result.history.size == 0
   claim result.is_on_track()
 
@@ -78,18 +78,7 @@ pub fn Search.new(
     root_is_somewhere(walk, graphs)
   }
 
-  Search {
-    graphs,
-    min_support,
-    max_edges,
-    min_edges,
-    report,
-    max_vertices,
-    listing,
-    graphs_by_label,
-    roots,
-    branches: [],
-  }
+  Search { graphs, settings, listing, graphs_by_label, roots, branches: [] }
 }
 
 fn index_by_label(graphs: [Adjacency]) -> Map<Label, List<Int>> {
@@ -116,26 +105,24 @@ fn index_by_label(graphs: [Adjacency]) -> Map<Label, List<Int>> {
 pub fn Search.next(edit self) -> Found? {
   proved require @is_on_track()
   claim @is_on_track()
-  claim @min_support == old @min_support and @max_edges == old @max_edges
-  claim @min_edges == old @min_edges
-    and @report == old @report
-    and @max_vertices == old @max_vertices
-  claim identical(@graphs, old @graphs)
+  claim @settings == old @settings and identical(@graphs, old @graphs)
   claim if result is some(found) {
     are_graphs_with(found.graphs, found.code.walk().shape(), @graphs)
       and found.graphs.size == support_of(found.code.walk().shape(), @graphs)
   }
 
   claim if result is some(found) {
-    found.graphs.size >= @min_support and is_rising(found.graphs)
+    found.graphs.size >= @settings.min_support and is_rising(found.graphs)
   }
 
-  claim if result is some(found) { max(1, @min_edges) <= found.code.steps.size <= @max_edges }
-  claim if result is some(found) { found.code.vertex_count() <= @max_vertices }
   claim if result is some(found) {
-    found.is_cut_short
-        == is_outgrown(found.code.walk(), @graphs, @min_support, @report, @max_vertices)
-      and (found.code.steps.size == @max_edges or not found.is_cut_short)
+    max(1, @settings.min_edges) <= found.code.steps.size <= @settings.max_edges
+  }
+
+  claim if result is some(found) { found.code.vertex_count() <= @settings.max_vertices }
+  claim if result is some(found) {
+    found.is_cut_short == is_outgrown(found.code.walk(), @graphs, @settings)
+      and (found.code.steps.size == @settings.max_edges or not found.is_cut_short)
   }
 
   claim @history
@@ -165,7 +152,7 @@ pub fn Search.next(edit self) -> Found? {
 
     found = @finding(code, occurrences)
     if found is not none { @history = proof_only(@history + [code.walk()]) }
-    if code.steps.size < @max_edges { @extend(code, occurrences) }
+    if code.steps.size < @settings.max_edges { @extend(code, occurrences) }
     if found is not none { return found }
   }
 }
@@ -187,11 +174,10 @@ pub spec fn Search.is_on_track(self) -> Bool {
 
 pub spec fn Search.wants(self, walk: Walk) -> Bool {
   is_canonical(walk)
-    and max(1, @min_edges) <= walk.steps.size <= @max_edges
-    and walk.vertex_count() <= @max_vertices
-    and support_of(walk.shape(), @graphs) >= @min_support
-    and (walk.steps.size == @max_edges
-      or not is_outgrown(walk, @graphs, @min_support, @report, @max_vertices))
+    and max(1, @settings.min_edges) <= walk.steps.size <= @settings.max_edges
+    and walk.vertex_count() <= @settings.max_vertices
+    and support_of(walk.shape(), @graphs) >= @settings.min_support
+    and (walk.steps.size == @settings.max_edges or not is_outgrown(walk, @graphs, @settings))
 }
 
 pub spec fn support_of(shape: Outline, graphs: [Adjacency]) -> Int {
@@ -215,12 +201,13 @@ fn Search.start_from(edit self, label: Label) {
 
   proof support_is_limited(root.walk().shape(), @graphs, occurrences, [], [])
   proof wanted_codes_grow_from(root.walk(), self)
-  if occurrences.size >= @min_support { @extend(root, occurrences) }
+  if occurrences.size >= @settings.min_support { @extend(root, occurrences) }
 }
 
 fn Search.extend(edit self, take code: Code, take occurrences: List<Occurrence>) {
-  proved require occurrences.size >= @min_support and has_rising_graphs(occurrences)
-  proved require code.steps.size < @max_edges and code.vertex_count() <= @max_vertices
+  proved require occurrences.size >= @settings.min_support and has_rising_graphs(occurrences)
+  proved require code.steps.size < @settings.max_edges
+    and code.vertex_count() <= @settings.max_vertices
   proved require are_occurrences(occurrences, code.walk().shape(), @graphs)
   proved require @can_open(code.walk())
   claim has_opened(old self, self, code.walk())
@@ -233,22 +220,24 @@ fn Search.extend(edit self, take code: Code, take occurrences: List<Occurrence>)
 fn Search.candidates_after(self, code: Code, occurrences: [Occurrence]) -> List<Candidate> {
   proved require are_occurrences(occurrences, code.walk().shape(), @graphs)
   claim every candidate in result { candidate.follows(code.walk(), occurrences, @graphs) }
-  claim every candidate in result { candidate.step.stays_within(@max_vertices) }
+  claim every candidate in result { candidate.step.stays_within(@settings.max_vertices) }
   claim result.all_distinct(candidate => candidate.step)
   claim every step: Step {
     if code.walk().allows(step)
-        and step.stays_within(@max_vertices)
-        and support_of(grown(code.walk().shape(), step), @graphs) >= @min_support {
+        and step.stays_within(@settings.max_vertices)
+        and support_of(grown(code.walk().shape(), step), @graphs) >= @settings.min_support {
       any candidate in result { candidate.step == step }
     }
   }
 
   // At the vertex limit a code can only step back, and only its newest vertex can do that.
-  oldest = if code.vertex_count() < @max_vertices { 0 } else { code.vertex_count() - 1 }
+  oldest = if code.vertex_count() < @settings.max_vertices { 0 } else { code.vertex_count() - 1 }
   var positions_by_step = Map<Step, List<Int>>(), steps = Set<Step>()
   for position, occurrence in occurrences {
     invariant every step, seen in positions_by_step {
-      code.walk().allows(step) and step.stays_within(@max_vertices) and rises_below(seen, position)
+      code.walk().allows(step)
+        and step.stays_within(@settings.max_vertices)
+        and rises_below(seen, position)
     }
 
     invariant has_noted(
@@ -256,14 +245,14 @@ fn Search.candidates_after(self, code: Code, occurrences: [Occurrence]) -> List<
       code.walk(),
       occurrences[..position],
       @graphs,
-      @max_vertices,
+      @settings.max_vertices,
     )
 
     occurrence.embeddings.find_steps(code, @graphs[occurrence.graph], edit steps, oldest)
     for step in steps {
       invariant every each, seen in positions_by_step {
         code.walk().allows(each)
-          and each.stays_within(@max_vertices)
+          and each.stays_within(@settings.max_vertices)
           and rises_below(seen, position + 1)
       }
 
@@ -272,22 +261,22 @@ fn Search.candidates_after(self, code: Code, occurrences: [Occurrence]) -> List<
         code.walk(),
         occurrences[..position],
         @graphs,
-        @max_vertices,
+        @settings.max_vertices,
       )
       invariant every each in steps {
         _rest.has(each)
-          or not each.stays_within(@max_vertices)
+          or not each.stays_within(@settings.max_vertices)
           or (positions_by_step.get(each) is some(seen) and seen.has(position))
       }
 
-      if not step.stays_within(@max_vertices) { continue }
+      if not step.stays_within(@settings.max_vertices) { continue }
       edit positions = positions_by_step.get_or_insert(step, [])
       if positions.last() != position { positions.push(position) }
     }
   }
 
   prove every step: Step {
-    if code.walk().allows(step) and step.stays_within(@max_vertices) {
+    if code.walk().allows(step) and step.stays_within(@settings.max_vertices) {
       support_of(grown(code.walk().shape(), step), @graphs)
         <= (positions_by_step.get(step) else []).size
     }
@@ -301,7 +290,7 @@ fn Search.candidates_after(self, code: Code, occurrences: [Occurrence]) -> List<
     )
   }
 
-  frequent_candidates(positions_by_step, @min_support)
+  frequent_candidates(positions_by_step, @settings.min_support)
 }
 
 fn frequent_candidates(
@@ -338,11 +327,14 @@ fn Search.frequent_occurrences(
   proved require has_rising_graphs(parents) and is_rising(positions)
   proved require are_occurrences(parents, code.walk().parent().shape(), @graphs)
   proved require leaves_none_out(positions, parents, shape, @graphs)
-  claim if result is some(found) { found.size >= @min_support and has_rising_graphs(found) }
+  claim if result is some(found) {
+    found.size >= @settings.min_support and has_rising_graphs(found)
+  }
+
   claim if result is some(found) {
     are_occurrences(found, shape, @graphs)
   } else {
-    support_of(shape, @graphs) < @min_support
+    support_of(shape, @graphs) < @settings.min_support
   }
 
   proof parent_is_contained(code.walk())
@@ -355,7 +347,7 @@ fn Search.frequent_occurrences(
     proof support_is_limited(shape, @graphs, occurrences, parents, positions[tried..])
 
     // The rest are too few to reach the minimum.
-    if occurrences.size + positions.size - tried < @min_support { return none }
+    if occurrences.size + positions.size - tried < @settings.min_support { return none }
 
     parent = parents[position]
     graph = @graphs[parent.graph]
@@ -365,7 +357,7 @@ fn Search.frequent_occurrences(
   }
 
   proof support_is_limited(shape, @graphs, occurrences, [], [])
-  if occurrences.size < @min_support { none } else { occurrences }
+  if occurrences.size < @settings.min_support { none } else { occurrences }
 }
 
 // Each number is larger than all those before it, so none is there twice.

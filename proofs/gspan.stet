@@ -88,10 +88,10 @@ proof fn sameness_is_transitive(a: Outline, b: Outline, c: Outline) {
 // A shape that qualifies has a smallest code, which the search has to come to before it's over.
 proof fn nothing_is_missed(miner: Miner) {
   require miner.search.is_over()
-  claim misses_nothing(miner.reported, miner.graphs, miner.options())
+  claim misses_nothing(miner.reported, miner.graphs, miner.options)
 
   prove every shape: Graph {
-    if is_wanted(shape, miner.graphs, miner.options()) {
+    if is_wanted(shape, miner.graphs, miner.options) {
       any each in miner.reported { is_same_shape(each, shape) }
     }
   } by {
@@ -111,7 +111,7 @@ proof fn nothing_is_missed(miner: Miner) {
 proof fn code_was_reported(miner: Miner, shape: Graph, code: Walk) {
   require miner.search.is_over(),
     shape.has_all_ends(),
-    is_wanted(shape, miner.graphs, miner.options())
+    is_wanted(shape, miner.graphs, miner.options)
   require smallest.is_code_of(code, miner.alphabet.outline_of(shape))
   claim any each in miner.reported { is_same_shape(each, shape) }
 
@@ -123,7 +123,7 @@ proof fn code_was_reported(miner: Miner, shape: Graph, code: Walk) {
   outline.parts_are_no_larger(numbered, code.shape())
 
   frequent_shapes_are_known(shape, miner.graphs, alphabet)
-  left_out_means_outgrown(shape, code, miner.graphs, alphabet, search.graphs, miner.options())
+  left_out_means_outgrown(shape, code, miner.graphs, alphabet, search.graphs, miner.options)
 
   // A search that's over has nothing ahead of it, so each code that it wants is in its history.
   prove search.wants(code)

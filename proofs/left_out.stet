@@ -9,8 +9,7 @@ proof fn left_out_means_outgrown(
   numbered: [Adjacency],
   options: Options,
 ) {
-  spec outgrown =
-    is_outgrown(code, numbered, options.min_support, options.report, options.max_vertices)
+  spec outgrown = is_outgrown(code, numbered, settings_of(options))
 
   require are_numbered(graphs, alphabet, numbered),
     is_decoded(shape, alphabet, code),
@@ -56,7 +55,7 @@ proof fn replaced_means_outgrown(
     code.is_valid()
   require 1 <= options.min_support <= support_of(code.shape(), numbered)
   require replaces(larger, shape, graphs, options), shape.edges.size == code.steps.size
-  claim is_outgrown(code, numbered, options.min_support, options.report, options.max_vertices)
+  claim is_outgrown(code, numbered, settings_of(options))
 
   whole = alphabet.outline_of(larger)
   numbering_keeps_containment(alphabet, larger, shape)
@@ -94,7 +93,7 @@ proof fn outgrown_means_replaced(
     is_decoded(shape, alphabet, code),
     code.is_valid()
   require 1 <= options.min_support <= support_of(code.shape(), numbered)
-  require is_outgrown(code, numbered, options.min_support, options.report, options.max_vertices)
+  require is_outgrown(code, numbered, settings_of(options))
   require shape.edges.size == code.steps.size, code.vertex_count() <= options.max_vertices
   claim is_left_out(shape, graphs, options, shape.edges.size + 1)
 
@@ -173,15 +172,15 @@ proof fn same_support_means_same_graphs(whole: Outline, part: Outline, graphs: [
 }
 
 proof fn nothing_is_lost(miner: Miner) {
-  require misses_nothing(miner.reported, miner.graphs, miner.options())
-  claim loses_nothing(miner.reported, miner.graphs, miner.options())
+  require misses_nothing(miner.reported, miner.graphs, miner.options)
+  claim loses_nothing(miner.reported, miner.graphs, miner.options)
 
   prove every shape: Graph {
-    if qualifies(shape, miner.graphs, miner.options()) {
-      is_covered(shape, miner.reported, miner.graphs, miner.options().report)
+    if qualifies(shape, miner.graphs, miner.options) {
+      is_covered(shape, miner.reported, miner.graphs, miner.options.report)
     }
   } by {
-    shape_is_covered(shape, miner.reported, miner.graphs, miner.alphabet, miner.options())
+    shape_is_covered(shape, miner.reported, miner.graphs, miner.alphabet, miner.options)
   }
 }
 

@@ -31,9 +31,7 @@ spec fn Search.has_no_overlap(self) -> Bool {
 // All that has changed is that some extensions of `start` are now ahead, including the wanted ones.
 spec fn has_opened(before: Search, after: Search, start: Walk) -> Bool {
   identical(after.graphs, before.graphs)
-    and (after.min_support, after.max_edges) == (before.min_support, before.max_edges)
-    and (after.min_edges, after.report) == (before.min_edges, before.report)
-    and after.max_vertices == before.max_vertices
+    and after.settings == before.settings
     and after.history == before.history
     and after.has_no_overlap()
     and every walk: Walk {
@@ -57,11 +55,11 @@ proof fn wanted_codes_grow_from(start: Walk, search: Search) {
   claim every walk: Walk {
     if search.wants(walk) and extends(walk, start) {
       is_canonical(start)
-        and support_of(start.shape(), search.graphs) >= search.min_support
+        and support_of(start.shape(), search.graphs) >= search.settings.min_support
         and start.allows(walk.steps[start.steps.size])
-        and walk.steps[start.steps.size].stays_within(search.max_vertices)
+        and walk.steps[start.steps.size].stays_within(search.settings.max_vertices)
         and support_of(grown(start.shape(), walk.steps[start.steps.size]), search.graphs)
-          >= search.min_support
+          >= search.settings.min_support
     }
   } by {
     smallest.prefix_is_canonical(walk, start.steps.size)
