@@ -3,8 +3,10 @@
 import ./adjacency { Adjacency, Label, Link, Vertex }
 import ./walk { Walk, one_more_step }
 
-// A forward step reaches a new vertex. Any other leads from the newest vertex to an ancestor of it,
-// or to itself.
+// One more edge for a code. A forward step reaches a new vertex. Any other leads back, from the
+// later of its two ends. Those that a code is made of also keep to gSpan's rule, which is
+// `Walk.allows`, but a further edge is written as a Step too, and needn't. scope.stet compares the
+// two.
 pub data Step { from: Vertex, to: Vertex, link: Link, to_label: Label }
 
 pub fn Step.is_forward(self) -> Bool { @from < @to }

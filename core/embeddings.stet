@@ -1,8 +1,8 @@
-// The ways that a code fits into one graph, and the steps that they leave room for.
+// The ways that a code fits into one graph, and the edges that they leave room for.
 //
 // They may be too many to list, and then only a sample is kept, and the matcher answers whatever
 // the sample can't. listing.stet says when.
-part listing, further_edges, plausible, proofs/embeddings
+part listing, scope, further_edges, plausible, proofs/embeddings
 
 import bitset { BitSet }
 import ./adjacency { Adjacency, Arc, ArcKind, Vertex }
@@ -86,97 +86,119 @@ fn Embeddings.listed(code: Code, graph: Adjacency, max_rows: Int) -> Embeddings?
 
 pub fn Embeddings.first(self, code: Code) -> List<Vertex> { @rows[..code.vertex_count()] }
 
-// Sets `steps` to those that can follow the code in this graph, from its vertex `oldest` or a newer
-// one. A sample also gives some that can't, so it's `extended` that decides.
-pub fn Embeddings.find_steps(
+// Sets `edges` to those within the scope that the code can gain in this graph. A sample also gives
+// some that it can't, so it's `extended` or `can_gain` that decides.
+pub fn Embeddings.find_edges(
   self,
+  scope: Scope,
   code: Code,
   graph: Adjacency,
-  edit steps: Set<Step>,
-  oldest: Vertex = 0,
+  edit edges: Set<Step>,
 ) {
-  proved require @are_of(code.walk().shape(), graph.outline())
-  claim all_allowed(steps, code)
-  claim every step: Step {
-    if code.walk().can_take(step, graph.outline()) and step.from >= oldest { steps.has(step) }
+  proved require @are_of(code.walk().shape(), graph.outline()) and scope.is_for(code.walk())
+  claim all_within(edges, scope, code)
+  claim every edge: Step {
+    if scope.has(edge, code.walk()) and code.walk().can_gain(edge, graph.outline()) {
+      edges.has(edge)
+    }
   }
 
-  proof walk.steps_have_room(code.walk(), graph.outline())
-  if @is_sample { return find_plausible_steps(code, graph, edit steps, oldest) }
+  proof walk.edges_have_room(code.walk(), graph.outline())
+  if @is_sample {
+    find_plausible_edges(scope, code, graph, edit edges)
+  } else {
+    @find_seen_edges(scope, code, graph, edit edges)
+  }
+}
+
+// Sets `edges` to those within the scope that a row has room for. A sample may miss some.
+pub fn Embeddings.find_seen_edges(
+  self,
+  scope: Scope,
+  code: Code,
+  graph: Adjacency,
+  edit edges: Set<Step>,
+) {
+  proved require @are_of(code.walk().shape(), graph.outline()) and scope.is_for(code.walk())
+  claim all_within(edges, scope, code)
+  claim @is_sample or every move: Move {
+    if scope.wants(move, code, graph) { edges.has(move.step) }
+  }
 
   proof chunks_are_rows(@rows, code.vertex_count())
-  steps.clear()
+  edges.clear()
   for row in @rows.chunks(code.vertex_count()) {
-    invariant all_allowed(steps, code)
+    invariant all_within(edges, scope, code)
     invariant every vertices in _rest.remaining() {
       Row { vertices }.embeds(code.walk().shape(), graph.outline())
     }
 
-    invariant every move: Move {
-      if move.is_open(code.walk(), graph.outline()) and move.step.from >= oldest {
-        steps.has(move.step) or _rest.remaining().has(move.row.vertices)
+    invariant @is_sample or every move: Move {
+      if scope.wants(move, code, graph) {
+        edges.has(move.step) or _rest.remaining().has(move.row.vertices)
       }
     }
 
-    add_steps_from(row, code, graph, edit steps, oldest)
+    add_edges_from(row, scope, code, graph, edit edges)
   }
 }
 
-// Adds the steps that one embedding has room for.
-fn add_steps_from(
+// Adds the edges that one embedding has room for.
+fn add_edges_from(
   row: [Vertex],
+  scope: Scope,
   code: Code,
   graph: Adjacency,
-  edit steps: Set<Step>,
-  oldest: Vertex,
+  edit edges: Set<Step>,
 ) {
   proved require Row { vertices: row }.embeds(code.walk().shape(), graph.outline())
-  claim has_added(old steps, steps, code)
+  proved require scope.is_for(code.walk())
+  claim has_added(old edges, edges, scope, code)
   claim every move: Move {
-    if move.is_open(code.walk(), graph.outline())
-        and move.step.from >= oldest
-        and move.row.vertices == row {
-      steps.has(move.step)
-    }
+    if scope.wants(move, code, graph) and move.row.vertices == row { edges.has(move.step) }
   }
 
   proof unfold Row { vertices: row }.embeds(code.walk().shape(), graph.outline())
-  for done, from in code.rightmost_path {
-    invariant has_added(old steps, steps, code)
+  for done, from in scope.starts {
+    invariant has_added(old edges, edges, scope, code)
     invariant every move: Move {
-      if move.is_open(code.walk(), graph.outline())
-          and move.step.from >= oldest
+      if scope.wants(move, code, graph)
           and move.row.vertices == row
-          and code.rightmost_path[..done].has(move.step.from) {
-        steps.has(move.step)
+          and scope.starts[..done].has(move.step.from) {
+        edges.has(move.step)
       }
     }
 
-    if from < oldest { continue }
-    spec before = steps
+    spec before = edges
     for seen, arc in graph.arcs[row[from]] {
-      invariant has_added(before, steps, code)
+      invariant has_added(before, edges, scope, code)
       invariant every move: Move {
-        if move.is_open(code.walk(), graph.outline())
+        if scope.wants(move, code, graph)
             and move.row.vertices == row
             and move.step.from == from
             and follows_any(move, graph.arcs[row[from]][..seen]) {
-          steps.has(move.step)
+          edges.has(move.step)
         }
       }
 
       to = row.find(arc.to) else row.size
-      step = Step { from, to, link: arc.link, to_label: graph.labels[arc.to] }
-      if to == row.size or can_step_back(code, step, arc.count) { steps.add(step) }
+      is_free = if to < row.size {
+        has_edge_back(from, to, arc, scope, code)
+      } else {
+        scope.can_add_vertex
+      }
+
+      if is_free {
+        edges.add(Step { from, to, link: arc.link, to_label: graph.labels[arc.to] })
+      }
     }
   }
 }
 
-// `edge_count` is how many such edges the graph has there. The code may have used them all.
-fn can_step_back(code: Code, step: Step, edge_count: Int) -> Bool {
-  step.from == code.vertex_count() - 1
-    and code.rightmost_path.has(step.to)
-    and code.shape.edge_count(step.from, step.to, step.link) < edge_count
+// Whether an arc between two of the code's own vertices has an edge that the code hasn't used yet,
+// and that's of the scope's kind.
+fn has_edge_back(from: Vertex, to: Vertex, arc: Arc, scope: Scope, code: Code) -> Bool {
+  scope.can_lead_back(from, to, code) and code.shape.edge_count(from, to, arc.link) < arc.count
 }
 
 // Given the embeddings of a code, returns those of `child`, which has one more step. Returns none

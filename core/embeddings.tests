@@ -18,7 +18,7 @@ fn embeddings_of(code: Code, graph: Adjacency, sample_size: Int = 100) -> Embedd
 fn ends_of_steps(code: Code, graph: Adjacency, oldest: Vertex = 0) -> List<(Int, Int)> {
   found = embeddings_of(code, graph) else panic("the graph contains the code")
   var steps = Set<Step>()
-  found.find_steps(code, graph, edit steps, oldest)
+  found.find_edges(Scope.of_steps(code, oldest: oldest), code, graph, edit steps)
   Set.of(steps.map(step => (step.from, step.to))).keys().sorted()
 }
 
@@ -44,6 +44,16 @@ test "the steps from a code's older vertices can be passed over" {
   expect ends_of_steps(code_of("ABC", "0-1 1-2"), graph, oldest: 2) == [(2, 0), (2, 2), (2, 3)]
 }
 
+test "at the vertex limit, a code has only the steps and edges that lead back" {
+  (code, graph) = (code_of("ABC", "0-1 0-2"), encoded("ABCD", "0-1 0-2 0-3 1-2 2-3 0-0 2-2"))
+  found = embeddings_of(code, graph) else panic("the graph contains the code")
+  var edges = Set<Step>()
+  found.find_edges(Scope.of_steps(code, max_vertices: 3), code, graph, edit edges)
+  expect edges.map(edge => (edge.from, edge.to)) == [(2, 2)]
+  found.find_edges(Scope.of_further_edges(code, max_vertices: 3), code, graph, edit edges)
+  expect edges.map(edge => (edge.from, edge.to)).sorted() == [(0, 0), (2, 1), (2, 2)]
+}
+
 test "an embedding that a sample left out is still found" {
   graph = encoded("ABABC", "0-1 2-3 3-4")
   expect embeddings_of(code_of("AB", "0-1"), graph, 1)?.rows == [0, 1]
@@ -52,7 +62,8 @@ test "an embedding that a sample left out is still found" {
 
 fn ends_of_further_edges(code: Code, graph: Adjacency, sample_size: Int) -> List<(Int, Int)> {
   found = embeddings_of(code, graph, sample_size) else panic("the graph contains the code")
-  listed = found.further_edges(code, graph, Int.max_value(), max_rows: each(0, 100)).keys()
+  scope = Scope.of_further_edges(code, Int.max_value())
+  listed = found.further_edges(scope, code, graph, max_rows: each(0, 100)).keys()
   gained = listed.filter(edge => found.can_gain(edge, code, graph, :rows_or_match))
   Set.of(gained.map(edge => (edge.from, edge.to))).keys().sorted()
 }
@@ -72,9 +83,10 @@ test "a code can gain an edge that its sample has no room for, but not one that'
 test "a sample offers only the edges that it can gain, if there's room to list the rest" {
   (code, ring) = (code_of("AAA", "0-1 1-2"), encoded("AAAAA", "0-1 1-2 2-3 3-4 4-0"))
   sample = embeddings_of(code, ring, 1) else panic("the graph contains the code")
-  expect sample.further_edges(code, ring, 3, max_rows: 0).map(edge => (edge.from, edge.to))
+  scope = Scope.of_further_edges(code, 3)
+  expect sample.further_edges(scope, code, ring, max_rows: 0).map(edge => (edge.from, edge.to))
     == [(2, 0)]
-  expect sample.further_edges(code, ring, 3, max_rows: 100).is_empty()
+  expect sample.further_edges(scope, code, ring, max_rows: 100).is_empty()
 }
 
 // Two like leaves, and a directed chain of this many vertices, all from one root.
@@ -98,7 +110,7 @@ test "a sample of a long code offers no step that its place in the graph rules o
   (code, graph) = (code_from(broom(15)), code_from(broom(20)).shape)
   sample = embeddings_of(code, graph, 1) else panic("the graph contains the code")
   var steps = Set<Step>()
-  sample.find_steps(code, graph, edit steps)
+  sample.find_edges(Scope.of_steps(code), code, graph, edit steps)
   expect sample.is_sample and steps.keys() == [broom(16)[17]]
 }
 

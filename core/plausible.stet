@@ -4,95 +4,65 @@
 // search a whole `is_smallest` too, so it pays to narrow down where each vertex can be first.
 part of embeddings
 
-// Sets `steps` to those that might follow the code, from its vertex `oldest` or a newer one.
-fn find_plausible_steps(code: Code, graph: Adjacency, edit steps: Set<Step>, oldest: Vertex) {
-  claim all_allowed(steps, code)
+// Sets `edges` to those within the scope that the code might gain.
+fn find_plausible_edges(scope: Scope, code: Code, graph: Adjacency, edit edges: Set<Step>) {
+  proved require scope.is_for(code.walk())
+  claim all_within(edges, scope, code)
   claim every move: Move {
-    if move.is_open(code.walk(), graph.outline()) and move.step.from >= oldest {
-      steps.has(move.step)
-    }
+    if scope.wants(move, code, graph) { edges.has(move.step) }
   }
 
   choices = narrowed_choices(code.shape, graph)
-  steps.clear()
-  for done, from in code.rightmost_path {
+  edges.clear()
+  for done, from in scope.starts {
+    invariant all_within(edges, scope, code)
     invariant every move: Move {
-      if move.is_open(code.walk(), graph.outline())
-          and move.step.from >= oldest
-          and code.rightmost_path[..done].has(move.step.from) {
-        steps.has(move.step)
-      }
-    }
-
-    if from < oldest { continue }
-    ends: List<Vertex> = if from == code.vertex_count() - 1 { code.rightmost_path } else { [] }
-    steps.extend(plausible_edges_from(from, ends, choices, code, graph))
-  }
-}
-
-fn plausible_edges(code: Code, graph: Adjacency, max_vertices: Int) -> Set<Step> {
-  claim all_within(result, code, max_vertices)
-  claim every move: Move {
-    if move.adds_an_edge(code.walk(), graph.outline()) and move.step.stays_within(max_vertices) {
-      result.has(move.step)
-    }
-  }
-
-  choices = narrowed_choices(code.shape, graph)
-  var edges = Set<Step>()
-  for from in 0..code.vertex_count() {
-    invariant every move: Move {
-      if move.adds_an_edge(code.walk(), graph.outline())
-          and move.step.stays_within(max_vertices)
-          and move.step.from < from {
+      if scope.wants(move, code, graph) and scope.starts[..done].has(move.step.from) {
         edges.has(move.step)
       }
     }
 
-    ends = List.filled_by(from + 1, vertex => vertex)
-    prove every to in 0..=from { ends[to] == to and ends.has(to) }
-    found = plausible_edges_from(from, ends, choices, code, graph)
-    edges.extend(found.filter(edge => edge.stays_within(max_vertices)))
+    edges.extend(plausible_edges_from(from, scope, choices, code, graph))
   }
-
-  edges
 }
 
-// The edges that might lead from the code's vertex `from` to a new one, or back to one of `ends`.
+// The edges that might lead from the code's vertex `from`, and are within the scope.
 fn plausible_edges_from(
   from: Vertex,
-  ends: [Vertex],
+  scope: Scope,
   choices: [BitSet],
   code: Code,
   graph: Adjacency,
 ) -> List<Step> {
   proved require allow_every_embedding(choices, code.shape, graph)
-  proved require 0 <= from < code.vertex_count() and every to in ends { 0 <= to <= from }
-  claim every edge in result { code.walk().can_add(edge) and leads(edge, from, ends) }
+  proved require scope.is_for(code.walk()) and scope.starts.has(from)
+  claim every edge in result { scope.has(edge, code.walk()) }
   claim every move: Move {
-    if move.adds_an_edge(code.walk(), graph.outline()) and leads(move.step, from, ends) {
-      result.has(move.step)
-    }
+    if scope.wants(move, code, graph) and move.step.from == from { result.has(move.step) }
   }
 
+  ends = scope.ends_behind(from, code)
   kinds = kinds_of_arcs(choices[from], graph)
   var edges = List<Step>()
   for done, kind in kinds {
-    invariant every edge in edges { code.walk().can_add(edge) and leads(edge, from, ends) }
+    invariant every edge in edges { scope.has(edge, code.walk()) }
     invariant every move: Move {
-      if move.adds_an_edge(code.walk(), graph.outline())
-          and leads(move.step, from, ends)
+      if scope.wants(move, code, graph)
+          and move.step.from == from
           and kinds[..done].has(kind_of(move.step)) {
         edges.has(move.step)
       }
     }
 
     forward = Step { from, to: code.vertex_count(), link: kind.link, to_label: kind.to_label }
-    if has_spare_neighbor(from, kind, choices, code.shape, graph) { edges.push(forward) }
+    if scope.can_add_vertex and has_spare_neighbor(from, kind, choices, code.shape, graph) {
+      edges.push(forward)
+    }
+
     spec before = edges
     for tried, to in ends {
       invariant every edge in before { edges.has(edge) }
-      invariant every edge in edges { code.walk().can_add(edge) and leads(edge, from, ends) }
+      invariant every edge in edges { scope.has(edge, code.walk()) }
       invariant every move: Move {
         if move.adds_an_edge(code.walk(), graph.outline())
             and move.step.from == from

@@ -40,6 +40,7 @@ fn Search.finding(self, code: Code, occurrences: [Occurrence]) -> Found? {
 
   proved require are_occurrences(occurrences, code.walk().shape(), @graphs)
   proved require occurrences.size >= @settings.min_support and has_rising_graphs(occurrences)
+  proved require code.vertex_count() <= @settings.max_vertices
   claim (result is none)
     == (code.steps.size < @settings.min_edges
       or (outgrown and code.steps.size < @settings.max_edges))
@@ -67,6 +68,7 @@ fn Search.finding(self, code: Code, occurrences: [Occurrence]) -> Found? {
 fn Search.is_outgrown(self, code: Code, occurrences: [Occurrence]) -> Bool {
   proved require are_occurrences(occurrences, code.walk().shape(), @graphs)
   proved require occurrences.size >= @settings.min_support and has_rising_graphs(occurrences)
+  proved require code.vertex_count() <= @settings.max_vertices
   claim result == is_outgrown(code.walk(), @graphs, @settings)
 
   proof counting_occurrences(code.walk().shape(), @graphs, occurrences, @graphs.size)
@@ -81,6 +83,7 @@ fn Search.is_outgrown(self, code: Code, occurrences: [Occurrence]) -> Bool {
 fn Search.can_grow(self, code: Code, occurrences: [Occurrence], needed: Int) -> Bool {
   proved require are_occurrences(occurrences, code.walk().shape(), @graphs)
   proved require 1 <= needed <= occurrences.size and has_rising_graphs(occurrences)
+  proved require code.vertex_count() <= @settings.max_vertices
   claim result == grows_in(code.walk(), @graphs, needed, @settings.max_vertices)
 
   order = easiest_first(occurrences, @graphs)
@@ -95,11 +98,14 @@ fn Search.can_grow(self, code: Code, occurrences: [Occurrence], needed: Int) -> 
 
   // Most codes can grow by an edge that's in plain sight.
   first = occurrences[order[0]]
-  for edge in first.embeddings.seen_edges(code, @graphs[first.graph], @settings.max_vertices) {
+  scope = Scope.of_further_edges(code, @settings.max_vertices)
+  var seen = Set<Step>()
+  first.embeddings.find_seen_edges(scope, code, @graphs[first.graph], edit seen)
+  for edge in seen {
     if enough_can_gain(edge, code, order, occurrences, @graphs, needed, :rows) { return true }
   }
 
-  @can_grow_by_any_edge(code, order, occurrences, needed)
+  @can_grow_by_any_edge(scope, code, order, occurrences, needed)
 }
 
 // The positions of the occurrences, starting with the one where it's easiest to rule out an edge.
@@ -119,6 +125,7 @@ fn easiest_first(occurrences: [Occurrence], graphs: [Adjacency]) -> List<Int> {
 // edge that few graphs offer costs only a few matches, however many graphs there are.
 fn Search.can_grow_by_any_edge(
   self,
+  scope: Scope,
   code: Code,
   order: [Int],
   occurrences: [Occurrence],
@@ -126,9 +133,9 @@ fn Search.can_grow_by_any_edge(
 ) -> Bool {
   proved require are_occurrences(occurrences, code.walk().shape(), @graphs)
   proved require 1 <= needed <= order.size and are_positions(order, occurrences)
+  proved require scope.is_for(code.walk())
   claim result == any edge: Step {
-    code.walk().can_add(edge)
-      and edge.stays_within(@settings.max_vertices)
+    scope.has(edge, code.walk())
       and count_at(order, grown(code.walk().shape(), edge), occurrences, @graphs) >= needed
   }
 
@@ -136,12 +143,11 @@ fn Search.can_grow_by_any_edge(
   (sources, others) = (order[..order.size - needed + 1], order[order.size - needed + 1..])
   var offers = Offers {}
   for done, position in sources {
-    invariant offers.are_from(sources[..done], code, occurrences, @graphs, @settings.max_vertices)
+    invariant offers.are_from(sources[..done], scope, code, occurrences, @graphs)
 
     source = occurrences[position]
     max_rows = @listing.max_rows_for_further_edges(offers.back_edges)
-    edges =
-      source.embeddings.further_edges(code, @graphs[source.graph], @settings.max_vertices, max_rows)
+    edges = source.embeddings.further_edges(scope, code, @graphs[source.graph], max_rows)
     offers.add(edges, position)
 
     for edge in edges {

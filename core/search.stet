@@ -4,7 +4,7 @@ part reporting, proofs/search, proofs/frontier, proofs/reporting
 
 import ./adjacency { Adjacency, Label, Vertex }
 import ./dfs_code { Code, Step }
-import ./embeddings { Embeddings, Evidence, Listing, is_time_to_try }
+import ./embeddings { Embeddings, Evidence, Listing, Scope, is_time_to_try }
 import ./outline { Outline }
 import ./smallest { is_canonical, is_smallest }
 import ./walk { Walk, grown, one_more_step, parent_is_contained }
@@ -219,6 +219,7 @@ fn Search.extend(edit self, take code: Code, take occurrences: List<Occurrence>)
 
 fn Search.candidates_after(self, code: Code, occurrences: [Occurrence]) -> List<Candidate> {
   proved require are_occurrences(occurrences, code.walk().shape(), @graphs)
+  proved require code.vertex_count() <= @settings.max_vertices
   claim every candidate in result { candidate.follows(code.walk(), occurrences, @graphs) }
   claim every candidate in result { candidate.step.stays_within(@settings.max_vertices) }
   claim result.all_distinct(candidate => candidate.step)
@@ -230,8 +231,7 @@ fn Search.candidates_after(self, code: Code, occurrences: [Occurrence]) -> List<
     }
   }
 
-  // At the vertex limit a code can only step back, and only its newest vertex can do that.
-  oldest = if code.vertex_count() < @settings.max_vertices { 0 } else { code.vertex_count() - 1 }
+  scope = Scope.of_steps(code, @settings.max_vertices)
   var positions_by_step = Map<Step, List<Int>>(), steps = Set<Step>()
   for position, occurrence in occurrences {
     invariant every step, seen in positions_by_step {
@@ -248,7 +248,7 @@ fn Search.candidates_after(self, code: Code, occurrences: [Occurrence]) -> List<
       @settings.max_vertices,
     )
 
-    occurrence.embeddings.find_steps(code, @graphs[occurrence.graph], edit steps, oldest)
+    occurrence.embeddings.find_edges(scope, code, @graphs[occurrence.graph], edit steps)
     for step in steps {
       invariant every each, seen in positions_by_step {
         code.walk().allows(each)
@@ -264,12 +264,9 @@ fn Search.candidates_after(self, code: Code, occurrences: [Occurrence]) -> List<
         @settings.max_vertices,
       )
       invariant every each in steps {
-        _rest.has(each)
-          or not each.stays_within(@settings.max_vertices)
-          or (positions_by_step.get(each) is some(seen) and seen.has(position))
+        _rest.has(each) or (positions_by_step.get(each) is some(seen) and seen.has(position))
       }
 
-      if not step.stays_within(@settings.max_vertices) { continue }
       edit positions = positions_by_step.get_or_insert(step, [])
       if positions.last() != position { positions.push(position) }
     }

@@ -5,7 +5,7 @@ part proofs/smallest, proofs/greedy
 
 import ./adjacency { Link, Vertex }
 import ./dfs_code { Code, Step }
-import ./embeddings { Embeddings, Listing }
+import ./embeddings { Embeddings, Listing, Scope }
 import ./labeled { Group }
 import ./outline { Outline, Row }
 import ./walk {
@@ -33,7 +33,7 @@ pub fn is_smallest(code: Code, listing: Listing = Listing {}) -> Bool {
     proof prefix_is_valid(code.walk(), done)
 
     // A step from an older vertex is never the smaller one.
-    walks.find_steps(prefix, shape, edit steps, oldest: taken.from)
+    walks.find_edges(Scope.of_steps(prefix, oldest: taken.from), prefix, shape, edit steps)
     for step in steps {
       invariant every each in steps {
         _rest.has(each)

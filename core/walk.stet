@@ -169,31 +169,6 @@ pub spec data Move { row: Row, step: Step, end: Vertex }
 
 pub spec fn Move.start(self) -> Vertex { @row.vertices.get(@step.from) else -1 }
 
-pub spec fn Move.is_open(self, walk: Walk, graph: Outline) -> Bool {
-  walk.allows(@step)
-    and @row.embeds(walk.shape(), graph)
-    and has_room(@row, walk.shape(), graph, @step, @end)
-}
-
-pub proof fn steps_have_room(walk: Walk, graph: Outline) {
-  require walk.is_valid()
-  claim every step: Step {
-    if walk.can_take(step, graph) {
-      any move: Move { move.step == step and move.is_open(walk, graph) }
-    }
-  }
-
-  prove every step: Step {
-    every row: Row {
-      if walk.allows(step) and row.embeds(grown(walk.shape(), step), graph) {
-        Move { row: row_before(row, step), step, end: row.vertices[step.to] }.is_open(walk, graph)
-      }
-    }
-  } by {
-    embedding_shrinks(walk, step, graph, row)
-  }
-}
-
 pub spec fn Move.adds_an_edge(self, walk: Walk, graph: Outline) -> Bool {
   walk.can_add(@step)
     and @row.embeds(walk.shape(), graph)

@@ -38,40 +38,23 @@ proof fn chunks_are_rows(flat: [Vertex], width: Size) {
   if flat.size > 0 { chunks_are_rows(flat[min(width, flat.size)..], width) }
 }
 
-spec fn all_allowed(steps: Set<Step>, code: Code) -> Bool {
-  every step in steps { code.walk().allows(step) }
+pub spec fn all_within(edges: Set<Step>, scope: Scope, code: Code) -> Bool {
+  every edge in edges { scope.has(edge, code.walk()) }
 }
 
-// No step has been lost, and each new one is allowed.
-spec fn has_added(before: Set<Step>, after: Set<Step>, code: Code) -> Bool {
-  (every step in before { after.has(step) })
-    and (all_allowed(after, code) or not all_allowed(before, code))
+// No edge has been lost, and each new one is within the scope.
+spec fn has_added(before: Set<Step>, after: Set<Step>, scope: Scope, code: Code) -> Bool {
+  (every edge in before { after.has(edge) })
+    and (all_within(after, scope, code) or not all_within(before, scope, code))
+}
+
+// The move adds an edge that's within the scope.
+spec fn Scope.wants(self, move: Move, code: Code, graph: Adjacency) -> Bool {
+  move.adds_an_edge(code.walk(), graph.outline()) and @has(move.step, code.walk())
 }
 
 spec fn follows_any(move: Move, arcs: [Arc]) -> Bool {
   any arc in arcs { arc.to == move.end and arc.link == move.step.link }
-}
-
-// Each is an edge that could be added to the code, within the vertex limit.
-pub spec fn all_within(edges: Set<Step>, code: Code, max_vertices: Int) -> Bool {
-  every edge in edges {
-    code.walk().can_add(edge) and edge.stays_within(max_vertices)
-  }
-}
-
-// No edge has been lost, and each new one could be added to the code, within the vertex limit.
-spec fn has_added_edges(
-  before: Set<Step>,
-  after: Set<Step>,
-  code: Code,
-  max_vertices: Int,
-) -> Bool {
-  (every edge in before { after.has(edge) })
-    and (all_within(after, code, max_vertices) or not all_within(before, code, max_vertices))
-}
-
-spec fn leads(edge: Step, from: Vertex, ends: [Vertex]) -> Bool {
-  edge.from == from and (edge.is_forward() or ends.has(edge.to))
 }
 
 spec fn kind_of(edge: Step) -> ArcKind { ArcKind { link: edge.link, to_label: edge.to_label } }

@@ -27,22 +27,20 @@ spec fn count_at(
 
 spec fn Offers.positions_of(self, edge: Step) -> List<Int> { @positions_by_edge.get(edge) else [] }
 
-// Of these sources, each that can gain an edge within the limit is counted once among its offers.
+// Of these sources, each that can gain an edge within the scope is counted once among its offers.
 spec fn Offers.are_from(
   self,
   sources: [Int],
+  scope: Scope,
   code: Code,
   occurrences: [Occurrence],
   graphs: [Adjacency],
-  max_vertices: Int,
 ) -> Bool {
   (every edge, positions in @positions_by_edge {
-    code.walk().can_add(edge)
-      and edge.stays_within(max_vertices)
-      and are_positions(positions, occurrences)
+    scope.has(edge, code.walk()) and are_positions(positions, occurrences)
   })
     and every edge: Step {
-      if code.walk().can_add(edge) and edge.stays_within(max_vertices) {
+      if scope.has(edge, code.walk()) {
         count_at(@positions_of(edge), grown(code.walk().shape(), edge), occurrences, graphs)
           == count_at(sources, grown(code.walk().shape(), edge), occurrences, graphs)
       }
