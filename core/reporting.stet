@@ -167,36 +167,6 @@ fn Search.can_grow_by_any_edge(
   false
 }
 
-// For each edge, the positions of the occurrences that might gain it. `back_edges` is how many of
-// the edges would join two of the code's own vertices.
-type Offers { positions_by_edge: Map<Step, List<Int>> = Map(), back_edges: Int = 0 }
-
-fn Offers.add(edit self, edges: Set<Step>, position: Int) {
-  claim every edge: Step {
-    @positions_by_edge.get(edge)
-      == if edges.has(edge) {
-        (old self).positions_of(edge) + [position]
-      } else {
-        (old @positions_by_edge).get(edge)
-      }
-  }
-
-  for edge in edges {
-    invariant every each: Step {
-      @positions_by_edge.get(each)
-        == if edges.has(each) and not _rest.has(each) {
-          (old self).positions_of(each) + [position]
-        } else {
-          (old @positions_by_edge).get(each)
-        }
-    }
-
-    edit positions = @positions_by_edge.get_or_insert(edge, [])
-    positions.push(position)
-    if positions.size == 1 and not edge.is_forward() { @back_edges += 1 }
-  }
-}
-
 // Whether the evidence shows that at least `needed` of the occurrences at these positions can gain
 // the edge.
 fn enough_can_gain(

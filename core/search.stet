@@ -1,6 +1,6 @@
 // gSpan's depth-first search of the tree of codes. It keeps its own stack, so that it can stop
 // after any pattern and go on later.
-part reporting, proofs/search, proofs/frontier, proofs/reporting
+part offers, reporting, proofs/search, proofs/frontier, proofs/reporting
 
 import ./adjacency { Adjacency, Label, Vertex }
 import ./dfs_code { Code, Step }
@@ -232,62 +232,27 @@ fn Search.candidates_after(self, code: Code, occurrences: [Occurrence]) -> List<
   }
 
   scope = Scope.of_steps(code, @settings.max_vertices)
-  var positions_by_step = Map<Step, List<Int>>(), steps = Set<Step>()
+  var offers = Offers {}, steps = Set<Step>()
   for position, occurrence in occurrences {
-    invariant every step, seen in positions_by_step {
-      code.walk().allows(step)
-        and step.stays_within(@settings.max_vertices)
-        and rises_below(seen, position)
+    invariant every step, seen in offers.positions_by_edge {
+      scope.has(step, code.walk()) and rises_below(seen, position)
     }
 
-    invariant has_noted(
-      positions_by_step,
-      code.walk(),
-      occurrences[..position],
-      @graphs,
-      @settings.max_vertices,
-    )
+    invariant offers.miss_none(scope, code.walk(), occurrences[..position], @graphs)
 
     occurrence.embeddings.find_edges(scope, code, @graphs[occurrence.graph], edit steps)
-    for step in steps {
-      invariant every each, seen in positions_by_step {
-        code.walk().allows(each)
-          and each.stays_within(@settings.max_vertices)
-          and rises_below(seen, position + 1)
-      }
-
-      invariant has_noted(
-        positions_by_step,
-        code.walk(),
-        occurrences[..position],
-        @graphs,
-        @settings.max_vertices,
-      )
-      invariant every each in steps {
-        _rest.has(each) or (positions_by_step.get(each) is some(seen) and seen.has(position))
-      }
-
-      edit positions = positions_by_step.get_or_insert(step, [])
-      if positions.last() != position { positions.push(position) }
-    }
+    offers.add(steps, position)
   }
 
   prove every step: Step {
-    if code.walk().allows(step) and step.stays_within(@settings.max_vertices) {
-      support_of(grown(code.walk().shape(), step), @graphs)
-        <= (positions_by_step.get(step) else []).size
+    if scope.has(step, code.walk()) {
+      support_of(grown(code.walk().shape(), step), @graphs) <= offers.positions_of(step).size
     }
   } by {
-    step_needs_positions(
-      code.walk(),
-      step,
-      @graphs,
-      occurrences,
-      positions_by_step.get(step) else [],
-    )
+    step_needs_positions(code.walk(), step, @graphs, occurrences, offers.positions_of(step))
   }
 
-  frequent_candidates(positions_by_step, @settings.min_support)
+  frequent_candidates(offers.positions_by_edge, @settings.min_support)
 }
 
 fn frequent_candidates(

@@ -25,8 +25,6 @@ spec fn count_at(
   )
 }
 
-spec fn Offers.positions_of(self, edge: Step) -> List<Int> { @positions_by_edge.get(edge) else [] }
-
 // Of these sources, each that can gain an edge within the scope is counted once among its offers.
 spec fn Offers.are_from(
   self,

@@ -71,20 +71,20 @@ spec fn Branch.stays_within(self, max_vertices: Int) -> Bool {
     and every candidate in @candidates { candidate.step.stays_within(max_vertices) }
 }
 
-// Each of these occurrences is listed under every step within the limit that it has room for.
-spec fn has_noted(
-  positions_by_step: Map<Step, List<Int>>,
+// Each of these occurrences is listed under every step within the scope that it has room for.
+spec fn Offers.miss_none(
+  self,
+  scope: Scope,
   walk: Walk,
   occurrences: [Occurrence],
   graphs: [Adjacency],
-  max_vertices: Int,
 ) -> Bool {
   every step: Step {
     every position, occurrence in occurrences {
       if 0 <= occurrence.graph < graphs.size
-          and step.stays_within(max_vertices)
+          and scope.has(step, walk)
           and walk.can_take(step, graphs[occurrence.graph].outline()) {
-        positions_by_step.get(step) is some(positions) and positions.has(position)
+        @positions_of(step).has(position)
       }
     }
   }
