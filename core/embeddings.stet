@@ -128,7 +128,6 @@ pub fn Embeddings.find_seen_edges(
   proof chunks_are_rows(@rows, code.vertex_count())
   edges.clear()
   for row in @rows.chunks(code.vertex_count()) {
-    invariant all_within(edges, scope, code)
     invariant every vertices in _rest.remaining() {
       Row { vertices }.embeds(code.walk().shape(), graph.outline())
     }

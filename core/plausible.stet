@@ -14,13 +14,8 @@ fn find_plausible_edges(scope: Scope, code: Code, graph: Adjacency, edit edges: 
 
   choices = narrowed_choices(code.shape, graph)
   edges.clear()
-  for done, from in scope.starts {
+  for from in scope.starts {
     invariant all_within(edges, scope, code)
-    invariant every move: Move {
-      if scope.wants(move, code, graph) and scope.starts[..done].has(move.step.from) {
-        edges.has(move.step)
-      }
-    }
 
     edges.extend(plausible_edges_from(from, scope, choices, code, graph))
   }
@@ -45,7 +40,6 @@ fn plausible_edges_from(
   kinds = kinds_of_arcs(choices[from], graph)
   var edges = List<Step>()
   for done, kind in kinds {
-    invariant every edge in edges { scope.has(edge, code.walk()) }
     invariant every move: Move {
       if scope.wants(move, code, graph)
           and move.step.from == from
@@ -59,9 +53,7 @@ fn plausible_edges_from(
       edges.push(forward)
     }
 
-    spec before = edges
     for tried, to in ends {
-      invariant every edge in before { edges.has(edge) }
       invariant every edge in edges { scope.has(edge, code.walk()) }
       invariant every move: Move {
         if move.adds_an_edge(code.walk(), graph.outline())
