@@ -1,12 +1,15 @@
 # gspan
 
-A Stet package that finds the connected patterns that recur in a collection of small labeled graphs,
-such as workflows or molecules. It grows patterns an edge at a time by the gSpan method, and reports
-each shape once, with the graphs that contain it and an example location.
+This Stet package finds the fragments that keep turning up in a collection of small labeled graphs,
+such as workflows or molecules. You say how many graphs a pattern has to be in, and how large it may
+be. The package grows connected patterns an edge at a time, by the gSpan method, and reports each
+shape once, with the graphs that contain it and an example location.
 
 ## Using it
 
-Add the package to your project with `stet add PATH/TO/THIS/FOLDER local/gspan`.
+Add the package to your project with `stet add PATH/TO/THIS/FOLDER local/gspan`. If you have no
+project yet, `stet new DIR tool empty` makes one. Then save this program as src/main.stet, and run it
+with `stet run src/main.stet`. It finds what two workflows have in common.
 
 ```stet
 import local/gspan { Edge, Graph, Options }
@@ -29,7 +32,10 @@ fn main() {
 ```
 
 A `Graph` is a list of vertex labels and a list of edges. An `Edge` names its ends by their
-positions, and may have a `label` and a direction. Loops and parallel edges are allowed.
+positions, and may have a `label` and a direction. Loops and parallel edges are allowed. A directed
+edge never matches an undirected one.
+
+`mine` takes the graphs and an `Options`, of which only the first two fields are required.
 
 | Option | Meaning |
 |-|-|
@@ -39,6 +45,8 @@ positions, and may have a `label` and a direction. Loops and parallel edges are 
 | `min_edges` | The fewest edges that a reported pattern may have. It only hides the smaller ones, and is 1 if you leave it out |
 | `report` | Which patterns to report: `:all`, `:closed` or `:maximal`. It's `:all` if you leave it out |
 | `max_vertices` | The most vertices that a pattern may have. There's no limit if you leave it out |
+
+Each batch is a list of `Pattern` records.
 
 | A `Pattern` has | Meaning |
 |-|-|
@@ -52,7 +60,7 @@ positions, and may have a `label` and a direction. Loops and parallel edges are 
 `max_edges`, or an edge names a vertex that isn't there. Otherwise it returns a `Miner`, which you
 loop over or call `next()` on. It only searches when you ask for a batch, so you can stop at any point.
 
-demo/main.stet mines four molecules. Build it with `stet build demo/main.stet -o tmp/demo`.
+demo/main.stet mines four molecules. Run it from this folder with `stet run demo/main.stet`.
 
 ## Reporting only the patterns worth reading
 
@@ -128,17 +136,17 @@ to see them sooner.
 
 **These kinds of small input are still slow.**
 
-- A long path that only just fits a graph of many rings, or only just doesn't. A sheet of 88 carbons
-  in fused rings and a chain of 88 take about a minute.
+- A long path is slow if it only just fits a graph of many rings, or only just doesn't. A sheet of 88
+  carbons in fused rings and a chain of 88 take about a minute.
 - Many parts with rings in them are slow if they're identical but for a rare label, and another graph
   has one more such part than they have room for. Say that one graph has a hub and 9 groups of three
-  vertices, each joined to the hub and to the rest of its group, and that one vertex in each group
-  also points to a label that's found nowhere else. The other has a hub and 10 pairs, joined in the
-  same way. That takes 5 s, and with 11 groups and 12 pairs it takes about three minutes.
-- Patterns of very many rings that can each flip over. The first batch from two rows of 8 rings takes
-  0.5 s, but from rows of 14 it takes 8 s, and so it does from 100 rows of 8.
-- Graphs that share very many patterns, however few are kept. Two dodecanes with their hydrogens take
-  minutes to give one closed pattern.
+  like vertices, each joined to the hub and to the rest of its group. One vertex in each group also
+  has a neighbor whose label is found nowhere else. The other graph has a hub and 10 pairs, joined in
+  the same way. Those take 5 s, and 11 groups against 12 pairs take three minutes or more.
+- Patterns of very many rings are slow if each ring can flip over. The first batch from two rows of 8
+  rings takes 0.5 s, but from rows of 14 it takes about 8 s, and so it does from 100 rows of 8.
+- Graphs that share very many patterns are slow, however few are kept. Two dodecanes with their
+  hydrogens take minutes to give one closed pattern.
 
 ## What's proved
 
@@ -186,24 +194,39 @@ Indexes and arithmetic are checked at run time too.
 
 ## What's only tested
 
-- The search ends, and doesn't panic.
-- A batch of an enormous search comes as soon as its own patterns have been found.
-- A search with a small `max_vertices` doesn't wait for the patterns that have more vertices.
-- With `:all`, long rings, identical lanes, large hubs and very many labels don't stall the search,
-  apart from the kinds of input that Speed lists.
-- A long pipeline beside identical tasks is mined in seconds, whatever they're called, and so is the
-  first batch from two molecules of about 50 carbons in rings.
-- Labels that are in too few workflows don't stall `:maximal`. Nor does the order of some sheets of
-  fused rings and a chain stall it, or `:closed`.
-- On such sheets with a `max_vertices`, `:maximal` takes at most about twice as long as `:closed`.
-- Patterns come depth first, each before those that grew from it, and the batch size changes neither
-  their order nor their examples.
-- A shape is written the same way, whatever else is in the collection, so `==` compares shapes from
-  different searches.
-- The patterns that are kept are written the same way, and come in the same order, as with `:all`
-  and no `max_vertices`.
-- The wording of a refusal's message, and that `min_edges` is blamed only if nothing else is at fault.
+- **The search finishes.** It ends, and doesn't panic.
+- **Its answers keep their order and form.** Patterns come depth first, each before those that grew
+  from it, and the batch size changes neither their order nor their examples. A shape is written the
+  same way whatever else is in the collection, so `==` compares shapes from different searches. The
+  patterns that are kept are written the same way, and come in the same order, as with `:all` and no
+  `max_vertices`.
+- **It doesn't look further than you ask.** A batch of an enormous search comes as soon as its own
+  patterns have been found, and a small `max_vertices` doesn't wait for the patterns that have more.
+- **It doesn't stall on awkward graphs,** apart from the kinds that Speed lists. The tests try
+  identical lanes and tasks, large hubs, long rings and pipelines, molecules of about 50 carbons in
+  rings, and labels that are very many or very rare. They vary what the labels are called and the
+  order of the graphs, though not every kind of graph is tried with every `report`. On sheets of
+  fused rings with a `max_vertices`, `:maximal` takes at most about twice as long as `:closed`.
+- **A refusal explains itself.** Its message names what's at fault, and `min_edges` is blamed only if
+  nothing else is.
 
-The tests also compare whole answers with two miners that share no code with the package. A
-brute-force one (tests/model.tests) takes small graphs. A plain one (tests/plain_miner.stet) takes
-fused rings, a graph of 300 vertices, and collections of 500 graphs.
+The tests also compare whole answers with two miners that share no code with the package, or with each
+other. A brute-force one (tests/model.tests) takes small graphs. A plain one (tests/plain_miner.stet)
+takes fused rings, a graph of 300 vertices, and collections of 500 graphs.
+
+## Working on the package
+
+gspan.stet has all that a user can call, and core/ does the work. Start with core/search.stet, which
+grows the patterns, and core/reporting.stet, which decides which of them are reported. How many
+embeddings get listed is decided in core/listing.stet. NOTES.md has the rules that a change must keep.
+
+Run `stet test` as you work. Before a change lands, run `stet prove --thorough` and
+`stet test --thorough --scripts`. The checks are in three places.
+
+- A .tests file beside a module tests that module, and gspan.tests covers the basics of `mine`.
+- tests/ has the other tests that `stet test` runs, with a file for each subject, and the helpers and
+  slow miners that they share. A test that a search doesn't stall goes in tests/stalls.tests. The
+  made-up graphs are in bench/collections.stet, since the benchmark uses them too.
+- test/ has scripts, which Stet looks for under that name and runs only with `--scripts`. They're whole
+  programs, for what a test can't do: mining at real size, reading a real clock, and running this
+  page's examples in a project that has installed the package.
